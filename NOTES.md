@@ -1,0 +1,20 @@
+# Notes
+
+## Open questions about the spec
+- SPEC.md leaves the instruction set to the builder, so the machine's sizes are our choice: a stack
+  of 32 values, 32 slots, and 65,535 bytes of code.
+- It says that endless loops and vanished enemies need handling at run time, but not how. Here
+  either one ends the turret's tick with a fault that the game sees, and the program starts again
+  from the top on the next tick. Division by zero does the same.
+
+## Rules that must always hold
+1. A program that's accepted never underflows or overflows its stack, reads a slot that it hasn't
+   set, uses a value as the wrong type or runs outside its code.
+2. A program that's safe on every path is accepted.
+3. No bytes can crash the verifier or keep it busy for ever.
+4. Malformed bytes, and jumps into the middle of an instruction, are refused with a place and a
+   reason.
+5. A turret does just what a slow, fully checked interpreter would do.
+6. No turret can hold up the game's tick, or fire at an enemy that's gone.
+7. Ten thousand programs of a few hundred instructions verify in seconds, and types are stored only
+   at the targets of jumps.
