@@ -1,6 +1,6 @@
 // Where and why a program was refused.
 
-import ./ops { max_code_size, slot_count }
+import ./ops { Kind, max_code_size, max_depth, slot_count }
 
 // `offset` is the position in the program's bytes of the instruction that's at fault.
 pub data Refusal { offset: Size, reason: Reason }
@@ -12,6 +12,12 @@ pub type Reason =
   | no_such_slot(u8)
   | jump_outside_code(target: Int)
   | jump_into_instruction(target: Int)
+  | stack_underflow
+  | stack_overflow
+  | wrong_type(needed: Kind, found: Kind)
+  | unset_slot(Int)
+  | depths_differ(Int, Int)
+  | types_differ(Kind, Kind)
 
 Refusal is Shown {
   fn text(self) -> Text { "at byte {@offset}: {@reason}" }
@@ -27,6 +33,13 @@ Reason is Shown {
       :jump_outside_code(target) => "this jumps to byte {target}, which is outside the program"
       :jump_into_instruction(target) =>
         "this jumps to byte {target}, which is inside an instruction"
+      :stack_underflow => "this needs more values than the stack has"
+      :stack_overflow => "this would put more than {max_depth} values on the stack"
+      :wrong_type(needed, found) => "this needs {needed.noun}, but gets {found.noun}"
+      :unset_slot(slot) => "slot {slot} isn't set, to the same type, on every path to here"
+      :depths_differ(one, other) => "paths meet here with stacks of depth {one} and {other}"
+      :types_differ(one, other) =>
+        "paths meet here with {one.noun} and {other.noun} in the same place on the stack"
     }
   }
 }
