@@ -17,4 +17,10 @@
 5. A turret does just what a slow, fully checked interpreter would do.
 6. No turret can hold up the game's tick, or fire at an enemy that's gone.
 7. Ten thousand programs of a few hundred instructions verify in seconds, and types are stored only
-   at the targets of jumps.
+   at the start and at the targets of jumps.
+
+## Other rules
+- Both ways out of a conditional jump count as paths, even if its condition is a constant.
+- Code that no path reaches has to be well formed, but its types aren't checked.
+- A refusal names one fault, even if the program has several. Malformed bytes come first, then bad
+  jumps, and then the rest.

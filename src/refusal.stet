@@ -2,7 +2,8 @@
 
 import ./ops { Kind, max_code_size, max_depth, slot_count }
 
-// `offset` is the position in the program's bytes of the instruction that's at fault.
+// `offset` is the position in the program's bytes of the instruction that's at fault. If two
+// paths disagree, that's the instruction where they meet.
 pub data Refusal { offset: Size, reason: Reason }
 
 pub type Reason =
@@ -18,6 +19,7 @@ pub type Reason =
   | unset_slot(Int)
   | depths_differ(Int, Int)
   | types_differ(Kind, Kind)
+  | runs_off_end
 
 Refusal is Shown {
   fn text(self) -> Text { "at byte {@offset}: {@reason}" }
@@ -40,6 +42,7 @@ Reason is Shown {
       :depths_differ(one, other) => "paths meet here with stacks of depth {one} and {other}"
       :types_differ(one, other) =>
         "paths meet here with {one.noun} and {other.noun} in the same place on the stack"
+      :runs_off_end => "the program can run past its end, so it needs a halt or a jump here"
     }
   }
 }

@@ -9,7 +9,7 @@ type Tag = u64 where it <= 3
 
 // The top of the stack is in the lowest two bits of `stack`. No value has the tag 0, so the word
 // also says how deep the stack is. Slot 0 is in the lowest two bits of `slots`.
-pub type Types { stack: u64 = 0, slots: u64 = 0 }
+pub type Types { stack: u64, slots: u64 }
 
 // An op's `pops` or `pushes`, laid out as they are on the stack, and how many bits they take.
 type Pattern { tags: u8, width: Width }
@@ -18,6 +18,9 @@ type Signature { pops: Pattern, pushes: Pattern }
 
 const signatures =
   Op.all.map(op => Signature { pops: pattern_of(op.pops), pushes: pattern_of(op.pushes) })
+
+// A program starts with an empty stack, and no slot set.
+pub fn Types.new() -> Types { Types { stack: 0, slots: 0 } }
 
 // Follows one instruction, with types in place of values. For `scan`, that's as far as its jump.
 pub inline fn Types.apply(edit self, op: Op, operand: i32) fails Reason {

@@ -1,7 +1,7 @@
 type Stack = List<Kind> where it.size <= 32
 
 fn with_stack(kinds: [Kind]) -> Types {
-  var types = Types {}
+  var types = Types()
   for kind in kinds { types.push(kind) }
   types
 }
@@ -71,10 +71,10 @@ test "a merge keeps a slot only if both paths agree on it" {
   other = each(Kind.all)
   var types = with_slot(31, one)
   expect types.merge(with_slot(31, other)) == (one != other)
-  expect types == if one == other { with_slot(31, one) } else { Types {} }
+  expect types == if one == other { with_slot(31, one) } else { Types() }
 
-  var unset = Types {}
-  expect not unset.merge(with_slot(31, one)) and unset == Types {}
+  var unset = Types()
+  expect not unset.merge(with_slot(31, one)) and unset == Types()
 }
 
 test "stacks that differ can't be merged" {
