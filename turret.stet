@@ -2,6 +2,7 @@
 
 pub module
 
+import ./src/builder
 import ./src/ops
 import ./src/refusal
 import ./src/verifier
@@ -16,6 +17,9 @@ pub type Kind = ops.Kind
 pub type Refusal = refusal.Refusal
 pub type Reason = refusal.Reason
 pub type Program = verifier.Program
+pub type Builder = builder.Builder
+pub type BareOp = builder.BareOp
+pub type LabelError = builder.LabelError
 
 // Checks a stranger's bytes, once. A turret can then run the program without checking any types.
 pub fn verify(bytes: [u8]) -> Program fails Refusal { verifier.verify(bytes) }

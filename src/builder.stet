@@ -1,0 +1,90 @@
+// Writes a program's bytes from calls, with named labels in place of offsets.
+
+import ./ops { Op, max_code_size }
+import ./refusal { Refusal }
+import ./verifier { Program }
+
+// An op that has no operand. Each of the others has a method of its own.
+pub type BareOp = Op where it.operand is :nothing
+
+pub type LabelError = missing(Text) | repeated(Text)
+
+LabelError is Shown {
+  fn text(self) -> Text {
+    match self {
+      :missing(name) => "there's no label called \"{name}\""
+      :repeated(name) => "there's more than one label called \"{name}\""
+    }
+  }
+}
+
+// A label's name, and the offset that it stands for or that's waiting to have it filled in.
+type Mention { name: Text, offset: Size }
+
+// No call fails until `bytes` or `verify`, so a mistake in a player's program is handled in one
+// place.
+pub type Builder { code: List<u8>, labels: List<Mention>, jumps: List<Mention> }
+
+pub fn Builder.new() -> Builder { Builder { code: [], labels: [], jumps: [] } }
+
+// The offset that the next instruction will have. Keep it to trace a refusal or a fault back to
+// what the player wrote.
+pub fn Builder.offset(self) -> Size { @code.size }
+
+pub fn Builder.op(edit self, op: BareOp) { @put_opcode(op) }
+
+pub fn Builder.push(edit self, number: i32) {
+  @put_opcode(:push)
+  @code.put_le32(u32.wrap(number))
+}
+
+pub fn Builder.load(edit self, slot: u8) { @put_slot_op(:load, slot) }
+
+pub fn Builder.store(edit self, slot: u8) { @put_slot_op(:store, slot) }
+
+// Names the next instruction. Jumps to it can come before or after.
+pub fn Builder.label(edit self, name: Str) { @labels.push(Mention { name, offset: @offset() }) }
+
+pub fn Builder.jump(edit self, label: Str) { @put_jump(:jump, label) }
+
+pub fn Builder.jump_if(edit self, label: Str) { @put_jump(:jump_if, label) }
+
+pub fn Builder.jump_unless(edit self, label: Str) { @put_jump(:jump_unless, label) }
+
+// Pops a number, and pushes the enemy at that position. If there's none, it jumps to the label.
+pub fn Builder.scan(edit self, if_none: Str) { @put_jump(:scan, if_none) }
+
+// Returns the program's bytes, to save or send. They haven't been verified.
+pub fn Builder.bytes(self) -> List<u8> fails LabelError | Refusal {
+  if @code.size > max_code_size { fail Refusal { offset: max_code_size, reason: :too_long } }
+
+  var offsets = Map<Text, Size>()
+  for label in @labels {
+    if offsets.has(label.name) { fail LabelError.repeated(label.name) }
+    offsets[label.name] = label.offset
+  }
+
+  var bytes = copy @code
+  for jump in @jumps {
+    target = offsets.get(jump.name) else fail LabelError.missing(jump.name)
+    bytes.store_le16(jump.offset, u16(target))
+  }
+
+  bytes
+}
+
+// A program that's built by calls gets the same checks as one that arrives as bytes.
+pub fn Builder.verify(self) -> Program fails LabelError | Refusal { verifier.verify(@bytes()) }
+
+fn Builder.put_opcode(edit self, op: Op) { @code.push(u8(Int(op))) }
+
+fn Builder.put_slot_op(edit self, op: Op, slot: u8) {
+  @put_opcode(op)
+  @code.push(slot)
+}
+
+fn Builder.put_jump(edit self, op: Op, label: Str) {
+  @put_opcode(op)
+  @jumps.push(Mention { name: label, offset: @offset() })
+  @code.put_le16(0)
+}
