@@ -3,6 +3,7 @@
 pub module
 
 import ./src/builder
+import ./src/machine
 import ./src/ops
 import ./src/refusal
 import ./src/verifier
@@ -20,6 +21,28 @@ pub type Program = verifier.Program
 pub type Builder = builder.Builder
 pub type BareOp = builder.BareOp
 pub type LabelError = builder.LabelError
+pub type Turret = machine.Turret
+pub type Outcome = machine.Outcome
+pub type Fault = machine.Fault
+pub type Cause = machine.Cause
 
 // Checks a stranger's bytes, once. A turret can then run the program without checking any types.
 pub fn verify(bytes: [u8]) -> Program fails Refusal { verifier.verify(bytes) }
+
+// A handle, whose id the game chooses. A program can keep one for any number of ticks, so never
+// give a new enemy the id of one that's gone. A program can't make one, or see its id.
+pub data Enemy { id: Int }
+
+// What a turret can tell about an enemy, in the game's own units.
+pub data Sighting { health: Int, distance: Int, speed: Int }
+
+// The game's side: what one turret can see during one tick.
+pub trait Sensors {
+  // Returns an enemy that's in range, counting from 0 in any order, or none past the last one.
+  enemy_at(self, position: Size) -> Enemy?
+
+  // Returns none if the enemy has vanished, because it died or left this turret's range.
+  sight(self, enemy: Enemy) -> Sighting?
+
+  is_loaded(self) -> Bool
+}
