@@ -31,6 +31,14 @@ pub fn program(seed: Int, size: Size) -> List<u8> {
   writer.program.bytes()
 }
 
+// Changes one byte. The new value is small, so it's usually an opcode, a slot or a nearby offset.
+pub fn damaged(bytes: [u8], edit rng: random.Rng) -> List<u8> {
+  var changed = copy bytes
+  edit byte = changed[rng.below(bytes.size)]
+  byte = if rng.chance(0.7) { u8(rng.below(34)) } else { byte +% u8.wrap(rng.between(-5, 5)) }
+  changed
+}
+
 fn Writer.statement(edit self, level: Int) {
   match @rng.below(if level < max_level { 9 } else { 5 }) {
     0 | 1 => @set(@pick(number_slots), :number, 2)
