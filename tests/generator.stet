@@ -39,6 +39,7 @@ pub fn damaged(bytes: [u8], edit rng: random.Rng) -> List<u8> {
   changed
 }
 
+// allow(may-not-terminate): a block is one level deeper, and nothing nests at `max_level`.
 fn Writer.statement(edit self, level: Int) {
   match @rng.below(if level < max_level { 9 } else { 5 }) {
     0 | 1 => @set(@pick(number_slots), :number, 2)
@@ -68,6 +69,7 @@ fn Writer.act(edit self) {
   }
 }
 
+// allow(may-not-terminate): each arm is a deeper block or a lower expression.
 fn Writer.branch(edit self, write_arm: fn(edit Writer)) {
   (otherwise, end) = (@new_label(), @new_label())
   @value(:truth, 1)
@@ -111,6 +113,7 @@ fn Writer.set(edit self, slot: u8, kind: Kind, height: Int) {
 }
 
 // Writes an expression that pushes one value. At a height of 0, it reads no slot but an enemy's.
+// allow(may-not-terminate): each part of an expression has a smaller height.
 fn Writer.value(edit self, kind: Kind, height: Int) {
   if height == 0 { return @leaf(kind) }
 
