@@ -14,11 +14,48 @@ pub data Code { instructions: List<Instruction>, targets: List<u16> }
 const inside_instruction: u16 = max_code_size
 
 pub fn decode(bytes: [u8]) -> Code fails Refusal {
+  claim never panics
+  claim terminates
+  claim if succeeds { is_in_range(result) }
+
+  // The instructions are just those in the bytes, and each jump leads to the start of one.
+  claim if succeeds { covers(result.instructions, bytes, bytes.size) }
+  claim if succeeds {
+    every jump in result.instructions {
+      if jump.op.operand is :target {
+        result.instructions[jump.operand].offset == bytes.le16(jump.offset + 1)
+      }
+    }
+  }
+
   if bytes.size > max_code_size { fail Refusal { offset: max_code_size, reason: :too_long } }
 
   var instructions = List<Instruction>(), jumps = List<u16>(), offset = 0
   var index_at = List.filled(bytes.size, inside_instruction)
   while offset < bytes.size {
+    invariant instructions.size <= offset <= bytes.size and 3 * jumps.size <= offset
+    invariant index_at.size == bytes.size
+    invariant covers(instructions, bytes, offset)
+    invariant every instruction in instructions { has_raw_operand(instruction, bytes) }
+    invariant every at, index in index_at {
+      index == inside_instruction
+        or (index < instructions.size and instructions[index].offset == at)
+    }
+
+    invariant every index in jumps {
+      index < instructions.size and instructions[index].op.operand is :target
+    }
+
+    invariant every index, instruction in instructions {
+      if instruction.op.operand is :target {
+        any jump in jumps { jump == index }
+      }
+    }
+
+    invariant every a in 0..jumps.size {
+      every b in 0..a { jumps[b] < jumps[a] }
+    }
+
     instruction = read_instruction(bytes, offset)
     index = u16(instructions.size)
     index_at[offset] = index
@@ -29,7 +66,24 @@ pub fn decode(bytes: [u8]) -> Code fails Refusal {
 
   // A jump may lead forward, so its target can only be found once every instruction has been read.
   var targets = List<u16>()
-  for index in jumps {
+  spec raw = instructions
+  for done, index in jumps {
+    invariant instructions.size == raw.size and targets.size == done
+    invariant every i, instruction in instructions {
+      instruction.op == raw[i].op and instruction.offset == raw[i].offset
+    }
+
+    invariant every i, instruction in instructions {
+      if instruction.op.operand is not :target { instruction == raw[i] }
+    }
+
+    invariant every later in done..jumps.size { instructions[jumps[later]] == raw[jumps[later]] }
+    invariant every i, target in targets {
+      target < raw.size
+        and instructions[jumps[i]].operand == target
+        and raw[target].offset == raw[jumps[i]].operand
+    }
+
     edit jump = instructions[index]
     target = find_target(jump, index_at)
     jump.operand = target
@@ -39,9 +93,51 @@ pub fn decode(bytes: [u8]) -> Code fails Refusal {
   Code { instructions, targets }
 }
 
+// Whether every slot and every jump's target exists.
+pub spec fn is_in_range(code: Code) -> Bool {
+  count = code.instructions.size
+  count <= max_code_size
+    and code.targets.size < max_code_size
+    and (every target in code.targets { target < count })
+    and every instruction in code.instructions {
+      match instruction.op.operand {
+        :slot => 0 <= instruction.operand < slot_count
+        :target => any target in code.targets { target == instruction.operand }
+        :nothing | :literal => true
+      }
+    }
+}
+
+// Whether the instructions lie end to end over the first `size` bytes, and have their opcodes.
+spec fn covers(instructions: [Instruction], bytes: [u8], size: Int) -> Bool {
+  size == start_of(instructions, instructions.size) and every index, instruction in instructions {
+    instruction.offset == start_of(instructions, index)
+      and bytes.get(instruction.offset) == u8(Int(instruction.op))
+  }
+}
+
+spec fn start_of(instructions: [Instruction], index: Int) -> Int {
+  before = instructions.get(index - 1) else return 0
+  before.offset + 1 + before.op.operand.size
+}
+
+spec fn has_raw_operand(instruction: Instruction, bytes: [u8]) -> Bool {
+  match instruction.op.operand {
+    :slot => 0 <= instruction.operand < slot_count
+    :target => bytes.le16(instruction.offset + 1) is some(target) and target == instruction.operand
+    :nothing | :literal => true
+  }
+}
+
 // Reads one instruction. If it's a jump, its operand is still an offset in the bytes.
 fn read_instruction(bytes: [u8], offset: Size) -> Instruction fails Refusal {
   require offset < bytes.size <= max_code_size
+  claim if succeeds {
+    result.offset == offset
+      and Int(result.op) == bytes[offset]
+      and has_raw_operand(result, bytes)
+      and offset + result.op.operand.size < bytes.size
+  }
 
   opcode = bytes[offset]
   op = Op.all.get(opcode) else fail Refusal { offset, reason: :unknown_opcode(opcode) }
