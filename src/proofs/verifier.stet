@@ -1,0 +1,103 @@
+// Why an accepted program is safe, and why verification ends.
+//
+// The proof keeps a *typing*, with types for every instruction that has been reached. An
+// instruction is *checked* if it's safe on its types, and passes on what its successors' types
+// admit. Every instruction is checked, apart from the pending joins and the one that's being
+// followed. So at the end they all are, and no path can leave the typing.
+
+part of verifier
+
+// Whether the typing at an instruction is true of a shape.
+spec fn admits(typing: [Types?], index: Int, shape: Shape) -> Bool {
+  0 <= index < typing.size and typing[index] is some(known) and is_true_of(known.shape(), shape)
+}
+
+spec fn is_checked_at(instructions: [Instruction], typing: [Types?], index: Int) -> Bool {
+  if not 0 <= index < instructions.size or index >= typing.size { return false }
+
+  known = typing[index] else return true
+  Instruction { op, operand, .. } = instructions[index]
+  after = stepped(known.shape(), op, operand) else return false
+  if op.operand is :target and not admits(typing, operand, after) { return false }
+  op is :jump | :halt or admits(typing, index + 1, carried_on(after, op))
+}
+
+spec fn Joins.is_checked(self, instructions: [Instruction], except: Int) -> Bool {
+  every index in 0..instructions.size {
+    index == except or @is_pending(index) or is_checked_at(instructions, @typing, index)
+  }
+}
+
+spec fn Joins.is_pending(self, index: Int) -> Bool {
+  any waiting in @pending.items() { waiting == index }
+}
+
+// Whether every slot exists, and the start and each jump's target are joins.
+spec fn Joins.fits(self, instructions: [Instruction]) -> Bool {
+  @position_of.size == instructions.size
+    and 0 < instructions.size <= max_code_size
+    and @position_of[0] != not_a_join
+    and every instruction in instructions {
+      match instruction.op.operand {
+        :slot => 0 <= instruction.operand < slot_count
+        :target => 0 <= instruction.operand < instructions.size
+          and @position_of[instruction.operand] != not_a_join
+        :nothing | :literal => true
+      }
+    }
+}
+
+// Whether a change at most makes some joins forget slots, and leaves those pending.
+spec fn only_forgets(before: Joins, after: Joins) -> Bool {
+  before.typing.size == after.typing.size and every index, known in before.typing {
+    (if before.is_pending(index) { after.is_pending(index) })
+      and (after.typing[index] == known or after.is_pending(index))
+      and if known is some(earlier) { admits(after.typing, index, earlier.shape()) }
+  }
+}
+
+// A join becomes pending only when it's first reached or forgets something.
+spec fn Joins.work_left(self) -> Int {
+  claim result >= 0
+
+  @pending.size + @all.sum(join => if join.progress is :unreached {
+    slot_count + 1
+  } else {
+    join.known.slots_set()
+  })
+}
+
+// Knowing about more slots never makes a safe step unsafe.
+proof fn step_is_monotonic(known: Shape, actual: Shape, op: Op, operand: Int) {
+  require is_true_of(known, actual)
+  claim if stepped(known, op, operand) is some(after) {
+    stepped(actual, op, operand) is some(real) and is_true_of(after, real)
+  }
+}
+
+proof fn admitted_is_safe(
+  steps: Int,
+  instructions: [Instruction],
+  typing: [Types?],
+  index: Int,
+  shape: Shape,
+) {
+  require typing.size == instructions.size, admits(typing, index, shape)
+  require every at in 0..instructions.size { is_checked_at(instructions, typing, at) }
+  claim is_safe_for(steps, instructions, index, shape)
+  decreases steps
+
+  if steps <= 0 { return }
+  known = typing[index] else return
+  Instruction { op, operand, .. } = instructions[index]
+  prove is_checked_at(instructions, typing, index)
+  step_is_monotonic(known.shape(), shape, op, operand)
+  after = stepped(shape, op, operand) else return
+  if op.operand is :target {
+    admitted_is_safe(steps - 1, instructions, typing, operand, after)
+  }
+
+  if op is not (:jump | :halt) {
+    admitted_is_safe(steps - 1, instructions, typing, index + 1, carried_on(after, op))
+  }
+}
