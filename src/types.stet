@@ -49,11 +49,21 @@ pub inline fn Types.apply(edit self, op: Op, operand: i32) fails Reason {
 
   match op {
     :drop => _ = @pop()
-    :duplicate => @push_tag(@peek(0))
-    :over => @push_tag(@peek(1))
+    :duplicate => {
+      top = @pop()
+      @push_tag(top)
+      @push_tag(top)
+    }
+    :over => {
+      (top, second) = (@pop(), @pop())
+      @push_tag(second)
+      @push_tag(top)
+      @push_tag(second)
+    }
     :swap => {
-      difference = @peek(0) ^ @peek(1)
-      @stack ^= difference | (difference << 2)
+      (top, second) = (@pop(), @pop())
+      @push_tag(top)
+      @push_tag(second)
     }
     :load => {
       tag = tag_at(@slots, operand)
@@ -106,19 +116,24 @@ inline fn Types.apply_signature(edit self, op: Op) fails Reason {
 }
 
 inline fn Types.push_tag(edit self, tag: Tag) fails Reason {
+  claim @slots == old @slots
+  claim if succeeds and kind_of(tag) is some(kind) {
+    stack_kinds(@stack) == stack_kinds(old @stack) + [kind]
+  }
+
   if tag_at(@stack, max_depth - 1) != 0 { fail :stack_overflow }
   @stack = (@stack << 2) | tag
 }
 
 inline fn Types.pop(edit self) -> Tag fails Reason {
-  tag = @peek(0)
-  @stack >>= 2
-  tag
-}
+  claim @slots == old @slots
+  claim if succeeds {
+    kind_of(result) is some(kind) and stack_kinds(old @stack) == stack_kinds(@stack) + [kind]
+  }
 
-inline fn Types.peek(self, below_top: Int) -> Tag fails Reason {
-  tag = tag_at(@stack, below_top)
+  tag = tag_at(@stack, 0)
   if tag == 0 { fail :stack_underflow }
+  @stack >>= 2
   tag
 }
 
