@@ -32,11 +32,16 @@ pub type Turret {
   below: [Int; max_depth] = [0; max_depth],
   slots: [Int; slot_count] = [0; slot_count],
 }
+  claim @program.reaches(@next, @stack.depth)
 
 pub fn Turret.new(take program: Program) -> Turret { Turret { program } }
 
 // Runs the program until it fires, waits, halts or faults. Each instruction takes one unit of fuel.
 pub fn Turret.tick(edit self, sensors: any Sensors, fuel: Size) -> Outcome {
+  claim never panics
+  claim terminates
+  claim if result is :fired(enemy) { sensors.sight(enemy) is not none }
+
   outcome = @run(sensors, fuel)
 
   // The slots needn't be cleared, since the program will set each one again before it reads it.
@@ -45,11 +50,18 @@ pub fn Turret.tick(edit self, sensors: any Sensors, fuel: Size) -> Outcome {
 }
 
 fn Turret.run(edit self, sensors: any Sensors, fuel: Size) -> Outcome {
+  claim never panics
+  claim if result is :fired(enemy) { sensors.sight(enemy) is not none }
+
   instructions = @program.instructions.value[..]
   var next = @next, stack = @stack
   edit below = @below
   edit slots = @slots
   for _ in 0..fuel {
+    invariant @program.reaches(next, stack.depth)
+
+    proof verifier.step_is_in_bounds(@program, next, stack.depth)
+
     instruction = instructions[next]
     operand = Int(instruction.operand)
     next += 1

@@ -7,15 +7,25 @@
 part proofs/verifier
 
 import ./decoder { Code, Instruction }
-import ./ops { Op, max_code_size, slot_count }
+import ./ops { Op, max_code_size, max_depth, slot_count }
 import ./refusal { Reason, Refusal }
 import ./safety { Shape, carried_on, first_shape, is_safe_for, is_true_of, stepped }
 import ./types { Types }
 
 // A program that has been accepted. Only `verify` can make one, and its copies share their code.
-pub type Program { internal readonly instructions: Frozen<List<Instruction>> }
+// `typing` exists only in proofs, where it shows that the interpreter stays inside its stack.
+pub type Program {
+  internal readonly instructions: Frozen<List<Instruction>>,
+  typing: ProofOnly<List<Types?>>,
+}
   // No path through it goes wrong, however long it runs.
   claim every steps: Int { is_safe_for(steps, @instructions.value, 0, first_shape()) }
+  claim is_typing_of(@instructions.value, @typing) and admits(@typing, 0, first_shape())
+
+// Whether the verifier reached an instruction with this many values on the stack.
+internal spec fn Program.reaches(self, index: Int, depth: Int) -> Bool {
+  0 <= index < @typing.size and @typing[index] is some(known) and known.shape().stack.size == depth
+}
 
 pub fn verify(bytes: [u8]) -> Program fails Refusal {
   claim never panics
@@ -38,7 +48,7 @@ pub fn verify(bytes: [u8]) -> Program fails Refusal {
     admitted_is_safe(steps, code.instructions, joins.typing, 0, first_shape())
   }
 
-  Program { instructions: Frozen.of(take code.instructions) }
+  Program { instructions: Frozen.of(take code.instructions), typing: joins.typing }
 }
 
 // Follows the code from a join, as far as the next one or the end of the path.

@@ -22,6 +22,11 @@ spec fn is_checked_at(instructions: [Instruction], typing: [Types?], index: Int)
   op is :jump | :halt or admits(typing, index + 1, carried_on(after, op))
 }
 
+spec fn is_typing_of(instructions: [Instruction], typing: [Types?]) -> Bool {
+  typing.size == instructions.size
+    and every index in 0..instructions.size { is_checked_at(instructions, typing, index) }
+}
+
 spec fn Joins.is_checked(self, instructions: [Instruction], except: Int) -> Bool {
   every index in 0..instructions.size {
     index == except or @is_pending(index) or is_checked_at(instructions, @typing, index)
@@ -82,8 +87,7 @@ proof fn admitted_is_safe(
   index: Int,
   shape: Shape,
 ) {
-  require typing.size == instructions.size, admits(typing, index, shape)
-  require every at in 0..instructions.size { is_checked_at(instructions, typing, at) }
+  require is_typing_of(instructions, typing), admits(typing, index, shape)
   claim is_safe_for(steps, instructions, index, shape)
   decreases steps
 
@@ -99,5 +103,39 @@ proof fn admitted_is_safe(
 
   if op is not (:jump | :halt) {
     admitted_is_safe(steps - 1, instructions, typing, index + 1, carried_on(after, op))
+  }
+}
+
+// All that the interpreter needs to know to stay inside its stack, its slots and its code.
+internal proof fn step_is_in_bounds(program: Program, index: Int, depth: Int) {
+  require program.reaches(index, depth)
+
+  spec instruction = program.instructions[index]
+  spec op = instruction.op
+  spec after = depth - taken_by(op) + left_by(op)
+  claim index < program.instructions.size
+    and taken_by(op) <= depth <= max_depth
+    and after <= max_depth
+  claim if op.operand is :slot { 0 <= instruction.operand < slot_count }
+  claim if op.operand is :target { program.reaches(instruction.operand, after) }
+  claim op is :jump | :halt or program.reaches(index + 1, after + Int(op is :scan))
+
+  prove is_checked_at(program.instructions.value, program.typing, index)
+}
+
+internal spec fn taken_by(op: Op) -> Int {
+  match op {
+    :drop | :duplicate | :store => 1
+    :swap | :over => 2
+    else => op.pops.size
+  }
+}
+
+internal spec fn left_by(op: Op) -> Int {
+  match op {
+    :load => 1
+    :duplicate | :swap => 2
+    :over => 3
+    else => op.pushes.size
   }
 }
