@@ -24,6 +24,8 @@ type Mention { name: Text, offset: Size }
 // No call fails until `bytes` or `verify`, so a mistake in a player's program is handled in one
 // place.
 pub type Builder { code: List<u8>, labels: List<Mention>, jumps: List<Mention> }
+  claim every label in @labels { label.offset <= @code.size }
+  claim every jump in @jumps { jump.offset + 2 <= @code.size }
 
 pub fn Builder.new() -> Builder { Builder { code: [], labels: [], jumps: [] } }
 
@@ -56,6 +58,8 @@ pub fn Builder.scan(edit self, if_none: Str) { @put_jump(:scan, if_none) }
 
 // Returns the program's bytes, to save or send. They haven't been verified.
 pub fn Builder.bytes(self) -> List<u8> fails LabelError | Refusal {
+  claim never panics
+
   if @code.size > max_code_size { fail Refusal { offset: max_code_size, reason: :too_long } }
 
   var offsets = Map<Text, Size>()

@@ -16,16 +16,8 @@ const inside_instruction: u16 = max_code_size
 pub fn decode(bytes: [u8]) -> Code fails Refusal {
   claim never panics
   claim terminates
-  claim if succeeds { is_in_range(result) }
-
-  // The instructions are just those in the bytes, and each jump leads to the start of one.
-  claim if succeeds { covers(result.instructions, bytes, bytes.size) }
   claim if succeeds {
-    every jump in result.instructions {
-      if jump.op.operand is :target {
-        result.instructions[jump.operand].offset == bytes.le16(jump.offset + 1)
-      }
-    }
+    is_in_range(result) and is_decoding_of(result.instructions, bytes)
   }
 
   if bytes.size > max_code_size { fail Refusal { offset: max_code_size, reason: :too_long } }
@@ -106,6 +98,17 @@ pub spec fn is_in_range(code: Code) -> Bool {
         :nothing | :literal => true
       }
     }
+}
+
+// Whether the instructions are just those in the bytes, and each jump leads to the one that starts
+// at the offset that it names.
+pub spec fn is_decoding_of(instructions: [Instruction], bytes: [u8]) -> Bool {
+  covers(instructions, bytes, bytes.size) and every jump in instructions {
+    if jump.op.operand is :target {
+      instructions.get(jump.operand) is some(target)
+        and target.offset == bytes.le16(jump.offset + 1)
+    }
+  }
 }
 
 // Whether the instructions lie end to end over the first `size` bytes, and have their opcodes.

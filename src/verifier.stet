@@ -30,6 +30,7 @@ internal spec fn Program.reaches(self, index: Int, depth: Int) -> Bool {
 pub fn verify(bytes: [u8]) -> Program fails Refusal {
   claim never panics
   claim terminates
+  claim if succeeds { decoder.is_decoding_of(result.instructions.value, bytes) }
 
   code = decoder.decode(bytes)
   if code.instructions.is_empty() { fail Refusal { offset: 0, reason: :runs_off_end } }
