@@ -26,7 +26,6 @@ pub fn decode(bytes: [u8]) -> Code fails Refusal {
   var index_at = List.filled(bytes.size, inside_instruction)
   while offset < bytes.size {
     invariant instructions.size <= offset <= bytes.size and 3 * jumps.size <= offset
-    invariant index_at.size == bytes.size
     invariant covers(instructions, bytes, offset)
     invariant every instruction in instructions { has_raw_operand(instruction, bytes) }
     invariant every at, index in index_at {

@@ -58,6 +58,7 @@ fn Turret.run(edit self, sensors: any Sensors, fuel: Size) -> Outcome {
   edit below = @below
   edit slots = @slots
   for _ in 0..fuel {
+    // The turret is always where the verifier has been, with a stack of the depth that it saw.
     invariant @program.reaches(next, stack.depth)
 
     proof verifier.step_is_in_bounds(@program, next, stack.depth)

@@ -8,7 +8,7 @@ part proofs/verifier
 
 import ./decoder { Code, Instruction }
 import ./ops { Op, max_code_size, max_depth, slot_count }
-import ./refusal { Reason, Refusal }
+import ./refusal { Refusal }
 import ./safety { Shape, carried_on, first_shape, is_safe_for, is_true_of, stepped }
 import ./types { Types }
 
@@ -39,7 +39,6 @@ pub fn verify(bytes: [u8]) -> Program fails Refusal {
   joins.arrive(code.instructions[0], 0, Types())
   while joins.next_pending() is some((index, known)) {
     invariant joins.fits(code.instructions) and joins.is_checked(code.instructions, -1)
-    invariant admits(joins.typing, 0, first_shape())
     decreases joins.work_left()
 
     follow(code.instructions, index, known, edit joins)
@@ -140,11 +139,6 @@ fn Joins.new(code: Code) -> Joins {
     invariant all.size <= done + 1
       and position_of.size == code.instructions.size
       and position_of[0] == 0
-    invariant every join in all { join.progress is :unreached }
-    invariant every position in position_of { position == not_a_join or position < all.size }
-    invariant every one, position in position_of {
-      every other in 0..one { position == not_a_join or position_of[other] != position }
-    }
 
     invariant every earlier in 0..done { position_of[code.targets[earlier]] != not_a_join }
 

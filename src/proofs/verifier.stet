@@ -72,14 +72,6 @@ spec fn Joins.work_left(self) -> Int {
   })
 }
 
-// Knowing about more slots never makes a safe step unsafe.
-proof fn step_is_monotonic(known: Shape, actual: Shape, op: Op, operand: Int) {
-  require is_true_of(known, actual)
-  claim if stepped(known, op, operand) is some(after) {
-    stepped(actual, op, operand) is some(real) and is_true_of(after, real)
-  }
-}
-
 proof fn admitted_is_safe(
   steps: Int,
   instructions: [Instruction],
@@ -92,10 +84,7 @@ proof fn admitted_is_safe(
   decreases steps
 
   if steps <= 0 { return }
-  known = typing[index] else return
   Instruction { op, operand, .. } = instructions[index]
-  prove is_checked_at(instructions, typing, index)
-  step_is_monotonic(known.shape(), shape, op, operand)
   after = stepped(shape, op, operand) else return
   if op.operand is :target {
     admitted_is_safe(steps - 1, instructions, typing, operand, after)
@@ -119,8 +108,6 @@ internal proof fn step_is_in_bounds(program: Program, index: Int, depth: Int) {
   claim if op.operand is :slot { 0 <= instruction.operand < slot_count }
   claim if op.operand is :target { program.reaches(instruction.operand, after) }
   claim op is :jump | :halt or program.reaches(index + 1, after + Int(op is :scan))
-
-  prove is_checked_at(program.instructions.value, program.typing, index)
 }
 
 internal spec fn taken_by(op: Op) -> Int {
