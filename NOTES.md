@@ -10,7 +10,8 @@
 ## Rules that must always hold
 1. A program that's accepted never underflows or overflows its stack, reads a slot that it hasn't
    set, uses a value as the wrong type or runs outside its code.
-2. A program that's safe on every path is accepted.
+2. A program that's safe on every path is accepted, if its paths have the same types on the stack
+   wherever they meet.
 3. No bytes can crash the verifier or keep it busy for ever.
 4. Malformed bytes, and jumps into the middle of an instruction, are refused with a place and a
    reason.
