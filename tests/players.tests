@@ -1,0 +1,21 @@
+import ./checked
+
+test "players' programs are accepted, and are as TICKET.md describes them" {
+  var instructions = 0, bytes = 0, targets = 0
+  for seed in 0..50 {
+    code = build(program(seed)).bytes()
+    expect turret.verify(code) succeeds
+    lines = checked.parse(code)
+    expect 300 <= lines.size <= 400
+    instructions += lines.size
+    bytes += code.size
+    targets += Set.of(lines.filter_map((_, line) => if line.size == 3 {
+      line.operand
+    } else {
+      none
+    })).size
+  }
+
+  expect 750 <= bytes / 50 <= 850
+  expect 10 <= instructions / targets <= 14
+}
