@@ -3,10 +3,11 @@
 pub module
 
 import ./src/builder
+import ./src/loader
 import ./src/machine
 import ./src/ops
+import ./src/outcome
 import ./src/refusal
-import ./src/verifier
 
 pub const max_depth = ops.max_depth
 pub const slot_count = ops.slot_count
@@ -17,17 +18,17 @@ pub type Operand = ops.Operand
 pub type Kind = ops.Kind
 pub type Refusal = refusal.Refusal
 pub type Reason = refusal.Reason
-pub type Program = verifier.Program
+pub type Program = loader.Program
 pub type Builder = builder.Builder
 pub type BareOp = builder.BareOp
 pub type LabelError = builder.LabelError
 pub type Turret = machine.Turret
-pub type Outcome = machine.Outcome
-pub type Fault = machine.Fault
-pub type Cause = machine.Cause
+pub type Outcome = outcome.Outcome
+pub type Fault = outcome.Fault
+pub type Cause = outcome.Cause
 
 // Checks a stranger's bytes, once. A turret can then run the program without checking any types.
-pub fn verify(bytes: [u8]) -> Program fails Refusal { verifier.verify(bytes) }
+pub fn verify(bytes: [u8]) -> Program fails Refusal { loader.load(bytes) }
 
 // A handle, whose id the game chooses. A program can keep one for any number of ticks, so never
 // give a new enemy the id of one that's gone. A program can't make one, or see its id.

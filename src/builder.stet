@@ -1,8 +1,8 @@
 // Writes a program's bytes from calls, with named labels in place of offsets.
 
 import ./ops { Op, max_code_size }
+import ./loader { Program }
 import ./refusal { Refusal }
-import ./verifier { Program }
 
 // An op that has no operand. Each of the others has a method of its own.
 pub type BareOp = Op where it.operand is :nothing
@@ -78,7 +78,7 @@ pub fn Builder.bytes(self) -> List<u8> fails LabelError | Refusal {
 }
 
 // A program that's built by calls gets the same checks as one that arrives as bytes.
-pub fn Builder.verify(self) -> Program fails LabelError | Refusal { verifier.verify(@bytes()) }
+pub fn Builder.verify(self) -> Program fails LabelError | Refusal { loader.load(@bytes()) }
 
 fn Builder.put_opcode(edit self, op: Op) { @code.push(u8(Int(op))) }
 

@@ -1,153 +1,24 @@
-// The interpreter. Every value is a bare Int: a number, 0 or 1 for a truth value, or an enemy's id.
-// Nothing here checks a type or whether a slot is set, since the verifier has.
+// A turret, which is one running copy of a program.
 
-import ../turret { Enemy, Sensors }
-import ./decoder { Instruction }
-import ./ops { max_depth, slot_count }
-import ./verifier { Program }
+import ../turret { Sensors }
+import ./interpreter { Place }
+import ./loader { Program }
+import ./outcome { Outcome }
+import ./registers { Registers }
 
-// How a tick ended. After `fired` or `waited`, the next tick carries on from there, with the same
-// stack and slots. After `halted` or `faulted`, it starts the program again.
-pub type Outcome = fired(Enemy) | waited | halted | faulted(Fault)
-
-// What no verifier could rule out. `offset` is the instruction that couldn't be run.
-pub data Fault { offset: Size, cause: Cause }
-
-pub table Cause   | words: Str {
-  out_of_fuel     | "the turret ran out of fuel for this tick"
-  enemy_vanished  | "the enemy has vanished"
-  divided_by_zero | "this divides by zero"
-}
-
-Fault is Shown {
-  fn text(self) -> Text { "at byte {@offset}: {@cause.words}" }
-}
-
-// One running copy of a program. `next` is the index of the instruction that its next tick starts
-// at.
-pub type Turret {
-  program: Program,
-  next: Int = 0,
-  stack: Stack = Stack {},
-  below: [Int; max_depth] = [0; max_depth],
-  slots: [Int; slot_count] = [0; slot_count],
-}
-  claim @program.reaches(@next, @stack.depth)
+// `place` is where its next tick starts.
+pub type Turret { program: Program, place: Place = Place {}, values: Registers = registers.new() }
 
 pub fn Turret.new(take program: Program) -> Turret { Turret { program } }
 
 // Runs the program until it fires, waits, halts or faults. Each instruction takes one unit of fuel.
 pub fn Turret.tick(edit self, sensors: any Sensors, fuel: Size) -> Outcome {
-  claim never panics
   claim terminates
   claim if result is :fired(enemy) { sensors.sight(enemy) is not none }
 
-  outcome = @run(sensors, fuel)
+  ending = interpreter.run(@program.bytes.value, edit @place, edit @values, sensors, fuel)
 
   // The slots needn't be cleared, since the program will set each one again before it reads it.
-  if outcome is :halted | :faulted(_) { (@next, @stack) = (0, Stack {}) }
-  outcome
-}
-
-fn Turret.run(edit self, sensors: any Sensors, fuel: Size) -> Outcome {
-  claim never panics
-  claim if result is :fired(enemy) { sensors.sight(enemy) is not none }
-
-  instructions = @program.instructions.value[..]
-  var next = @next, stack = @stack
-  edit below = @below
-  edit slots = @slots
-  for _ in 0..fuel {
-    // The turret is always where the verifier has been, with a stack of the depth that it saw.
-    invariant @program.reaches(next, stack.depth)
-
-    proof verifier.step_is_in_bounds(@program, next, stack.depth)
-
-    instruction = instructions[next]
-    operand = Int(instruction.operand)
-    next += 1
-    match instruction.op {
-      :drop => _ = stack.pop(below)
-      :duplicate => stack.push(edit below, stack.top)
-      :swap => swap(edit stack.top, edit below[stack.depth - 1])
-      :over => stack.push(edit below, below[stack.depth - 1])
-      :load => stack.push(edit below, slots[operand])
-      :store => slots[operand] = stack.pop(below)
-      :push => stack.push(edit below, operand)
-      :push_true => stack.push(edit below, 1)
-      :push_false => stack.push(edit below, 0)
-      :add => stack.combine(below, (a, b) => a +% b)
-      :subtract => stack.combine(below, (a, b) => a -% b)
-      :multiply => stack.combine(below, (a, b) => a *% b)
-      :divide => {
-        if stack.top == 0 { return fault(instruction, :divided_by_zero) }
-        stack.combine(below, (a, b) => if b == -1 { 0 -% a } else { a / b })
-      }
-      :remainder => {
-        if stack.top == 0 { return fault(instruction, :divided_by_zero) }
-        stack.combine(below, (a, b) => if b == -1 { 0 } else { a % b })
-      }
-      :less => stack.combine(below, (a, b) => Int(a < b))
-      :equal | :same_enemy => stack.combine(below, (a, b) => Int(a == b))
-      :invert => stack.top ^= 1
-      :both => stack.combine(below, (a, b) => a & b)
-      :either => stack.combine(below, (a, b) => a | b)
-      :jump => next = operand
-      :jump_if => if stack.pop(below) != 0 { next = operand }
-      :jump_unless => if stack.pop(below) == 0 { next = operand }
-      :scan => if Size.of(stack.top) is some(position)
-          and sensors.enemy_at(position) is some(enemy) {
-        stack.top = enemy.id
-      } else {
-        _ = stack.pop(below)
-        next = operand
-      }
-      :is_present => stack.top = Int(sensors.sight(Enemy { id: stack.top }) is not none)
-      :health | :distance | :speed => {
-        seen =
-          sensors.sight(Enemy { id: stack.top }) else return fault(instruction, :enemy_vanished)
-        stack.top = match instruction.op {
-          :health => seen.health
-          :distance => seen.distance
-          else => seen.speed
-        }
-      }
-      :is_loaded => stack.push(edit below, Int(sensors.is_loaded()))
-      :fire => {
-        enemy = Enemy { id: stack.pop(below) }
-        if sensors.sight(enemy) is none { return fault(instruction, :enemy_vanished) }
-        (@next, @stack) = (next, stack)
-        return :fired(enemy)
-      }
-      :wait => {
-        (@next, @stack) = (next, stack)
-        return :waited
-      }
-      :halt => return :halted
-    }
-  }
-
-  fault(instructions[next], :out_of_fuel)
-}
-
-fn fault(at: Instruction, cause: Cause) -> Outcome { :faulted(Fault { offset: at.offset, cause }) }
-
-// The part of the stack that stays in registers during a tick. The values under `top` are in
-// `below[1..depth]`, and the first push saves a meaningless `top` in `below[0]`.
-type Stack { depth: Int = 0, top: Int = 0 }
-
-inline fn Stack.push(edit self, edit below: [Int; max_depth], value: Int) {
-  below[@depth] = replace(edit @top, value)
-  @depth += 1
-}
-
-inline fn Stack.pop(edit self, below: [Int; max_depth]) -> Int {
-  @depth -= 1
-  replace(edit @top, below[@depth])
-}
-
-// Replaces the top two values with one. The one that was on top is the second argument.
-inline fn Stack.combine(edit self, below: [Int; max_depth], operation: fn(Int, Int) -> Int) {
-  @depth -= 1
-  @top = operation(below[@depth], @top)
+  if ending is :halted | :faulted(_) { @place = Place {} }
+  ending
 }

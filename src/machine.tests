@@ -2,6 +2,10 @@ import random
 import ../tests/checked { Machine, Value }
 import ../tests/field { Field, with_enemies }
 import ../tests/generator
+import ../tests/players
+import ../turret { Enemy, Sighting }
+import ./plain_machine
+import ./verifier
 
 fn untagged(value: Value) -> Int {
   match value {
@@ -11,8 +15,8 @@ fn untagged(value: Value) -> Int {
   }
 }
 
-fn Turret.values(self) -> List<Int> {
-  if @stack.depth == 0 { [] } else { @below[1..@stack.depth] + [@stack.top] }
+fn Turret.stack(self) -> List<Int> {
+  List.filled_by(@place.depth, position => @values[registers.on_stack(position)])
 }
 
 // Enemies come and go between ticks, and the fuel sometimes runs out.
@@ -24,9 +28,11 @@ fn expect_same_ticks(bytes: [u8], program: Program, edit rng: random.Rng) {
     field = Field { ..with_enemies(ids), has_round: rng.chance(0.5) }
     fuel = if rng.chance(0.05) { rng.below(30) } else { 300 }
     expect fast.tick(field, fuel) == slow.tick(lines, field, fuel)
-    expect fast.values() == slow.stack.map(value => untagged(value))
+    expect fast.stack() == slow.stack.map(value => untagged(value))
     for slot, held in slow.slots {
-      if held is some(value) { expect fast.slots[slot] == untagged(value) }
+      if held is some(value) {
+        expect fast.values[registers.in_slot(slot)] == untagged(value)
+      }
     }
   }
 }
@@ -34,7 +40,7 @@ fn expect_same_ticks(bytes: [u8], program: Program, edit rng: random.Rng) {
 test "a turret does what the checked interpreter does" (seed: Int, size: u8) {
   var rng = random.new(seed)
   bytes = generator.program(seed, 3 * Int(size))
-  expect_same_ticks(bytes, verifier.verify(bytes), edit rng)
+  expect_same_ticks(bytes, loader.load(bytes), edit rng)
 }
 
 // If the verifier let something unsafe through, the checked interpreter would fail here.
@@ -43,7 +49,59 @@ test "so does one with a damaged program that's still accepted" (seed: Int) {
   original = generator.program(seed, 120)
   for _ in 0..10 {
     bytes = generator.damaged(original, edit rng)
-    program = verifier.verify(bytes) catch _ { continue }
+    program = loader.load(bytes) catch _ { continue }
     expect_same_ticks(bytes, program, edit rng)
   }
+}
+
+// A game's sensors may use ports, to add noise or to keep a log, so each question counts.
+port Noise {
+  next(question: Int) -> u8
+}
+
+// Each answer depends on all the questions so far, and on their order.
+data Mixer { state: u64 = 0 }
+
+Mixer is Noise {
+  fn next(edit self, question: Int) -> u8 {
+    @state = (@state ^ u64.wrap(question)) *% 6_364_136_223_846_793_005 +% 1
+    u8(@state >> 56)
+  }
+}
+
+data Noisy {}
+
+Noisy is Sensors {
+  fn enemy_at(self, position: Size) -> Enemy? {
+    id = Noise.next(position)
+    if position < 5 + id % 4 { Enemy { id: id % 8 } } else { none }
+  }
+
+  fn sight(self, enemy: Enemy) -> Sighting? {
+    health = Noise.next(-1 - enemy.id)
+    if health == 0 {
+      none
+    } else {
+      Sighting { health, distance: health % 101, speed: health % 7 }
+    }
+  }
+
+  fn is_loaded(self) -> Bool { Noise.next(-100) < 200 }
+}
+
+fn expect_same_questions(bytes: [u8], edit rng: random.Rng) {
+  var fast = Turret(loader.load(bytes)), plain = plain_machine.Turret(verifier.verify(bytes))
+  var fast_noise = Mixer {}, plain_noise = Mixer {}
+  for _ in 0..30 {
+    fuel = if rng.chance(0.3) { rng.below(700) } else { 1_000 }
+    found = with Noise = edit fast_noise { fast.tick(Noisy {}, fuel) }
+    expected = with Noise = edit plain_noise { plain.tick(Noisy {}, fuel) }
+    expect (found, fast_noise) == (expected, plain_noise)
+  }
+}
+
+test "a turret asks its sensors just what the plain version does, in the same order" (seed: Int) {
+  var rng = random.new(seed)
+  expect_same_questions(players.build(players.program(seed)).bytes(), edit rng)
+  expect_same_questions(generator.program(seed, 400), edit rng)
 }

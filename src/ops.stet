@@ -63,3 +63,16 @@ pub table Op  | operand: Operand | pops: [Kind]       | pushes: [Kind] {
   wait        | :nothing         | []                 | []
   halt        | :nothing         | []                 | []
 }
+
+// The lowest number divided by -1 wraps, as other arithmetic does.
+pub fn quotient(a: Int, b: Int) -> Int {
+  require b != 0
+
+  if b == -1 { 0 -% a } else { a / b }
+}
+
+pub fn remainder(a: Int, b: Int) -> Int {
+  require b != 0
+
+  if b == -1 { 0 } else { a % b }
+}

@@ -12,9 +12,9 @@ import ./refusal { Refusal }
 import ./safety { Shape, carried_on, first_shape, is_safe_for, is_true_of, stepped }
 import ./types { Types }
 
-// A program that has been accepted. Only `verify` can make one, and its copies share their code.
+// A program that has been accepted. Only `verify` can make one.
 // `typing` exists only in proofs, where it shows that the interpreter stays inside its stack.
-pub type Program {
+pub type Verified {
   internal readonly instructions: Frozen<List<Instruction>>,
   typing: ProofOnly<List<Types?>>,
 }
@@ -23,11 +23,11 @@ pub type Program {
   claim is_typing_of(@instructions.value, @typing) and admits(@typing, 0, first_shape())
 
 // Whether the verifier reached an instruction with this many values on the stack.
-internal spec fn Program.reaches(self, index: Int, depth: Int) -> Bool {
+internal spec fn Verified.reaches(self, index: Int, depth: Int) -> Bool {
   0 <= index < @typing.size and @typing[index] is some(known) and known.shape().stack.size == depth
 }
 
-pub fn verify(bytes: [u8]) -> Program fails Refusal {
+pub fn verify(bytes: [u8]) -> Verified fails Refusal {
   claim never panics
   claim terminates
   claim if succeeds { decoder.is_decoding_of(result.instructions.value, bytes) }
@@ -48,7 +48,7 @@ pub fn verify(bytes: [u8]) -> Program fails Refusal {
     admitted_is_safe(steps, code.instructions, joins.typing, 0, first_shape())
   }
 
-  Program { instructions: Frozen.of(take code.instructions), typing: joins.typing }
+  Verified { instructions: Frozen.of(take code.instructions), typing: joins.typing }
 }
 
 // Follows the code from a join, as far as the next one or the end of the path.

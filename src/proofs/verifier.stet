@@ -96,7 +96,7 @@ proof fn admitted_is_safe(
 }
 
 // All that the interpreter needs to know to stay inside its stack, its slots and its code.
-internal proof fn step_is_in_bounds(program: Program, index: Int, depth: Int) {
+internal proof fn step_is_in_bounds(program: Verified, index: Int, depth: Int) {
   require program.reaches(index, depth)
 
   spec instruction = program.instructions[index]
