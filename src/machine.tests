@@ -2,6 +2,7 @@ import random
 import ../tests/checked { Machine, Value }
 import ../tests/field { Field, with_enemies }
 import ../tests/generator
+import ../tests/juggler
 import ../tests/players
 import ../turret { Enemy, Sighting }
 import ./plain_machine
@@ -16,7 +17,7 @@ fn untagged(value: Value) -> Int {
 }
 
 fn Turret.stack(self) -> List<Int> {
-  List.filled_by(@place.depth, position => @values[registers.on_stack(position)])
+  List.filled_by(@next.place.depth, position => @values[registers.on_stack(position)])
 }
 
 // Enemies come and go between ticks, and the fuel sometimes runs out.
@@ -40,6 +41,19 @@ fn expect_same_ticks(bytes: [u8], program: Program, edit rng: random.Rng) {
 test "a turret does what the checked interpreter does" (seed: Int, size: u8) {
   var rng = random.new(seed)
   bytes = generator.program(seed, 3 * Int(size))
+  expect_same_ticks(bytes, loader.load(bytes), edit rng)
+}
+
+test "so does one that juggles its stack" (seed: Int, size: u8) {
+  var rng = random.new(seed)
+  bytes = juggler.program(seed, 2 * Int(size))
+  expect_same_ticks(bytes, loader.load(bytes), edit rng)
+}
+
+test "so does one that's just short enough to be translated, or too long" {
+  var rng = random.new(1)
+  var bytes = juggler.program(2, max_translated_size - 200)
+  bytes.grow_to(max_translated_size + each(0, 1), 31)
   expect_same_ticks(bytes, loader.load(bytes), edit rng)
 }
 
@@ -104,4 +118,5 @@ test "a turret asks its sensors just what the plain version does, in the same or
   var rng = random.new(seed)
   expect_same_questions(players.build(players.program(seed)).bytes(), edit rng)
   expect_same_questions(generator.program(seed, 400), edit rng)
+  expect_same_questions(juggler.program(seed, 300), edit rng)
 }
