@@ -4,22 +4,29 @@
 
 import ./formulas { Formula, held_in }
 import ./ops { max_depth }
-import ./registers { Register, on_stack, zero }
-import ./steps { Action, Step, Sum, Test, if_any }
+import ./registers { Register, held, on_stack, spare, zero }
+import ./steps { Action, Choice, Step, Sum, Test, if_any, if_equal }
 
 // A formula only reads the register of a value below it if that value is settled. So settling from
 // the bottom up never overwrites what's still needed.
 //
-// `sighted` and `sighted_at` are a sighting that the next step has to start with.
+// `sighted` and `sighted_at` are a sighting that the next step has to start with. `guard` is set
+// in a conditional arm.
 pub type Emitter {
   pub readonly steps: List<Step>,
   pub readonly depth: Int = 0,
   stack: [Formula; max_depth] = [held_in(zero); max_depth],
   sighted: Register = zero,
   sighted_at: u16 = 0,
+  guard: Guard? = none,
 }
 
+// When the next assignment takes effect, and how many instructions are skipped if it doesn't.
+data Guard { test: Test, skipped: u8 = 0 }
+
 const always = Test { passes: if_any }
+
+pub const last_test_failed = Test { left: held, passes: if_equal }
 
 pub fn Emitter.new(expected_steps: Size) -> Emitter {
   var steps = List<Step>()
@@ -83,9 +90,9 @@ pub fn Emitter.swap(edit self) {
   if @stack[lower].reads(on_stack(lower)) or @stack[upper].reads(on_stack(lower)) {
     @settle(lower)
     if @stack[upper].reads(on_stack(lower)) { @settle(upper) }
-    @save_readers(registers.health)
-    @assign(registers.health, held_in(on_stack(lower)))
-    @stack[lower] = held_in(registers.health)
+    @save_readers(spare)
+    @assign(spare, held_in(on_stack(lower)))
+    @stack[lower] = held_in(spare)
   }
 
   @stack.swap(lower, upper)
@@ -123,10 +130,33 @@ pub fn Emitter.finish_sighting(edit self) {
 }
 
 pub fn Emitter.assign(edit self, to: Register, formula: Formula) {
-  @emit(match formula {
-    :sum(value) => :choose(to, zero, always, value)
-    :test(test) => :choose(to, zero, test, Sum { constant: 1 })
-  })
+  choice = match formula {
+    :test(test) => Choice { to, test, value: Sum { constant: 1 } }
+    :sum(value) => if @guard is some(Guard { test, skipped }) {
+      @guard = Guard { test: last_test_failed.inverted() }
+      Choice { to, otherwise: to, skipped, test, value }
+    } else {
+      Choice { to, test: always, value }
+    }
+  }
+
+  @emit(:choose(choice))
+}
+
+// Until `end_arm`, assignments only take effect if the test holds. No formula may be a test in that
+// time, and other steps may only write `spare`. The stack has to be settled.
+pub fn Emitter.begin_arm(edit self, test: Test, instructions: u8) {
+  @guard = Guard { test, skipped: instructions }
+  if Formula.test(test).reads(spare) { @assign(zero, held_in(zero)) }
+}
+
+pub fn Emitter.is_in_arm(self) -> Bool { @guard is not none }
+
+// Leaves the arm's test in `held`, even if it assigned nothing.
+pub fn Emitter.end_arm(edit self) {
+  @settle_all()
+  if @guard is some(guard) and guard.skipped > 0 { @assign(zero, held_in(zero)) }
+  @guard = none
 }
 
 pub inline fn Emitter.emit(edit self, action: Action) {

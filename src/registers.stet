@@ -3,14 +3,20 @@
 
 import ./ops { max_depth, slot_count }
 
-// The stack grows down from these four, and the slots go up from them. Most programs only use the
+// The stack grows down from these six, and the slots go up from them. Most programs only use the
 // first few of each, which then share a few cache lines. `zero` always holds 0.
 pub const zero: Register = max_depth
 pub const health: Register = zero + 1
 pub const distance: Register = zero + 2
 pub const speed: Register = zero + 3
 
-const first_slot = max_depth + 4
+// Whether the last choice's test held, as 0 or 1.
+pub const held: Register = zero + 4
+
+// For a value that can't go in its own register yet.
+pub const spare: Register = zero + 5
+
+const first_slot = max_depth + 6
 const register_count = first_slot + slot_count
 
 pub type Register = u8 where it < register_count

@@ -35,8 +35,18 @@ pub fn Test.inverted(self) -> Test { Test { ..self, passes: @passes ^ if_any } }
 // that, less what was paid for the rest of the run that this leaves.
 pub data Exit { step: u16 = 0, cost: i16 = 0, charge: i16 = 0, place: Place = Place {} }
 
+// Sets `to` to `value` if the test holds. If not, it sets it to `otherwise`, and gives back the
+// fuel for `skipped` instructions. It takes no branch either way.
+pub data Choice {
+  to: Register,
+  otherwise: Register = zero,
+  skipped: u8 = 0,
+  test: Test,
+  value: Sum,
+}
+
 pub type Action =
-  | choose(to: Register, otherwise: Register, test: Test, value: Sum)
+  | choose(Choice)
   | multiply(to: Register, by: Term, value: Sum)
   | divide(to: Register, offset: u16, by: Term, value: Sum)
   | remainder(to: Register, offset: u16, by: Term, value: Sum)
@@ -80,9 +90,12 @@ pub fn run(
     }
 
     exit = match step.action {
-      :choose(to, otherwise, test, value) => {
-        (if_passed, if_failed) = (value.of(values), values[otherwise])
-        values[to] = if test.holds(values) { if_passed } else { if_failed }
+      :choose(choice) => {
+        holds = choice.test.holds(values)
+        (value, otherwise) = (choice.value.of(values), values[choice.otherwise])
+        values[choice.to] = if holds { value } else { otherwise }
+        values[registers.held] = Int(holds)
+        left +%= Int(choice.skipped) & (Int(holds) - 1)
         continue
       }
       :multiply(to, by, value) => {

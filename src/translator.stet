@@ -1,16 +1,17 @@
 // Translates an accepted program's bytes into steps.
 
-import ./emitter { Emitter }
+import ./arms { Arm }
+import ./emitter { Emitter, last_test_failed }
 import ./formulas { Formula, added, compared, constant, held_in, multiplied }
 import ./interpreter { Place }
 import ./ops { Op }
-import ./registers { Register, in_slot, on_stack, zero }
-import ./steps { Action, Exit, Step, Sum, if_equal, if_less }
+import ./registers { Register, in_slot, on_stack, spare, zero }
+import ./steps { Action, Choice, Exit, Step, Sum, Test, if_equal, if_less }
 import ./survey { Mark, survey }
 
 // A longer program is only interpreted. That keeps a turret's memory, and the time that it takes to
 // translate, small whatever a player sends. It also lets a run's cost and a step's index fit in 16
-// bits, as an instruction never needs more than three steps.
+// bits, as an instruction is translated at most twice, and never needs more than three steps.
 pub const max_translated_size = 8_192
 
 // `start` leads to the program's first instruction.
@@ -57,15 +58,52 @@ fn Translator.translate_run(edit self) {
       @entries.push(Entry { offset: u16(@next), step: u16(@out.steps.size), passed: @passed })
     }
 
-    op = @translate_instruction()
-    if op is :jump | :fire | :wait | :halt { break }
+    if Op.all[@bytes[@next]] is :jump_if | :jump_unless {
+      if not @translate_conditional() { break }
+    } else if @translate_instruction() is :jump | :fire | :wait | :halt {
+      break
+    }
   }
 
   @run_ends.grow_to(@out.steps.size, @passed)
 }
 
+// Returns whether the run goes on.
+fn Translator.translate_conditional(edit self) -> Bool {
+  target = @target(@next)
+  condition = @out.pop(Formula.as_test)
+  jumps = if @take_op() is :jump_if { condition } else { condition.inverted() }
+  exit = @leave_for(target)
+  found = arms.find(@bytes, @marks, @next, target) else {
+    @out.emit(:branch(jumps, exit))
+    return true
+  }
+
+  @translate_arm(found.first, jumps.inverted())
+  if found.second is some(second) {
+    @out.restart(exit.place.depth)
+    @translate_arm(second, last_test_failed)
+  }
+
+  // Code that's also reached from elsewhere needs its own steps, which this path jumps over.
+  shared = found.shared_from else return true
+  over = @leave_for(replace(edit @next, shared))
+  @out.emit(:jump(over))
+  false
+}
+
+fn Translator.translate_arm(edit self, arm: Arm, test: Test) {
+  if arm.instructions == 0 { return }
+  @out.begin_arm(test, arm.instructions)
+  while @next < arm.end {
+    if Op.all[@bytes[@next]] is :jump { _ = @take_op() } else { _ = @translate_instruction() }
+  }
+
+  @out.end_arm()
+}
+
 // Returns the op. Some also take in the instruction after them.
-inline fn Translator.translate_instruction(edit self) -> Op {
+fn Translator.translate_instruction(edit self) -> Op {
   offset = @next
   op = @take_op()
   match op {
@@ -111,9 +149,9 @@ inline fn Translator.translate_instruction(edit self) -> Op {
       @produce(
         to,
         if op is :both {
-          :choose(to, zero, test, Sum { scaled: first })
+          :choose(Choice { to, test, value: Sum { scaled: first } })
         } else {
-          :choose(to, first, test, Sum { constant: 1 })
+          :choose(Choice { to, otherwise: first, test, value: Sum { constant: 1 } })
         },
       )
     }
@@ -121,11 +159,7 @@ inline fn Translator.translate_instruction(edit self) -> Op {
       exit = @leave_for(@target(offset))
       @out.emit(:jump(exit))
     }
-    :jump_if | :jump_unless => {
-      test = @out.pop(Formula.as_test)
-      exit = @leave_for(@target(offset))
-      @out.emit(:branch(if op is :jump_if { test } else { test.inverted() }, exit))
-    }
+    :jump_if | :jump_unless => panic("translate_conditional takes these, and no arm has one")
     :scan => {
       position = @out.pop(Formula.as_term)
       exit = @leave_for(@target(offset))
@@ -201,14 +235,14 @@ fn Translator.sense(edit self, offset: Int, reading: Register) {
 
 // Frees a register for an instruction's result. That's a slot if the result is stored at once.
 fn Translator.destination(edit self) -> Register {
-  to = @take_store() else on_stack(@out.depth)
+  to = if @out.is_in_arm() { spare } else { @take_store() else on_stack(@out.depth) }
   @out.save_readers(to)
   to
 }
 
 inline fn Translator.produce(edit self, to: Register, action: Action) {
   @out.emit(action)
-  if to < zero { @out.push(held_in(to)) }
+  if to < zero or to == spare { @out.push(held_in(to)) }
 }
 
 // Settles the stack, and returns an exit that `link` will complete.

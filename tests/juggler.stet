@@ -48,10 +48,16 @@ fn Juggler.statement(edit self, level: Int) {
 // Both ways through leave the types that the first one does.
 fn Juggler.branch(edit self, level: Int) {
   @labels += 1
-  (otherwise, end) = ("otherwise {@labels}", "end {@labels}")
+  (then, otherwise, end) = ("then {@labels}", "otherwise {@labels}", "end {@labels}")
   is_scan = @stack.last() == :number and @rng.chance(0.3)
   if not is_scan and @stack.last() != :truth {
-    @program.op(:is_loaded)
+    // Sometimes there's a second way into an arm, as there is after an `and` or an `or`.
+    if @rng.chance(0.4) {
+      @program.op(:is_loaded)
+      @program.jump_if(if @rng.chance(0.5) { then } else { otherwise })
+    }
+
+    if @rng.chance(0.5) { @program.op(:is_loaded) } else { @program.load(3) }
     @stack.push(:truth)
   }
 
@@ -66,6 +72,7 @@ fn Juggler.branch(edit self, level: Int) {
     @program.jump_unless(otherwise)
   }
 
+  @program.label(then)
   for _ in 0..@rng.below(6) { @statement(level + 1) }
   if @rng.chance(0.5) {
     @restore(before)

@@ -1,0 +1,70 @@
+// Finds conditional jumps that needn't be taken. Which way one goes often depends on an enemy, so
+// the processor guesses it badly. If its arms are short and only compute, it's quicker to run both,
+// and let only one take effect.
+
+import ./ops { Op }
+import ./survey { Mark }
+
+// About as much work as a wrong guess costs.
+const max_instructions = 16
+
+// `end` is the offset just after the arm.
+pub data Arm { end: Int, instructions: u8 }
+
+// `first` runs if the jump isn't taken. If it ends by jumping over more code, that's `second`.
+// `shared_from` is the first offset in them that other jumps lead to.
+pub data Arms { first: Arm, second: Arm? = none, shared_from: Int? }
+
+// `start` is just after the conditional jump.
+pub fn find(bytes: [u8], marks: [Mark], start: Int, target: Int) -> Arms? {
+  if target < start { return none }
+
+  first = computing_from(bytes, start, target)
+  if first.end == target {
+    return Arms { first, shared_from: first_arrival(marks, start, target) }
+  }
+
+  if first.end + 3 != target or Op.all[bytes[first.end]] is not :jump { return none }
+
+  end = Int(bytes.load_le16(first.end + 1))
+  second = computing_from(bytes, target, end)
+  if second.end != end { return none }
+
+  // The conditional jump is itself one of the arrivals at its target.
+  second_start = if marks[target].arrivals > 1 { target } else { target + 1 }
+  Arms {
+    first: Arm { end: target, instructions: first.instructions + 1 },
+    second,
+    shared_from: first_arrival(marks, start, target) else first_arrival(marks, second_start, end),
+  }
+}
+
+// Returns the instructions from `start` toward `limit` that can't fault, jump, compare or use the
+// sensors.
+fn computing_from(bytes: [u8], start: Int, limit: Int) -> Arm {
+  var end = start, instructions = u8(0), is_safe_divisor = false
+  while end < limit and instructions < max_instructions {
+    op = Op.all[bytes[end]]
+    match op {
+      :drop | :duplicate | :swap | :over | :load | :store | :push | :push_true | :push_false => {}
+      :add | :subtract | :multiply => {}
+      :divide | :remainder if is_safe_divisor => {}
+      else => break
+    }
+
+    is_safe_divisor =
+      op is :push and i16.of(i32.wrap(bytes.load_le32(end + 1))) is some(n) and n != 0
+    end += 1 + op.operand.size
+    instructions += 1
+  }
+
+  Arm { end, instructions }
+}
+
+fn first_arrival(marks: [Mark], start: Int, end: Int) -> Int? {
+  for offset in start..end {
+    if marks[offset].arrivals > 0 { return offset }
+  }
+
+  none
+}
