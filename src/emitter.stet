@@ -2,29 +2,29 @@
 // or most arithmetic only changes a formula. A value is *settled* when a step puts it in its own
 // register, which is where the interpreter, and the target of a jump, expect it.
 
-import ./formulas { Formula, held_in }
+import ./formulas { Formula, Sum, held_in }
 import ./ops { max_depth }
-import ./registers { Register, held, on_stack, spare, zero }
-import ./steps { Action, Choice, Step, Sum, Test, if_any, if_equal }
+import ./registers { Register, first_reading, first_slot, held, on_stack, spare, zero }
+import ./steps {
+  Choice, Comparison, Exit, Guard, Measure, Measuring, Move, Part, ShortSum, Step, Term, Test,
+  if_equal,
+}
 
 // A formula only reads the register of a value below it if that value is settled. So settling from
 // the bottom up never overwrites what's still needed.
 //
-// `sighted` and `sighted_at` are a sighting that the next step has to start with. `guard` is set
-// in a conditional arm.
+// `measuring` is the index of a step that may take on later measurements of its enemy. In a
+// conditional arm, `guard` is for the next assignment. The steps before `sealed` can't be merged
+// with a later one.
 pub type Emitter {
   pub readonly steps: List<Step>,
   pub readonly depth: Int = 0,
   stack: [Formula; max_depth] = [held_in(zero); max_depth],
-  sighted: Register = zero,
-  sighted_at: u16 = 0,
+  measuring: Size? = none,
+  next_reading: Register = first_reading,
   guard: Guard? = none,
+  sealed: Size = 0,
 }
-
-// When the next assignment takes effect, and how many instructions are skipped if it doesn't.
-data Guard { test: Test, skipped: u8 = 0 }
-
-const always = Test { passes: if_any }
 
 pub const last_test_failed = Test { left: held, passes: if_equal }
 
@@ -98,19 +98,49 @@ pub fn Emitter.swap(edit self) {
   @stack.swap(lower, upper)
 }
 
-// Has the next step start by sighting an enemy, and so change three registers.
-pub fn Emitter.sight(edit self, enemy: Register, offset: Int) {
+// Pushes a measurement of an enemy. It joins an earlier step if nothing since then could be seen
+// from outside. If it's about to be stored, it may go straight to that slot.
+pub fn Emitter.measure(edit self, enemy: Register, measure: Measure, offset: Int, slot: Register?) {
+  var index = @steps.size, step = Measuring { enemy, offset: u16(offset) }
+  if @measuring is some(earlier)
+      and @steps[earlier] is :measure(open)
+      and open.enemy == enemy
+      and open.count < registers.reading_count
+      and @next_reading < first_slot {
+    (index, step) = (earlier, open)
+  } else {
+    @free_readings()
+    index = @steps.size
+    @steps.push(:measure(step))
+  }
+
+  var to = @next_reading
+  if slot is some(stored)
+      and index == @steps.size - 1
+      and not @stack[..@depth].any(formula => formula.reads(stored)) {
+    to = stored
+  } else {
+    @next_reading += 1
+  }
+
+  step.to[step.count] = to
+  step.measures |= u16(Int(measure)) << (2 * step.count)
+  step.count += 1
+  @steps[index] = :measure(step)
+  @measuring = if to == enemy { none } else { index }
+  @push(held_in(to))
+}
+
+// Starts again from the first reading, unless some are still needed and there's another to spare.
+fn Emitter.free_readings(edit self) {
   for position in 0..@depth {
-    formula = @stack[position]
-    if formula.reads(registers.health)
-        or formula.reads(registers.distance)
-        or formula.reads(registers.speed) {
+    if @stack[position].reads_any(register => first_reading <= register < first_slot) {
+      if @next_reading < first_slot { return }
       @settle(position)
     }
   }
 
-  @finish_sighting()
-  (@sighted, @sighted_at) = (enemy, u16(offset))
+  @next_reading = first_reading
 }
 
 // Makes a register free to be written, by settling the values that read it.
@@ -124,23 +154,65 @@ pub fn Emitter.settle_all(edit self) {
   for position in 0..@depth { @settle_alone(position) }
 }
 
-// Makes sure that a sighting isn't left waiting for a step that other paths share.
-pub fn Emitter.finish_sighting(edit self) {
-  if @sighted != zero { @assign(zero, held_in(zero)) }
+// Ends the steps for what has come so far, since other paths will share the next one.
+pub fn Emitter.seal(edit self) {
+  @settle_all()
+  (@measuring, @sealed) = (none, @steps.size)
 }
 
 pub fn Emitter.assign(edit self, to: Register, formula: Formula) {
-  choice = match formula {
-    :test(test) => Choice { to, test, value: Sum { constant: 1 } }
-    :sum(value) => if @guard is some(Guard { test, skipped }) {
-      @guard = Guard { test: last_test_failed.inverted() }
-      Choice { to, otherwise: to, skipped, test, value }
-    } else {
-      Choice { to, test: always, value }
-    }
+  if @guard is some(guard) {
+    @assign_if(guard, to, formula)
+  } else {
+    @emit(assignment(to, formula))
+  }
+}
+
+fn assignment(to: Register, formula: Formula) -> Step {
+  match formula {
+    :sum(Sum { first, second, third, constant }) => :assign(to, first, second, third, constant)
+    :test(test) =>
+      :compare(Comparison { to, test, if_holds: Term { constant: 1 }, otherwise: zero })
+  }
+}
+
+fn Emitter.assign_if(edit self, guard: Guard, to: Register, formula: Formula) {
+  @guard = Guard { test: last_test_failed.inverted() }
+
+  // An arm often keeps two things, such as a score and its enemy.
+  if guard.skipped == 0
+      and formula.as_term() is some(value)
+      and @last_open_step() is some(:choose(earlier))
+      and earlier.value is ShortSum { scaled: Part { register, factor: 1 }, added, constant }
+      and added == zero {
+    first = Move { to: earlier.to, value: Term { register, constant } }
+    _ = @steps.pop()
+    return @emit(:choose_two(earlier.guard, first, Move { to, value }))
   }
 
-  @emit(:choose(choice))
+  value = formula.as_short_sum() else {
+    @emit(assignment(registers.wide, formula))
+    ShortSum { scaled: Part { register: registers.wide } }
+  }
+
+  @emit(:choose(Choice { guard, to, value }))
+}
+
+// The stack has to be settled.
+pub fn Emitter.jump(edit self, exit: Exit) {
+  if @last_open_step() is some(:assign(to, first, second, _, constant))
+      and first == Part { register: to }
+      and second.register == zero
+      and i16.of(constant) is some(by) {
+    _ = @steps.pop()
+    return @emit(:jump(to, by, exit))
+  }
+
+  @emit(:jump(zero, 0, exit))
+}
+
+fn Emitter.last_open_step(self) -> Step? {
+  if @steps.size > @sealed { @steps[@steps.size - 1] } else { none }
 }
 
 // Until `end_arm`, assignments only take effect if the test holds. No formula may be a test in that
@@ -159,8 +231,14 @@ pub fn Emitter.end_arm(edit self) {
   @guard = none
 }
 
-pub inline fn Emitter.emit(edit self, action: Action) {
-  @steps.push(Step { sighted: replace(edit @sighted, zero), offset: @sighted_at, action })
+pub fn Emitter.emit(edit self, step: Step) {
+  if @measuring is some(index)
+      and @steps[index] is :measure(open)
+      and not step.can_follow(open.enemy) {
+    @measuring = none
+  }
+
+  @steps.push(step)
 }
 
 fn Emitter.settle(edit self, position: Int) {

@@ -6,14 +6,15 @@ import ./interpreter { Place }
 import ./loader { Program }
 import ./outcome { Outcome }
 import ./registers { Registers }
-import ./steps { Exit }
+import ./steps { Ending, Exit }
 import ./translator { Translation, max_translated_size }
 
-// `next` is where its next tick starts. Until the program is translated, only its `place` is set.
+// `next` is where its next tick starts, or `place` if the program isn't translated.
 pub type Turret {
   program: Program,
   translation: Translation = Translation {},
   next: Exit = Exit {},
+  place: Place = Place {},
   values: Registers = registers.new(),
 }
 
@@ -24,37 +25,49 @@ pub fn Turret.tick(edit self, sensors: any Sensors, fuel: Size) -> Outcome {
   claim terminates
   claim if result is :fired(enemy) { sensors.sight(enemy) is not none }
 
-  ending = if @translation.steps.is_empty() and not @translate() {
-    @interpret(sensors, fuel)
-  } else {
-    match steps.run(@translation.steps, edit @next, edit @values, sensors, fuel) {
-      :ended(ending) => ending
-      :low_on_fuel(left) => @interpret(sensors, left)
-    }
+  if not @is_translated() {
+    if @program.bytes.size > max_translated_size { return @interpret(sensors, fuel) }
+    @translate()
   }
 
-  // The slots needn't be cleared, since the program will set each one again before it reads it.
-  if ending is :halted | :faulted(_) { @next = @translation.start }
-  ending
+  ending = steps.run(@translation.steps, edit @next, edit @values, sensors, fuel) catch fault {
+    Ending.ended(:faulted(fault))
+  }
+
+  match ending {
+    :ended(ended) => {
+      if ended is :halted | :faulted(_) { @next = @translation.start_at(0) }
+      ended
+    }
+    :vanished(offset, after) => {
+      @next = @translation.start_at(0)
+      outcome.fault(translator.later_measure(@program.bytes.value, offset, after), :enemy_vanished)
+    }
+    :low_on_fuel(balance) => {
+      entry = @translation.entries[@next.entry]
+      @place = entry.place
+      ended = @interpret(sensors, balance + entry.cost)
+      @next = @translation.start_at(@translation.entry_at(@place.offset))
+      ended
+    }
+  }
 }
 
+fn Turret.is_translated(self) -> Bool { not @translation.steps.is_empty() }
+
 // Translating takes several times as long as verifying, so it waits until a turret first runs.
-// Returns false if the program is too long for it.
-fn Turret.translate(edit self) -> Bool {
-  if @program.bytes.size > max_translated_size { return false }
+fn Turret.translate(edit self) {
   @translation = translator.translate(@program.bytes.value)
-  @next = @translation.start
-  true
+  @next = @translation.start_at(0)
 }
 
 fn Turret.interpret(edit self, sensors: any Sensors, fuel: Size) -> Outcome {
   claim if result is :fired(enemy) { sensors.sight(enemy) is not none }
 
   hint.no_inline()
-  ending = interpreter.run(@program.bytes.value, edit @next.place, edit @values, sensors, fuel)
-  if ending is :fired(_) | :waited and not @translation.steps.is_empty() {
-    @next = @translation.resumption(@next.place)
-  }
+  ended = interpreter.run(@program.bytes.value, edit @place, edit @values, sensors, fuel)
 
-  ending
+  // The slots needn't be cleared, since the program will set each one again before it reads it.
+  if ended is :halted | :faulted(_) { @place = Place {} }
+  ended
 }

@@ -17,7 +17,8 @@ fn untagged(value: Value) -> Int {
 }
 
 fn Turret.stack(self) -> List<Int> {
-  List.filled_by(@next.place.depth, position => @values[registers.on_stack(position)])
+  place = if @is_translated() { @translation.entries[@next.entry].place } else { @place }
+  List.filled_by(place.depth, position => @values[registers.on_stack(position)])
 }
 
 // Enemies come and go between ticks, and the fuel sometimes runs out.

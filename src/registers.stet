@@ -3,20 +3,24 @@
 
 import ./ops { max_depth, slot_count }
 
-// The stack grows down from these six, and the slots go up from them. Most programs only use the
-// first few of each, which then share a few cache lines. `zero` always holds 0.
+// The stack grows down from the working registers, and the slots go up from them. Most programs
+// only use the first few of each, which then share a few cache lines.
 pub const zero: Register = max_depth
-pub const health: Register = zero + 1
-pub const distance: Register = zero + 2
-pub const speed: Register = zero + 3
 
-// Whether the last choice's test held, as 0 or 1.
-pub const held: Register = zero + 4
+// Whether the last guard's test held, as 0 or 1.
+pub const held: Register = zero + 1
 
 // For a value that can't go in its own register yet.
-pub const spare: Register = zero + 5
+pub const spare: Register = zero + 2
 
-const first_slot = max_depth + 6
+// For a sum that's too wide for the step that needs it.
+pub const wide: Register = zero + 3
+
+// These are for what the sensors report.
+pub const first_reading: Register = zero + 4
+pub const reading_count = 8
+
+pub const first_slot = max_depth + 4 + reading_count
 const register_count = first_slot + slot_count
 
 pub type Register = u8 where it < register_count

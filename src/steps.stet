@@ -1,167 +1,98 @@
-// The form in which a turret runs its program. A step works on registers, and does the work of
-// about six instructions.
+// The form in which a turret runs its program. A step works on registers, does the work of about
+// six instructions, and takes 16 bytes.
 //
 // Each tick runs a different player's code, so the processor can seldom guess which kind of step
 // comes next, and a wrong guess costs more than a step does. So there are few kinds, and each does
-// a lot, even if most of that is adding 0 or multiplying by 1.
+// a lot, even if some of that is adding 0 or multiplying by 1.
 
-import hint
-import ../turret { Enemy, Sensors }
-import ./interpreter { Place }
-import ./ops { quotient, remainder }
-import ./outcome { Outcome, fault }
-import ./registers { Register, Registers, zero }
+part runner
 
-// The value of `scaled * factor + added + constant`, which wraps.
-pub data Sum { scaled: Register = zero, added: Register = zero, factor: i16 = 1, constant: i32 = 0 }
+import ./registers { Register, Registers, reading_count, zero }
 
-// The value of `register + constant`, which wraps.
+// The value of `register + constant`. All arithmetic here wraps.
 pub data Term { register: Register = zero, constant: i16 = 0 }
 
-// Compares `left` with `right`. `passes` has a bit for each of less, equal and greater.
-pub data Test { left: Register = zero, passes: u8, right: Term = Term {} }
+// The value of `register * factor`.
+pub data Part { register: Register = zero, factor: i16 = 1 }
 
-pub const if_less: u8 = 0b001
-pub const if_equal: u8 = 0b010
-pub const if_greater: u8 = 0b100
-pub const if_any = if_less | if_equal | if_greater
+// The value of `scaled + added + constant`.
+pub data ShortSum { scaled: Part, added: Register = zero, constant: i16 = 0 }
 
-pub fn Test.inverted(self) -> Test { Test { ..self, passes: @passes ^ if_any } }
+// A set of the three ways in which two values can compare.
+pub type Orders = u8 where it < 8
 
-// The way to a step that can be jumped to, and the place in the bytes that it stands for.
+pub const if_less: Orders = 0b001
+pub const if_equal: Orders = 0b010
+pub const if_greater: Orders = 0b100
+
+pub data Test { left: Register, passes: Orders, right: Term = Term {} }
+
+pub fn Test.inverted(self) -> Test { Test { ..self, passes: @passes ^ 0b111 } }
+
+pub type Measure = health | distance | speed
+
+type Count = u8 where it <= reading_count
+
+// Measures one enemy `count` times, and puts each answer in a register. `measures` has two bits for
+// each, from the lowest up. `offset` is the first one's instruction, and the rest are the next that
+// measure anything.
+pub data Measuring {
+  enemy: Register,
+  count: Count = 0,
+  offset: u16,
+  measures: u16 = 0,
+  to: [Register; reading_count] = [zero; reading_count],
+}
+
+// The way to a step. `entry` says what that step stands for in the program's bytes.
 //
 // Fuel is paid in advance, for a *run* of instructions, which goes as far as the next jump, fire,
-// wait or halt that's sure to be taken. `cost` is the rest of the run from the step. `charge` is
-// that, less what was paid for the rest of the run that this leaves.
-pub data Exit { step: u16 = 0, cost: i16 = 0, charge: i16 = 0, place: Place = Place {} }
+// wait or halt that's sure to be taken. `charge` is the cost of the rest of the target's run, less
+// what was paid for the rest of the run that this leaves.
+pub data Exit { step: u16 = 0, charge: i16 = 0, entry: u16 = 0 }
 
-// Sets `to` to `value` if the test holds. If not, it sets it to `otherwise`, and gives back the
-// fuel for `skipped` instructions. It takes no branch either way.
-pub data Choice {
-  to: Register,
-  otherwise: Register = zero,
-  skipped: u8 = 0,
-  test: Test,
-  value: Sum,
-}
+// Sets `to` to `if_holds` or `otherwise`.
+pub data Comparison { to: Register, test: Test, if_holds: Term, otherwise: Register }
 
-pub type Action =
+// If the test fails, a step that has this changes nothing, and gives back the fuel for `skipped`
+// instructions. It takes no branch either way, and leaves the test's answer in `held`.
+pub data Guard { test: Test, skipped: u8 = 0 }
+
+pub data Choice { guard: Guard, to: Register, value: ShortSum }
+
+pub data Move { to: Register, value: Term }
+
+// `offset` is the instruction's, in case it faults.
+pub data Operation { to: Register, offset: u16, value: ShortSum, by: Term }
+
+// A jump first adds `by` to `counter`, as the end of most loops does.
+pub type Step =
+  | assign(to: Register, first: Part, second: Part, third: Part, constant: i32)
+  | compare(Comparison)
   | choose(Choice)
-  | multiply(to: Register, by: Term, value: Sum)
-  | divide(to: Register, offset: u16, by: Term, value: Sum)
-  | remainder(to: Register, offset: u16, by: Term, value: Sum)
+  | choose_two(Guard, Move, Move)
+  | multiply(Operation)
+  | divide(Operation)
+  | remainder(Operation)
+  | measure(Measuring)
   | is_present(to: Register, enemy: Register)
   | is_loaded(to: Register)
-  | branch(test: Test, exit: Exit)
+  | branch(Test, Exit)
   | scan(to: Register, position: Term, exit: Exit)
-  | jump(exit: Exit)
+  | jump(counter: Register, by: i16, exit: Exit)
   | fire(enemy: Register, offset: u16, exit: Exit)
-  | wait(exit: Exit)
+  | wait(Exit)
   | halt
 
-// Unless `sighted` is `zero`, the step first puts that enemy's health, distance and speed in their
-// registers. `offset` is the instruction that asks for them.
-pub data Step { sighted: Register = zero, offset: u16 = 0, action: Action }
-
-// A run that the fuel may not cover is left to the interpreter, which counts each instruction.
-pub type Ending = ended(Outcome) | low_on_fuel(left: Size)
-
-// Runs from `next` until the tick ends or the fuel is low, and sets `next` to where to carry on.
-pub fn run(
-  steps: [Step],
-  edit next: Exit,
-  edit values: Registers,
-  sensors: any Sensors,
-  fuel: Size,
-) -> Ending {
-  hint.no_inline()
-  var left = fuel - next.cost, index = Int(next.step)
-  if left < 0 { return :low_on_fuel(fuel) }
-
-  loop {
-    step = steps[index]
-    index += 1
-    if step.sighted != zero {
-      seen = sensors.sight(Enemy { id: values[step.sighted] })
-        else return :ended(fault(step.offset, :enemy_vanished))
-      values[registers.health] = seen.health
-      values[registers.distance] = seen.distance
-      values[registers.speed] = seen.speed
-    }
-
-    exit = match step.action {
-      :choose(choice) => {
-        holds = choice.test.holds(values)
-        (value, otherwise) = (choice.value.of(values), values[choice.otherwise])
-        values[choice.to] = if holds { value } else { otherwise }
-        values[registers.held] = Int(holds)
-        left +%= Int(choice.skipped) & (Int(holds) - 1)
-        continue
-      }
-      :multiply(to, by, value) => {
-        values[to] = value.of(values) *% by.of(values)
-        continue
-      }
-      :divide(to, offset, by, value) => {
-        divisor = by.of(values)
-        if divisor == 0 { return :ended(fault(offset, :divided_by_zero)) }
-        values[to] = quotient(value.of(values), divisor)
-        continue
-      }
-      :remainder(to, offset, by, value) => {
-        divisor = by.of(values)
-        if divisor == 0 { return :ended(fault(offset, :divided_by_zero)) }
-        values[to] = remainder(value.of(values), divisor)
-        continue
-      }
-      :is_present(to, enemy) => {
-        values[to] = Int(sensors.sight(Enemy { id: values[enemy] }) is not none)
-        continue
-      }
-      :is_loaded(to) => {
-        values[to] = Int(sensors.is_loaded())
-        continue
-      }
-      :branch(test, exit) => if test.holds(values) { exit } else { continue }
-      :scan(to, position, exit) => {
-        if Size.of(position.of(values)) is some(at) and sensors.enemy_at(at) is some(enemy) {
-          values[to] = enemy.id
-          continue
-        }
-
-        exit
-      }
-      :jump(exit) => exit
-      :fire(at, offset, exit) => {
-        enemy = Enemy { id: values[at] }
-        if sensors.sight(enemy) is none { return :ended(fault(offset, :enemy_vanished)) }
-        next = exit
-        return :ended(:fired(enemy))
-      }
-      :wait(exit) => {
-        next = exit
-        return :ended(:waited)
-      }
-      :halt => return :ended(:halted)
-    }
-
-    left -= exit.charge
-    if left < 0 {
-      next = exit
-      return :low_on_fuel(left + exit.cost)
-    }
-
-    index = exit.step
+// Whether it makes no difference if this comes after a measurement of an enemy instead of before.
+pub fn Step.can_follow(self, enemy: Register) -> Bool {
+  match self {
+    :assign(to, ..) | :compare(Comparison { to, .. }) => to != enemy
+    :choose(Choice { to, .. }) | :multiply(Operation { to, .. }) => to != enemy
+    :choose_two(_, first, second) => first.to != enemy and second.to != enemy
+    :divide(Operation { to, by, .. }) | :remainder(Operation { to, by, .. }) =>
+      to != enemy and by.register == zero and by.constant != 0
+    :measure(_) | :is_present(..) | :is_loaded(_) | :branch(..) | :scan(..) => false
+    :jump(..) | :fire(..) | :wait(_) | :halt => false
   }
-}
-
-inline fn Sum.of(self, values: Registers) -> Int {
-  values[@scaled] *% Int(@factor) +% values[@added] +% Int(@constant)
-}
-
-inline fn Term.of(self, values: Registers) -> Int { values[@register] +% Int(@constant) }
-
-inline fn Test.holds(self, values: Registers) -> Bool {
-  (left, right) = (values[@left], @right.of(values))
-  (@passes >> (Int(left >= right) + Int(left > right))) & 1 != 0
 }

@@ -6,7 +6,7 @@ import ./formulas { Formula, added, compared, constant, held_in, multiplied }
 import ./interpreter { Place }
 import ./ops { Op }
 import ./registers { Register, in_slot, on_stack, spare, zero }
-import ./steps { Action, Choice, Exit, Step, Sum, Test, if_equal, if_less }
+import ./steps { Comparison, Exit, Measure, Operation, Step, Term, Test, if_equal, if_less }
 import ./survey { Mark, survey }
 
 // A longer program is only interpreted. That keeps a turret's memory, and the time that it takes to
@@ -14,14 +14,26 @@ import ./survey { Mark, survey }
 // bits, as an instruction is translated at most twice, and never needs more than three steps.
 pub const max_translated_size = 8_192
 
-// `start` leads to the program's first instruction.
-pub data Translation { steps: List<Step> = [], start: Exit = Exit {} }
+// An instruction that can be jumped to. `cost` is the fuel for the rest of its run.
+pub data Entry { place: Place, step: u16, cost: i16 }
 
-// An instruction that can be jumped to. `passed` counts the instructions before it.
-data Entry { offset: u16, step: u16, passed: i16 }
+// The entries are in order, so the program's start is the first.
+pub data Translation { steps: List<Step> = [], entries: List<Entry> = [] }
+
+// The way to start a tick at an entry.
+pub fn Translation.start_at(self, entry: Int) -> Exit {
+  Exit { step: @entries[entry].step, charge: @entries[entry].cost, entry: u16(entry) }
+}
+
+pub fn Translation.entry_at(self, offset: Int) -> Int {
+  @entries.partition_point(entry => entry.place.offset < offset)
+}
 
 // `next` is the offset of the next instruction, and `passed` counts those before it. `run_ends` has
-// that count at the end of each step's run. Until `link`, an exit's `charge` has it at the exit.
+// that count at the end of each step's run.
+//
+// Until `link`, an entry's `cost` and an exit's `charge` have the count where they are, and an
+// exit's `entry` has its target's offset.
 type Translator {
   bytes: [u8],
   marks: List<Mark>,
@@ -53,9 +65,9 @@ fn Translator.translate_run(edit self) {
   @out.restart(@marks[@next].depth)
   loop {
     if @marks[@next].arrivals > 0 {
-      @out.settle_all()
-      @out.finish_sighting()
-      @entries.push(Entry { offset: u16(@next), step: u16(@out.steps.size), passed: @passed })
+      @out.seal()
+      place = Place { offset: u16(@next), depth: u8(@out.depth) }
+      @entries.push(Entry { place, step: u16(@out.steps.size), cost: @passed })
     }
 
     if Op.all[@bytes[@next]] is :jump_if | :jump_unless {
@@ -79,16 +91,22 @@ fn Translator.translate_conditional(edit self) -> Bool {
     return true
   }
 
+  depth = @out.depth
   @translate_arm(found.first, jumps.inverted())
   if found.second is some(second) {
-    @out.restart(exit.place.depth)
+    @out.restart(depth)
     @translate_arm(second, last_test_failed)
   }
 
   // Code that's also reached from elsewhere needs its own steps, which this path jumps over.
-  shared = found.shared_from else return true
+  shared = found.shared_from else {
+    // This jump no longer arrives anywhere, so the steps on both sides of its end may be merged.
+    if @marks[@next].arrivals == 1 { @marks[@next].arrivals = 0 }
+    return true
+  }
+
   over = @leave_for(replace(edit @next, shared))
-  @out.emit(:jump(over))
+  @out.jump(over)
   false
 }
 
@@ -127,13 +145,9 @@ fn Translator.translate_instruction(edit self) -> Op {
     }
     :multiply => @multiply()
     :divide | :remainder => {
-      (value, by) = @out.pop_two((a, b) => (try a.as_sum(), try b.as_term()))
-      to = @destination()
-      at = u16(offset)
-      @produce(
-        to,
-        if op is :divide { :divide(to, at, by, value) } else { :remainder(to, at, by, value) },
-      )
+      (value, by) = @out.pop_two((a, b) => (try a.as_short_sum(), try b.as_term()))
+      operation = Operation { to: @destination(), offset: u16(offset), value, by }
+      @produce(operation.to, if op is :divide { :divide(operation) } else { :remainder(operation) })
     }
     :less | :equal | :same_enemy => {
       test = @out.pop_two((a, b) => compared(a, b, if op is :less { if_less } else { if_equal }))
@@ -145,19 +159,18 @@ fn Translator.translate_instruction(edit self) -> Op {
     }
     :both | :either => {
       (first, test) = @out.pop_two((a, b) => (try a.as_register(), try b.as_test()))
+      (if_holds, otherwise) = if op is :both {
+        (Term { register: first }, zero)
+      } else {
+        (Term { constant: 1 }, first)
+      }
+
       to = @destination()
-      @produce(
-        to,
-        if op is :both {
-          :choose(Choice { to, test, value: Sum { scaled: first } })
-        } else {
-          :choose(Choice { to, otherwise: first, test, value: Sum { constant: 1 } })
-        },
-      )
+      @produce(to, :compare(Comparison { to, test, if_holds, otherwise }))
     }
     :jump => {
       exit = @leave_for(@target(offset))
-      @out.emit(:jump(exit))
+      @out.jump(exit)
     }
     :jump_if | :jump_unless => panic("translate_conditional takes these, and no arm has one")
     :scan => {
@@ -171,9 +184,9 @@ fn Translator.translate_instruction(edit self) -> Op {
       to = @destination()
       @produce(to, :is_present(to, enemy))
     }
-    :health => @sense(offset, registers.health)
-    :distance => @sense(offset, registers.distance)
-    :speed => @sense(offset, registers.speed)
+    :health => @measure(offset, :health)
+    :distance => @measure(offset, :distance)
+    :speed => @measure(offset, :speed)
     :is_loaded => {
       to = @destination()
       @produce(to, :is_loaded(to))
@@ -212,6 +225,7 @@ fn Translator.target(self, jump: Int) -> Int { @bytes.load_le16(jump + 1) }
 
 fn Translator.store(edit self, slot: Register) {
   formula = @out.pop(formula => formula)
+  if formula == held_in(slot) { return }
   @out.save_readers(slot)
   @out.assign(slot, formula)
 }
@@ -220,17 +234,33 @@ fn Translator.multiply(edit self) {
   if @out.try_pop_two(multiplied) is some(product) { return @out.push(product) }
 
   (value, by) = @out.pop_two((a, b) => {
-    if b.as_term() is some(by) { (try a.as_sum(), by) } else { (try b.as_sum(), try a.as_term()) }
+    if b.as_term() is some(by) {
+      (try a.as_short_sum(), by)
+    } else {
+      (try b.as_short_sum(), try a.as_term())
+    }
   })
 
   to = @destination()
-  @produce(to, :multiply(to, by, value))
+  @produce(to, :multiply(Operation { to, offset: 0, value, by }))
 }
 
-fn Translator.sense(edit self, offset: Int, reading: Register) {
+fn Translator.measure(edit self, offset: Int, measure: Measure) {
   enemy = @out.pop(Formula.as_register)
-  @out.sight(enemy, offset)
-  @out.push(held_in(reading))
+  slot = @take_store()
+  @out.measure(enemy, measure, offset, slot)
+  if slot is some(stored) { @store(stored) }
+}
+
+// Returns the offset of a later measurement in a step, from that of its first.
+pub fn later_measure(bytes: [u8], first: Int, later: Int) -> Size {
+  var offset = first, left = later
+  while left > 0 {
+    offset += 1 + Op.all[bytes[offset]].operand.size
+    if Op.all[bytes[offset]] is :health | :distance | :speed { left -= 1 }
+  }
+
+  offset
 }
 
 // Frees a register for an instruction's result. That's a slot if the result is stored at once.
@@ -240,44 +270,36 @@ fn Translator.destination(edit self) -> Register {
   to
 }
 
-inline fn Translator.produce(edit self, to: Register, action: Action) {
-  @out.emit(action)
+inline fn Translator.produce(edit self, to: Register, step: Step) {
+  @out.emit(step)
   if to < zero or to == spare { @out.push(held_in(to)) }
 }
 
 // Settles the stack, and returns an exit that `link` will complete.
 fn Translator.leave_for(edit self, target: Int) -> Exit {
   @out.settle_all()
-  Exit { charge: @passed, place: Place { offset: u16(target), depth: u8(@out.depth) } }
+  Exit { charge: @passed, entry: u16(target) }
 }
 
-// Completes each exit, now that every step has its index and every run has its length.
+// Completes the entries and exits, now that every step has its index and every run has its length.
 fn Translator.link(self) -> Translation {
-  var linked = copy @out.steps
-  for index, edit step in linked {
-    if edit step.action is :branch(_, exit)
+  var linked = Translation {
+    steps: copy @out.steps,
+    entries: @entries.map(entry => Entry { ..entry, cost: @run_ends[entry.step] - entry.cost }),
+  }
+
+  for index in 0..linked.steps.size {
+    var step = linked.steps[index]
+    if edit step is :branch(_, exit)
         | :scan(_, _, exit)
-        | :jump(exit)
+        | :jump(_, _, exit)
         | :fire(_, _, exit)
         | :wait(exit) {
-      exit = @exit_to(exit.place, refund: @run_ends[index] - exit.charge)
+      start = linked.start_at(linked.entry_at(exit.entry))
+      exit = Exit { ..start, charge: start.charge - (@run_ends[index] - exit.charge) }
+      linked.steps[index] = step
     }
   }
 
-  Translation { steps: linked, start: @exit_to(Place {}, refund: 0) }
-}
-
-fn Translator.exit_to(self, place: Place, refund: i16) -> Exit {
-  entry = @entries[@entries.partition_point(entry => entry.offset < place.offset)]
-  cost = @run_ends[entry.step] - entry.passed
-  Exit { step: entry.step, cost, charge: cost - refund, place }
-}
-
-// Returns the exit of the fire or wait that leads to a place.
-pub fn Translation.resumption(self, place: Place) -> Exit {
-  for step in @steps {
-    if step.action is :fire(_, _, exit) | :wait(exit) and exit.place == place { return exit }
-  }
-
-  panic("each fire and wait that can be reached has a step")
+  linked
 }
