@@ -67,7 +67,8 @@ pub inline fn Emitter.pop_two<T: Plain>(edit self, form: fn(Formula, Formula) ->
     if @try_pop_two(form) is some(found) { return found }
 
     lower = @stack[@depth - 2]
-    is_lower_simple = lower.as_register() is not none or lower.as_constant() is not none
+    is_lower_simple =
+      lower.as_term() is some(term) and (term.register == zero or term.constant == 0)
     if attempt > 0 or not is_lower_simple { @settle(@depth - 2) }
     if attempt > 0 or is_lower_simple { @settle(@depth - 1) }
   }

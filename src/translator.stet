@@ -145,7 +145,9 @@ fn Translator.translate_instruction(edit self) -> Op {
     }
     :multiply => @multiply()
     :divide | :remainder => {
-      (value, by) = @out.pop_two((a, b) => (try a.as_short_sum(), try b.as_term()))
+      // An arm relies on a constant divisor staying one, so the two are popped separately.
+      by = @out.pop(Formula.as_term)
+      value = @out.pop(Formula.as_short_sum)
       operation = Operation { to: @destination(), offset: u16(offset), value, by }
       @produce(operation.to, if op is :divide { :divide(operation) } else { :remainder(operation) })
     }

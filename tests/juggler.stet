@@ -116,6 +116,10 @@ fn Juggler.instruction(edit self) {
       @program.op(:swap)
       @stack.swap(depth - 1, depth - 2)
     }
+    13 if depth < 32 and @stack.last() == :number => {
+      @program.push(numbers[1 + @rng.below(numbers.size - 1)])
+      @program.op(if @rng.chance(0.5) { :divide } else { :remainder })
+    }
     12 if depth >= 1 => {
       @program.op(:drop)
       _ = @stack.pop()

@@ -148,3 +148,17 @@ test "an endless loop runs out of fuel on every tick, and leaves nothing on the 
     expect running.tick(Field {}, fuel) == :faulted(Fault { offset: 5, cause: :out_of_fuel })
   }
 }
+
+test "a division that's jumped over doesn't fault, however large its numbers are" {
+  var program = Builder()
+  program.op(:push_false)
+  program.jump_unless("end")
+  program.push(553_648_129)
+  program.push(3)
+  program.op(each(:divide, :remainder))
+  program.store(0)
+  program.label("end")
+  program.op(:halt)
+  var running = Turret(program.verify())
+  expect running.tick(Field {}, fuel) == :halted
+}
