@@ -1,16 +1,19 @@
 // Turns a stranger's bytes into a program that a turret can run.
 
 import ./refusal { Refusal }
+import ./sweeper
 import ./verifier
 
 // A program that has been accepted. Only `load` can make one, and its copies share their bytes.
 pub type Program { internal readonly bytes: Frozen<List<u8>> }
 
+// Whatever the sweeper doesn't accept goes to the plain verifier, so each refusal comes from there.
 pub fn load(bytes: [u8]) -> Program fails Refusal {
-  claim never panics
+  tested claim never panics
   claim terminates
+  tested claim succeeds == verifier.accepts(bytes)
   claim if succeeds { result.bytes.value == bytes }
 
-  _ = verifier.verify(bytes)
+  if not sweeper.accepts(bytes) { _ = verifier.verify(bytes) }
   Program { bytes: Frozen.of(copy bytes) }
 }

@@ -51,6 +51,11 @@ pub fn verify(bytes: [u8]) -> Verified fails Refusal {
   Verified { instructions: Frozen.of(take code.instructions), typing: joins.typing }
 }
 
+pub fn accepts(bytes: [u8]) -> Bool {
+  _ = verify(bytes) catch _ { return false }
+  true
+}
+
 // Follows the code from a join, as far as the next one or the end of the path.
 fn follow(instructions: [Instruction], start: u16, known: Types, edit joins: Joins) fails Refusal {
   proved require joins.fits(instructions) and joins.is_checked(instructions, start)
