@@ -18,16 +18,37 @@ LabelError is Shown {
   }
 }
 
-// A label's name, and the offset that it stands for or that's waiting to have it filled in.
-type Mention { name: Text, offset: Size }
+// Where a label's name is in `names`, and the offset that it stands for or that's waiting to have
+// it filled in.
+type Mention { start: Size, end: Size, offset: Size }
 
 // No call fails until `bytes` or `verify`, so a mistake in a player's program is handled in one
-// place.
-pub type Builder { code: List<u8>, labels: List<Mention>, jumps: List<Mention> }
-  claim every label in @labels { label.offset <= @code.size }
-  claim every jump in @jumps { jump.offset + 2 <= @code.size }
+// place. The names are kept end to end, which saves allocating each.
+pub type Builder { code: List<u8>, names: List<u8>, labels: List<Mention>, jumps: List<Mention> }
+  claim every label in @labels {
+    label.offset <= @code.size and label.start <= label.end <= @names.size
+  }
+  claim every jump in @jumps {
+    jump.offset + 2 <= @code.size and jump.start <= jump.end <= @names.size
+  }
 
-pub fn Builder.new() -> Builder { Builder { code: [], labels: [], jumps: [] } }
+// It starts with room for a program of a few hundred instructions.
+pub fn Builder.new() -> Builder {
+  Builder {
+    code: with_room(1_024),
+    names: with_room(1_024),
+    labels: with_room(40),
+    jumps: with_room(64),
+  }
+}
+
+fn with_room<T: Owned>(items: Size) -> List<T> {
+  claim result.is_empty()
+
+  var list = List<T>()
+  list.reserve(items)
+  list
+}
 
 // The offset that the next instruction will have. Keep it to trace a refusal or a fault back to
 // what the player wrote.
@@ -45,7 +66,7 @@ pub fn Builder.load(edit self, slot: u8) { @put_slot_op(:load, slot) }
 pub fn Builder.store(edit self, slot: u8) { @put_slot_op(:store, slot) }
 
 // Names the next instruction. Jumps to it can come before or after.
-pub fn Builder.label(edit self, name: Str) { @labels.push(Mention { name, offset: @offset() }) }
+pub fn Builder.label(edit self, name: Str) { @labels.push(@mention(name)) }
 
 pub fn Builder.jump(edit self, label: Str) { @put_jump(:jump, label) }
 
@@ -62,15 +83,16 @@ pub fn Builder.bytes(self) -> List<u8> fails LabelError | Refusal {
 
   if @code.size > max_code_size { fail Refusal { offset: max_code_size, reason: :too_long } }
 
-  var offsets = Map<Text, Size>()
-  for label in @labels {
-    if offsets.has(label.name) { fail LabelError.repeated(label.name) }
-    offsets[label.name] = label.offset
+  var offsets = Map<[u8], Size>()
+  offsets.reserve(@labels.size)
+  for done, label in @labels {
+    offsets[@name_of(label)] = label.offset
+    if offsets.size == done { fail LabelError.repeated(@name_of(label).utf8_lossy()) }
   }
 
   var bytes = copy @code
   for jump in @jumps {
-    target = offsets.get(jump.name) else fail LabelError.missing(jump.name)
+    target = offsets.get(@name_of(jump)) else fail LabelError.missing(@name_of(jump).utf8_lossy())
     bytes.store_le16(jump.offset, u16(target))
   }
 
@@ -89,6 +111,14 @@ fn Builder.put_slot_op(edit self, op: Op, slot: u8) {
 
 fn Builder.put_jump(edit self, op: Op, label: Str) {
   @put_opcode(op)
-  @jumps.push(Mention { name: label, offset: @offset() })
+  @jumps.push(@mention(label))
   @code.put_le16(0)
 }
+
+inline fn Builder.mention(edit self, name: Str) -> Mention {
+  start = @names.size
+  @names.extend(name)
+  Mention { start, end: @names.size, offset: @offset() }
+}
+
+inline fn Builder.name_of(self, mention: Mention) -> [u8] { @names[mention.start..mention.end] }
