@@ -24,6 +24,8 @@ pub fn run(
   var balance = fuel - next.charge, index = Int(next.step)
   if balance < 0 { return :low_on_fuel(balance) }
 
+  var ahead = steps.size
+  start_prefetching(steps, index, values)
   loop {
     step = steps[index]
     index += 1
@@ -114,7 +116,26 @@ pub fn run(
     }
 
     index = exit.step
+    prefetch_more(steps, edit ahead)
   }
+}
+
+const steps_per_line = 4
+const values_per_line = 8
+
+// A game ticks far more turrets than fit in the cache, and so would wait for memory in each tick.
+// It usually ticks them in the order that it made them, so the next turret tends to lie just past
+// the end of this one's registers, and its steps just past this one's steps. If not, no harm is
+// done.
+inline fn start_prefetching(steps: [Step], first: Int, values: Registers) {
+  for line in 0..6 { steps.prefetch(first + line * steps_per_line) }
+  for line in 4..12 { values.prefetch(values.size + line * values_per_line) }
+}
+
+// Asking for all the next turret's steps at once would stall, so each jump asks for a few.
+inline fn prefetch_more(steps: [Step], edit ahead: Int) {
+  for line in 0..3 { steps.prefetch(ahead +% line * steps_per_line) }
+  ahead = min(ahead +% 3 * steps_per_line, 2 * steps.size)
 }
 
 inline fn Term.of(self, values: Registers) -> Int { values[@register] +% Int(@constant) }
