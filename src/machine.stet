@@ -47,7 +47,7 @@ pub fn Turret.tick(edit self, sensors: any Sensors, fuel: Size) -> Outcome {
       entry = @translation.entries[@next.entry]
       @place = entry.place
       ended = @interpret(sensors, balance + entry.cost)
-      @next = @translation.start_at(@translation.entry_at(@place.offset))
+      @next = @translation.start_at(translator.entry_at(@translation.entries, @place.offset))
       ended
     }
   }

@@ -25,8 +25,8 @@ pub fn Translation.start_at(self, entry: Int) -> Exit {
   Exit { step: @entries[entry].step, charge: @entries[entry].cost, entry: u16(entry) }
 }
 
-pub fn Translation.entry_at(self, offset: Int) -> Int {
-  @entries.partition_point(entry => entry.place.offset < offset)
+pub fn entry_at(entries: [Entry], offset: Int) -> Int {
+  entries.partition_point(entry => entry.place.offset < offset)
 }
 
 // `next` is the offset of the next instruction, and `passed` counts those before it. `run_ends` has
@@ -285,9 +285,10 @@ fn Translator.leave_for(edit self, target: Int) -> Exit {
 
 // Completes the entries and exits, now that every step has its index and every run has its length.
 fn Translator.link(self) -> Translation {
+  entries = @entries.map(entry => Entry { ..entry, cost: @run_ends[entry.step] - entry.cost })
   var linked = Translation {
     steps: copy @out.steps,
-    entries: @entries.map(entry => Entry { ..entry, cost: @run_ends[entry.step] - entry.cost }),
+    entries: entries.map(entry => past_jump(entry, @out.steps[entry.step], entries)),
   }
 
   for index in 0..linked.steps.size {
@@ -297,11 +298,18 @@ fn Translator.link(self) -> Translation {
         | :jump(_, _, exit)
         | :fire(_, _, exit)
         | :wait(exit) {
-      start = linked.start_at(linked.entry_at(exit.entry))
+      start = linked.start_at(entry_at(entries, exit.entry))
       exit = Exit { ..start, charge: start.charge - (@run_ends[index] - exit.charge) }
       linked.steps[index] = step
     }
   }
 
   linked
+}
+
+// If an entry's first step only jumps, as one after a fire often does, it can lead to the target.
+fn past_jump(entry: Entry, first: Step, entries: [Entry]) -> Entry {
+  :jump(_, 0, exit) = first else return entry
+  target = entries[entry_at(entries, exit.entry)]
+  Entry { ..entry, step: target.step, cost: entry.cost + target.cost }
 }
