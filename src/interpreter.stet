@@ -20,16 +20,16 @@ pub fn run(
 ) -> Outcome {
   claim if result is :fired(enemy) { sensors.sight(enemy) is not none }
 
-  var next = Int(place.offset), stack = Stack { depth: place.depth }
+  var next: Size = place.offset, stack = Stack(values, place.depth)
   for _ in 0..fuel {
     offset = next
     op = Op.all[bytes[offset]]
     next += 1
     match op {
       :drop => _ = stack.pop(values)
-      :duplicate => stack.push(edit values, stack.peek(values, 0))
-      :swap => values.swap(on_stack(stack.depth - 1), on_stack(stack.depth - 2))
-      :over => stack.push(edit values, stack.peek(values, 1))
+      :duplicate => stack.push(edit values, stack.top)
+      :swap => stack.set(edit values, replace(edit values[stack.at + 1], stack.top))
+      :over => stack.push(edit values, values[stack.at + 1])
       :load => {
         stack.push(edit values, values[in_slot(bytes[next])])
         next += 1
@@ -47,34 +47,34 @@ pub fn run(
       :add => stack.combine(edit values, (a, b) => a +% b)
       :subtract => stack.combine(edit values, (a, b) => a -% b)
       :multiply => stack.combine(edit values, (a, b) => a *% b)
-      :divide | :remainder => {
-        (b, a) = (stack.pop(values), stack.pop(values))
-        if b == 0 { return fault(offset, :divided_by_zero) }
-        stack.push(edit values, if op is :divide { quotient(a, b) } else { remainder(a, b) })
+      :divide => {
+        if stack.top == 0 { return fault(offset, :divided_by_zero) }
+        stack.combine(edit values, quotient)
+      }
+      :remainder => {
+        if stack.top == 0 { return fault(offset, :divided_by_zero) }
+        stack.combine(edit values, remainder)
       }
       :less => stack.combine(edit values, (a, b) => Int(a < b))
       :equal | :same_enemy => stack.combine(edit values, (a, b) => Int(a == b))
-      :invert => values[on_stack(stack.depth - 1)] ^= 1
+      :invert => stack.set(edit values, stack.top ^ 1)
       :both => stack.combine(edit values, (a, b) => a & b)
       :either => stack.combine(edit values, (a, b) => a | b)
       :jump => next = bytes.load_le16(next)
-      :jump_if => next = if stack.pop(values) != 0 { bytes.load_le16(next) } else { next + 2 }
-      :jump_unless => next = if stack.pop(values) == 0 { bytes.load_le16(next) } else { next + 2 }
-      :scan => if Size.of(stack.pop(values)) is some(position)
+      :jump_if => if stack.pop(values) != 0 { next = bytes.load_le16(next) } else { next += 2 }
+      :jump_unless => if stack.pop(values) == 0 { next = bytes.load_le16(next) } else { next += 2 }
+      :scan => if Size.of(stack.top) is some(position)
           and sensors.enemy_at(position) is some(enemy) {
-        stack.push(edit values, enemy.id)
+        stack.set(edit values, enemy.id)
         next += 2
       } else {
+        _ = stack.pop(values)
         next = bytes.load_le16(next)
       }
-      :is_present => {
-        enemy = Enemy { id: stack.pop(values) }
-        stack.push(edit values, Int(sensors.sight(enemy) is not none))
-      }
+      :is_present => stack.set(edit values, Int(sensors.sight(Enemy { id: stack.top }) is not none))
       :health | :distance | :speed => {
-        enemy = Enemy { id: stack.pop(values) }
-        seen = sensors.sight(enemy) else return fault(offset, :enemy_vanished)
-        stack.push(edit values, match op {
+        seen = sensors.sight(Enemy { id: stack.top }) else return fault(offset, :enemy_vanished)
+        stack.set(edit values, match op {
           :health => seen.health
           :distance => seen.distance
           else => seen.speed
@@ -84,11 +84,11 @@ pub fn run(
       :fire => {
         enemy = Enemy { id: stack.pop(values) }
         if sensors.sight(enemy) is none { return fault(offset, :enemy_vanished) }
-        place = Place { offset: u16(next), depth: u8(stack.depth) }
+        place = Place { offset: u16(next), depth: stack.depth() }
         return :fired(enemy)
       }
       :wait => {
-        place = Place { offset: u16(next), depth: u8(stack.depth) }
+        place = Place { offset: u16(next), depth: stack.depth() }
         return :waited
       }
       :halt => return :halted
@@ -98,24 +98,33 @@ pub fn run(
   fault(next, :out_of_fuel)
 }
 
-type Stack { depth: Int }
+// `top` is a copy of the value on top, which is in the register `at`. For an empty stack, that's
+// the register just past the bottom.
+type Stack { at: Int, top: Int }
+
+inline fn Stack.new(values: Registers, depth: Int) -> Stack {
+  at = on_stack(depth - 1)
+  Stack { at, top: values[at] }
+}
+
+inline fn Stack.depth(self) -> u8 { u8(on_stack(-1) - @at) }
+
+inline fn Stack.set(edit self, edit values: Registers, value: Int) {
+  (values[@at], @top) = (value, value)
+}
 
 inline fn Stack.push(edit self, edit values: Registers, value: Int) {
-  values[on_stack(@depth)] = value
-  @depth += 1
+  @at -= 1
+  @set(edit values, value)
 }
 
 inline fn Stack.pop(edit self, values: Registers) -> Int {
-  @depth -= 1
-  values[on_stack(@depth)]
-}
-
-inline fn Stack.peek(self, values: Registers, below_top: Int) -> Int {
-  values[on_stack(@depth - 1 - below_top)]
+  @at += 1
+  replace(edit @top, values[@at])
 }
 
 // Replaces the top two values with one. The one that was on top is the second argument.
 inline fn Stack.combine(edit self, edit values: Registers, operation: fn(Int, Int) -> Int) {
-  (b, a) = (@pop(values), @pop(values))
-  @push(edit values, operation(a, b))
+  @at += 1
+  @set(edit values, operation(values[@at], @top))
 }

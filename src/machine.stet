@@ -13,6 +13,7 @@ import ./translator { Translation, max_translated_size }
 pub type Turret {
   program: Program,
   translation: Translation = Translation {},
+  start: Exit = Exit {},
   next: Exit = Exit {},
   place: Place = Place {},
   values: Registers = registers.new(),
@@ -36,11 +37,11 @@ pub fn Turret.tick(edit self, sensors: any Sensors, fuel: Size) -> Outcome {
 
   match ending {
     :ended(ended) => {
-      if ended is :halted | :faulted(_) { @next = @translation.start_at(0) }
+      if ended is :halted | :faulted(_) { @next = @start }
       ended
     }
     :vanished(offset, after) => {
-      @next = @translation.start_at(0)
+      @next = @start
       outcome.fault(translator.later_measure(@program.bytes.value, offset, after), :enemy_vanished)
     }
     :low_on_fuel(balance) => {
@@ -58,7 +59,8 @@ fn Turret.is_translated(self) -> Bool { not @translation.steps.is_empty() }
 // Translating takes several times as long as verifying, so it waits until a turret first runs.
 fn Turret.translate(edit self) {
   @translation = translator.translate(@program.bytes.value)
-  @next = @translation.start_at(0)
+  @start = @translation.start_at(0)
+  @next = @start
 }
 
 fn Turret.interpret(edit self, sensors: any Sensors, fuel: Size) -> Outcome {
