@@ -51,8 +51,9 @@ pub inline fn list(bytes: [u8]) -> Listing? {
   // The two bytes after each opcode.
   var lows = List.filled(room, u8(0)), highs = List.filled(room, u8(0))
   var codes = List.filled(room, u8(0)), count: Size = 0, next = 0, faults = [u8(0); width]
-  while next < bytes.size {
-    base = blocks.size * width
+  for base in 0..bytes.size by width {
+    if next >= bytes.size { break }
+
     here = lanes.load(padded, base)
     (block, end) = find_starts(here, next - base, u8(min(bytes.size - base, width)))
     opcodes = shuffled(here, block.starts)

@@ -23,7 +23,6 @@ pub fn Turret.new(take program: Program) -> Turret { Turret { program } }
 
 // Runs the program until it fires, waits, halts or faults. Each instruction takes one unit of fuel.
 pub fn Turret.tick(edit self, sensors: any Sensors, fuel: Size) -> Outcome {
-  claim terminates
   claim if result is :fired(enemy) { sensors.sight(enemy) is not none }
 
   if not @is_translated() {

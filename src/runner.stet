@@ -20,6 +20,8 @@ pub fn run(
   sensors: any Sensors,
   fuel: Size,
 ) -> Ending fails Fault {
+  claim if succeeds and result is :ended(:fired(enemy)) { sensors.sight(enemy) is not none }
+
   hint.no_inline()
   var balance = fuel - next.charge, index = Int(next.step)
   if balance < 0 { return :low_on_fuel(balance) }
