@@ -2,7 +2,7 @@
 // the processor guesses it badly. If its arms are short and only compute, it's quicker to run both,
 // and let only one take effect.
 
-import ./ops { Op }
+import ./ops { Op, size_of }
 import ./survey { Mark }
 
 // About as much work as a wrong guess costs.
@@ -54,7 +54,7 @@ fn computing_from(bytes: [u8], start: Int, limit: Int) -> Arm {
 
     is_safe_divisor =
       op is :push and i16.of(i32.wrap(bytes.load_le32(end + 1))) is some(n) and n != 0
-    end += 1 + op.operand.size
+    end += size_of(bytes[end])
     instructions += 1
   }
 

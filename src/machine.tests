@@ -58,6 +58,18 @@ test "so does one that's just short enough to be translated, or too long" {
   expect_same_ticks(bytes, loader.load(bytes), edit rng)
 }
 
+test "a tick ends at the same place with any amount of fuel" {
+  bytes = players.build(players.program(each(1, 2, 3))).bytes()
+  (program, lines) = (loader.load(bytes), checked.parse(bytes))
+  field = with_enemies([-90, 5, -150])
+  for fuel in 0..300 {
+    var fast = Turret(program), slow = Machine {}
+    for _ in 0..2 {
+      expect fast.tick(field, fuel) == slow.tick(lines, field, fuel)
+    }
+  }
+}
+
 // If the verifier let something unsafe through, the checked interpreter would fail here.
 test "so does one with a damaged program that's still accepted" (seed: Int) {
   var rng = random.new(seed)

@@ -76,3 +76,8 @@ pub fn remainder(a: Int, b: Int) -> Int {
 
   if b == -1 { 0 } else { a % b }
 }
+
+const instruction_sizes = Op.all.map(op => 1 + op.operand.size)
+
+// One lookup, where going by the Op takes three that each wait for the last.
+pub inline fn size_of(opcode: u8) -> Int { instruction_sizes[opcode] }

@@ -1,6 +1,6 @@
 // Finds where an accepted program's paths can arrive other than from the instruction before.
 
-import ./ops { Op }
+import ./ops { Op, size_of }
 
 // `arrivals` counts the jumps to an instruction, up to 2. The start of a tick counts as a jump, so
 // it's never 0 at the program's start or after a fire or a wait. Code that no path reaches is left
@@ -34,7 +34,7 @@ pub fn survey(bytes: [u8]) -> List<Mark> {
         depth += Int(op is :scan)
       }
 
-      offset += 1 + op.operand.size
+      offset += size_of(bytes[offset])
     }
   }
 

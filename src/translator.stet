@@ -4,7 +4,7 @@ import ./arms { Arm }
 import ./emitter { Emitter, last_test_failed }
 import ./formulas { Formula, added, compared, constant, held_in, multiplied }
 import ./interpreter { Place }
-import ./ops { Op }
+import ./ops { Op, size_of }
 import ./registers { Register, in_slot, on_stack, spare, zero }
 import ./steps { Comparison, Exit, Measure, Operation, Step, Term, Test, if_equal, if_less }
 import ./survey { Mark, survey }
@@ -178,8 +178,13 @@ fn Translator.translate_instruction(edit self) -> Op {
     :scan => {
       position = @out.pop(Formula.as_term)
       exit = @leave_for(@target(offset))
-      to = @destination()
-      @produce(to, :scan(to, position, exit))
+      if @take_duplicate_and_store() is some(slot) {
+        @out.emit(:scan(slot, position, exit))
+        @out.push(held_in(slot))
+      } else {
+        to = @destination()
+        @produce(to, :scan(to, position, exit))
+      }
     }
     :is_present => {
       enemy = @out.pop(Formula.as_register)
@@ -210,17 +215,28 @@ fn Translator.translate_instruction(edit self) -> Op {
 
 inline fn Translator.take_op(edit self) -> Op {
   op = Op.all[@bytes[@next]]
-  @next += 1 + op.operand.size
+  @next += size_of(@bytes[@next])
   @passed += 1
   op
 }
 
 // If the next instruction is a store that nothing jumps to, this passes it and returns its slot.
 fn Translator.take_store(edit self) -> Register? {
-  if Op.all[@bytes[@next]] is not :store or @marks[@next].arrivals > 0 { return none }
+  if not @is_only_next(@next, :store) { return none }
   slot = in_slot(@bytes[@next + 1])
   _ = @take_op()
   slot
+}
+
+fn Translator.take_duplicate_and_store(edit self) -> Register? {
+  if not (@is_only_next(@next, :duplicate) and @is_only_next(@next + 1, :store)) { return none }
+  _ = @take_op()
+  @take_store()
+}
+
+// Whether an instruction has this op, and can only be reached from the one before.
+fn Translator.is_only_next(self, offset: Int, op: Op) -> Bool {
+  Op.all[@bytes[offset]] == op and @marks[offset].arrivals == 0
 }
 
 fn Translator.target(self, jump: Int) -> Int { @bytes.load_le16(jump + 1) }
@@ -258,7 +274,7 @@ fn Translator.measure(edit self, offset: Int, measure: Measure) {
 pub fn later_measure(bytes: [u8], first: Int, later: Int) -> Size {
   var offset = first, left = later
   while left > 0 {
-    offset += 1 + Op.all[bytes[offset]].operand.size
+    offset += size_of(bytes[offset])
     if Op.all[bytes[offset]] is :health | :distance | :speed { left -= 1 }
   }
 

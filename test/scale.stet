@@ -53,6 +53,25 @@ fn time_hostile(job: Str, bytes: [u8]) {
   })
 }
 
+// As long as a program can be and still be translated, with a full stack that keeps being
+// reordered.
+fn hard_to_translate() -> Program {
+  var program = Builder()
+  program.push(1)
+  program.store(0)
+  for _ in 0..31 { program.load(0) }
+  while program.offset() < 8_180 {
+    program.op(:swap)
+    program.op(:over)
+    program.op(:add)
+    program.op(:duplicate)
+    program.store(0)
+  }
+
+  program.op(:halt)
+  program.verify()
+}
+
 fn main() {
   // These have about 400 instructions each.
   sources = List.filled_by(program_count, seed => generator.program(seed, 800))
@@ -75,6 +94,9 @@ fn main() {
 
     "100 ticks of {turrets.size} turrets, with {shots} shots"
   })
+
+  var slow_starter = Turret(hard_to_translate())
+  timed("the slowest first tick", 1s, () => "{slow_starter.tick(in_sight, 0)}")
 
   var counter = Builder()
   counter.push(0)
