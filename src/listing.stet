@@ -22,11 +22,12 @@ pub const max_group_size = 4
 // Each list has an item for each instruction, and then some padding.
 //
 // `joins` has the number of the join that's at it, or 0. `targets` has the number of the join that
-// it jumps to. If it doesn't jump, that's a lower number, which differs from its neighbors'.
-// `group_sizes` has the size of the longest group that starts at it.
+// it jumps to. If it doesn't jump, that's one of the lower numbers, which take turns so that the
+// sweeper's writes to them don't wait for each other. `group_sizes` has the size of the longest
+// group that starts at it.
 pub data Listing {
   count: Size,
-  join_limit: Int = first_join,
+  join_limit: Int,
   codes: List<u8>,
   joins: List<u8>,
   targets: List<u8>,

@@ -1,6 +1,5 @@
 // A turret, which is one running copy of a program.
 
-import hint
 import ../turret { Sensors }
 import ./interpreter { Place }
 import ./loader { Program }
@@ -65,7 +64,6 @@ fn Turret.translate(edit self) {
 fn Turret.interpret(edit self, sensors: any Sensors, fuel: Size) -> Outcome {
   claim if result is :fired(enemy) { sensors.sight(enemy) is not none }
 
-  hint.no_inline()
   ended = interpreter.run(@program.bytes.value, edit @place, edit @values, sensors, fuel)
 
   // The slots needn't be cleared, since the program will set each one again before it reads it.

@@ -2,8 +2,6 @@
 
 part of steps
 
-import arrays
-import hint
 import ../turret { Enemy, Sensors }
 import ./ops { quotient, remainder }
 import ./outcome { Fault, Outcome }
@@ -22,7 +20,6 @@ pub fn run(
 ) -> Ending fails Fault {
   claim if succeeds and result is :ended(:fired(enemy)) { sensors.sight(enemy) is not none }
 
-  hint.no_inline()
   var balance = fuel - next.charge, index = Int(next.step)
   if balance < 0 { return :low_on_fuel(balance) }
 
@@ -56,6 +53,9 @@ pub fn run(
       :measure(measuring) => {
         enemy = Enemy { id: values[measuring.enemy] }
         var measures = measuring.measures
+
+        // A game's sensors may use ports, so each instruction has to ask for itself. If they don't,
+        // the compiler sees that every pass gets the same answer, and only works it out once.
         for done in 0..measuring.count {
           seen = sensors.sight(enemy) else return :vanished(measuring.offset, done)
           values[measuring.to[done]] = chosen(
@@ -146,12 +146,17 @@ inline fn ShortSum.of(self, values: Registers) -> Int {
   @scaled.of(values) +% values[@added] +% Int(@constant)
 }
 
-const has_order: [[Bool; 4]; 8] = arrays.map([0, 1, 2, 3, 4, 5, 6, 7], orders => [
-  orders & 1 != 0,
-  orders & 2 != 0,
-  orders & 4 != 0,
-  false,
-])
+// For each set of orders: whether it has less, equal and greater. A lookup is quicker than a shift.
+const has_order = list_orders()
+
+fn list_orders() -> [[Bool; 4]; 8] {
+  var rows = [[false; 4]; 8]
+  for orders in 0..8 {
+    for order in 0..3 { rows[orders][order] = (orders >> order) & 1 != 0 }
+  }
+
+  rows
+}
 
 inline fn Test.holds(self, values: Registers) -> Bool {
   (left, right) = (values[@left], @right.of(values))

@@ -1,5 +1,5 @@
 // The form in which a turret runs its program. A step works on registers, does the work of about
-// six instructions, and takes 16 bytes.
+// three instructions, or up to twenty, and takes 16 bytes.
 //
 // Each tick runs a different player's code, so the processor can seldom guess which kind of step
 // comes next, and a wrong guess costs more than a step does. So there are few kinds, and each does

@@ -2,9 +2,7 @@
 // place of values, merges them at joins, and goes round again until nothing changes. But all the
 // types are in one vector, an instruction is a shuffle of it, and no branch depends on the program.
 
-import arrays
 import masks
-import cpu/simd512
 import ./lanes { Row, row_of, shuffled, width }
 import ./listing {
   Listing, code_count, first_join, first_load, first_op, first_store, max_group_size,
@@ -34,7 +32,7 @@ const on_stack = row_of(k => if top <= k < first_constant { anything } else { 0 
 // The bits that mustn't be set before an instruction, and the shuffles for its two ways on.
 data Rule { forbidden: Row, onward: Row, jumping: Row }
 
-const rules: [Rule; code_count] = arrays.filled_by(rule_for)
+const rules = list_rules()
 
 // Each sweep follows one more jump backward that changes anything. Few programs need more.
 const max_sweeps = 4
@@ -44,7 +42,6 @@ const max_sweeps = 4
 pub simd fn accepts(bytes: [u8]) -> Bool {
   tested claim if result { verifier.accepts(bytes) }
 
-  simd512.enable()
   if bytes.size > max_code_size { return false }
   code = listing.list(bytes) else return false
 
@@ -115,6 +112,12 @@ inline fn is_settled(arrived: [Row], followed: [Row]) -> Bool {
   }
 
   masks.bitmask_x64(k => news[k] != 0) == 0
+}
+
+fn list_rules() -> [Rule; code_count] {
+  var all = [rule_for(0); code_count]
+  for code in 0..code_count { all[code] = rule_for(code) }
+  all
 }
 
 fn rule_for(code: Int) -> Rule {
