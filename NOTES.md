@@ -6,6 +6,8 @@
 - It says that endless loops and vanished enemies need handling at run time, but not how. Here
   either one ends the turret's tick with a fault that the game sees, and the program starts again
   from the top on the next tick. Division by zero does the same.
+- It doesn't say whether a game's sensors have to give the same answer throughout a tick. They can
+  use ports, to add noise or keep a log, so we assume not, and never skip or reorder a question.
 
 ## Rules that must always hold
 1. A program that's accepted never underflows or overflows its stack, reads a slot that it hasn't
@@ -15,7 +17,8 @@
 3. No bytes can crash the verifier or keep it busy for ever.
 4. Malformed bytes, and jumps into the middle of an instruction, are refused with a place and a
    reason.
-5. A turret does just what a slow, fully checked interpreter would do.
+5. A turret does just what a slow, fully checked interpreter would do. That includes each question
+   that it asks the game's sensors, and their order.
 6. No turret can hold up the game's tick, or fire at an enemy that's gone.
 7. Ten thousand programs of a few hundred instructions verify in seconds, and types are stored only
    at the start and at the targets of jumps.

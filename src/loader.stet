@@ -11,7 +11,8 @@ pub type Program { internal readonly bytes: Frozen<List<u8>> }
 pub fn load(bytes: [u8]) -> Program fails Refusal {
   tested claim never panics
   claim terminates
-  tested claim succeeds == verifier.accepts(bytes)
+  claim if verifier.accepts(bytes) { succeeds }
+  tested claim if succeeds { verifier.accepts(bytes) }
   claim if succeeds { result.bytes.value == bytes }
 
   if not sweeper.accepts(bytes) { _ = verifier.verify(bytes) }
