@@ -56,7 +56,7 @@ fn Turret.is_translated(self) -> Bool { not @translation.steps.is_empty() }
 
 // Translating takes several times as long as verifying, so it waits until a turret first runs.
 fn Turret.translate(edit self) {
-  @translation = translator.translate(@program.bytes.value)
+  @translation = translator.translate(@program)
   @start = @translation.start_at(0)
   @next = @start
 }

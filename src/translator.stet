@@ -4,6 +4,7 @@ import ./arms { Arm }
 import ./emitter { Emitter, last_test_failed }
 import ./formulas { Formula, added, compared, constant, held_in, multiplied }
 import ./interpreter { Place }
+import ./loader { Program }
 import ./ops { Op, size_of }
 import ./registers { Register, in_slot, on_stack, spare, zero }
 import ./steps { Comparison, Exit, Measure, Operation, Step, Term, Test, if_equal, if_less }
@@ -44,9 +45,10 @@ type Translator {
   run_ends: List<i16> = [],
 }
 
-pub fn translate(bytes: [u8]) -> Translation {
-  require bytes.size <= max_translated_size
+pub fn translate(program: Program) -> Translation {
+  require program.bytes.size <= max_translated_size
 
+  bytes = program.bytes.value[..]
   var translator = Translator { bytes, marks: survey(bytes), out: Emitter(bytes.size / 4) }
   translator.entries.reserve(bytes.size / 16)
   translator.run_ends.reserve(bytes.size / 4)

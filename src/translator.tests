@@ -41,7 +41,7 @@ test "a loop that scores each enemy and keeps the best takes five steps" {
   code.jump("next")
   code.label("done")
   code.op(:halt)
-  expect translate(code.bytes()).steps.map(kind_of)
+  expect translate(code.verify()).steps.map(kind_of)
     == ["assign", "assign", "scan", "measure", "assign", "choose_two", "jump", "halt"]
 }
 
@@ -65,6 +65,5 @@ test "the longest program's steps and costs fit in 16 bits" {
   }
 
   code.op(:halt)
-  expect code.verify() succeeds
-  expect translate(code.bytes()).steps.size < 6 * max_translated_size
+  expect translate(code.verify()).steps.size < 6 * max_translated_size
 }
