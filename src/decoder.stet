@@ -1,5 +1,6 @@
 // Turns a program's bytes into instructions of one size, whose jumps lead to other instructions.
 
+import ./encoding { end_of, is_instruction_at, is_well_formed, op_at, operand_at, start_of }
 import ./ops { Op, max_code_size, slot_count }
 import ./refusal { Refusal }
 
@@ -20,6 +21,8 @@ pub fn decode(bytes: [u8]) -> Code fails Refusal {
     is_in_range(result) and is_decoding_of(result.instructions, bytes)
   }
 
+  claim if succeeds { is_well_formed(bytes) }
+
   if bytes.size > max_code_size { fail Refusal { offset: max_code_size, reason: :too_long } }
 
   var instructions = List<Instruction>(), jumps = List<u16>(), offset = 0
@@ -27,7 +30,10 @@ pub fn decode(bytes: [u8]) -> Code fails Refusal {
   while offset < bytes.size {
     invariant instructions.size <= offset <= bytes.size and 3 * jumps.size <= offset
     invariant covers(instructions, bytes, offset)
-    invariant every instruction in instructions { has_raw_operand(instruction, bytes) }
+    invariant every instruction in instructions {
+      instruction.operand == operand_at(bytes, instruction.offset)
+    }
+
     invariant every at, index in index_at {
       index == inside_instruction
         or (index < instructions.size and instructions[index].offset == at)
@@ -81,6 +87,8 @@ pub fn decode(bytes: [u8]) -> Code fails Refusal {
     targets.push(target)
   }
 
+  prove encoding.has_instructions(bytes, instructions.size)
+
   Code { instructions, targets }
 }
 
@@ -99,35 +107,26 @@ pub spec fn is_in_range(code: Code) -> Bool {
     }
 }
 
-// Whether the instructions are just those in the bytes, and each jump leads to the one that starts
-// at the offset that it names.
+// Whether the instructions are just those in the bytes, with the same slots and literals, and each
+// jump leads to the one that starts at the offset that it names.
 pub spec fn is_decoding_of(instructions: [Instruction], bytes: [u8]) -> Bool {
-  covers(instructions, bytes, bytes.size) and every jump in instructions {
-    if jump.op.operand is :target {
-      instructions.get(jump.operand) is some(target)
-        and target.offset == bytes.le16(jump.offset + 1)
+  covers(instructions, bytes, bytes.size) and every instruction in instructions {
+    operand = operand_at(bytes, instruction.offset)
+    if instruction.op.operand is :target {
+      0 <= instruction.operand < instructions.size
+        and instructions[instruction.operand].offset == operand
+    } else {
+      instruction.operand == operand
     }
   }
 }
 
 // Whether the instructions lie end to end over the first `size` bytes, and have their opcodes.
 spec fn covers(instructions: [Instruction], bytes: [u8], size: Int) -> Bool {
-  size == start_of(instructions, instructions.size) and every index, instruction in instructions {
-    instruction.offset == start_of(instructions, index)
-      and bytes.get(instruction.offset) == u8(Int(instruction.op))
-  }
-}
-
-spec fn start_of(instructions: [Instruction], index: Int) -> Int {
-  before = instructions.get(index - 1) else return 0
-  before.offset + 1 + before.op.operand.size
-}
-
-spec fn has_raw_operand(instruction: Instruction, bytes: [u8]) -> Bool {
-  match instruction.op.operand {
-    :slot => 0 <= instruction.operand < slot_count
-    :target => bytes.le16(instruction.offset + 1) is some(target) and target == instruction.operand
-    :nothing | :literal => true
+  size == start_of(bytes, instructions.size) and every index, instruction in instructions {
+    instruction.offset == start_of(bytes, index)
+      and is_instruction_at(bytes, instruction.offset)
+      and instruction.op == op_at(bytes, instruction.offset)
   }
 }
 
@@ -136,9 +135,10 @@ fn read_instruction(bytes: [u8], offset: Size) -> Instruction fails Refusal {
   require offset < bytes.size <= max_code_size
   claim if succeeds {
     result.offset == offset
-      and Int(result.op) == bytes[offset]
-      and has_raw_operand(result, bytes)
-      and offset + result.op.operand.size < bytes.size
+      and is_instruction_at(bytes, offset)
+      and result.op == op_at(bytes, offset)
+      and result.operand == operand_at(bytes, offset)
+      and offset + 1 + result.op.operand.size == end_of(bytes, offset)
   }
 
   opcode = bytes[offset]
