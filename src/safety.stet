@@ -1,27 +1,51 @@
-// What it means for a program to be safe. Only claims use this, so it's written to be obvious.
+// What it means for a program to be safe. Only claims use this, so it's written to be obvious. It
+// reads the bytes themselves, and has each op's types from README.md and not from ops.stet.
 
-import ./decoder { Instruction }
-import ./ops { Kind, Op, max_depth, slot_count }
+import ./encoding { can_jump, end_of, is_instruction_at, op_at, operand_at }
+import ./ops { Kind, Op }
 
 // The types of a running program's values. The top of the stack is last, and an unset slot is none.
 pub spec data Shape { stack: List<Kind>, slots: List<Kind?> }
 
-pub spec fn first_shape() -> Shape {
-  Shape { stack: [], slots: range_list(0, slot_count).map(_ => none) }
+// Where a program has got to.
+pub spec data Point { offset: Int, shape: Shape }
+
+// One way through a program, of any length. For each instruction, it says whether that jumps, if it
+// has the choice.
+pub spec data Path { jumps: List<Bool> }
+
+// Whether no path goes wrong.
+pub spec fn is_safe(bytes: [u8]) -> Bool {
+  opaque
+  every path: Path { walked(bytes, path.jumps) is not none }
 }
 
-// Whether every path from an instruction is safe for this many steps, whichever way its jumps go.
-pub spec fn is_safe_for(steps: Int, instructions: [Instruction], index: Int, shape: Shape) -> Bool {
-  if steps <= 0 { return true }
-  if shape.stack.size > max_depth { return false }
+// Returns where a path leads, or none if it goes wrong on the way.
+pub spec fn walked(bytes: [u8], jumps: [Bool]) -> Point? {
+  if jumps.size == 0 { return first_point() }
+  moved(bytes, try walked(bytes, jumps[..jumps.size - 1]), jumps[jumps.size - 1])
+}
 
-  Instruction { op, operand, .. } = instructions.get(index) else return false
-  after = stepped(shape, op, operand) else return false
-  if op.operand is :target and not is_safe_for(steps - 1, instructions, operand, after) {
-    return false
+pub spec fn first_point() -> Point { Point { offset: 0, shape: first_shape() } }
+
+pub spec fn first_shape() -> Shape { Shape { stack: [], slots: range_list(0, 32).map(_ => none) } }
+
+// Follows one instruction. Returns none if there's no instruction there, or it can't be run, or it
+// overflows the stack.
+pub spec fn moved(bytes: [u8], from: Point, jumps: Bool) -> Point? {
+  if not is_instruction_at(bytes, from.offset) { return none }
+
+  (op, operand) = (op_at(bytes, from.offset), operand_at(bytes, from.offset))
+  if op is :halt { return first_point() }
+
+  after = try stepped(from.shape, op, operand)
+  to = if op is :jump or (jumps and can_jump(op)) {
+    Point { offset: operand, shape: after }
+  } else {
+    Point { offset: end_of(bytes, from.offset), shape: carried_on(after, op) }
   }
 
-  op is :jump | :halt or is_safe_for(steps - 1, instructions, index + 1, carried_on(after, op))
+  if to.shape.stack.size > 32 { none } else { to }
 }
 
 // A scan that doesn't jump has found an enemy.
@@ -48,12 +72,39 @@ pub spec fn stepped(shape: Shape, op: Op, operand: Int) -> Shape? {
       Shape { stack: stack[..depth - 1], slots: slots.with_item_at(operand, stack[depth - 1]) }
     }
     else => {
-      kept = depth - op.pops.size
-      if kept < 0 or stack[kept..] != op.pops { return none }
-      Shape { stack: stack[..kept] + op.pushes, slots }
+      kept = depth - needs(op).size
+      if kept < 0 or stack[kept..] != needs(op) { return none }
+      Shape { stack: stack[..kept] + gives(op), slots }
     }
   }
 }
+
+// The types that an op takes from the stack, unless it works on values of any type.
+pub spec fn needs(op: Op) -> [Kind] {
+  match op {
+    :add | :subtract | :multiply | :divide | :remainder | :less | :equal => [:number, :number]
+    :scan => [:number]
+    :both | :either => [:truth, :truth]
+    :invert | :jump_if | :jump_unless => [:truth]
+    :same_enemy => [:enemy, :enemy]
+    :is_present | :health | :distance | :speed | :fire => [:enemy]
+    else => []
+  }
+}
+
+// The types that it leaves there. For `scan`, that's as far as its jump.
+pub spec fn gives(op: Op) -> [Kind] {
+  match op {
+    :push | :add | :subtract | :multiply | :divide | :remainder => [:number]
+    :health | :distance | :speed => [:number]
+    :push_true | :push_false | :less | :equal | :invert | :both | :either => [:truth]
+    :same_enemy | :is_present | :is_loaded => [:truth]
+    else => []
+  }
+}
+
+// The table in ops.stet gives each op the types that it has here.
+pub proof fn types_are_right(op: Op) { claim op.pops == needs(op) and op.pushes == gives(op) }
 
 pub spec fn pushed(shape: Shape, kind: Kind) -> Shape {
   Shape { stack: shape.stack + [kind], slots: shape.slots }

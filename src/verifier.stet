@@ -7,9 +7,10 @@
 part proofs/verifier
 
 import ./decoder { Code, Instruction }
+import ./encoding { is_well_formed }
 import ./ops { Op, max_code_size, max_depth, slot_count }
 import ./refusal { Refusal }
-import ./safety { Shape, carried_on, first_shape, is_safe_for, is_true_of, stepped }
+import ./safety { Path, Shape, carried_on, first_shape, is_safe, is_true_of, stepped, walked }
 import ./types { Types }
 
 // A program that has been accepted. Only `verify` can make one.
@@ -18,8 +19,6 @@ pub type Verified {
   internal readonly instructions: Frozen<List<Instruction>>,
   typing: ProofOnly<List<Types?>>,
 }
-  // No path through it goes wrong, however long it runs.
-  claim every steps: Int { is_safe_for(steps, @instructions.value, 0, first_shape()) }
   claim is_typing_of(@instructions.value, @typing) and admits(@typing, 0, first_shape())
 
 // Whether the verifier reached an instruction with this many values on the stack.
@@ -31,6 +30,7 @@ pub fn verify(bytes: [u8]) -> Verified fails Refusal {
   claim never panics
   claim terminates
   claim if succeeds { decoder.is_decoding_of(result.instructions.value, bytes) }
+  claim if succeeds { is_well_formed(bytes) and is_safe(bytes) }
 
   code = decoder.decode(bytes)
   if code.instructions.is_empty() { fail Refusal { offset: 0, reason: :runs_off_end } }
@@ -44,9 +44,7 @@ pub fn verify(bytes: [u8]) -> Verified fails Refusal {
     follow(code.instructions, index, known, edit joins)
   }
 
-  prove every steps: Int { is_safe_for(steps, code.instructions, 0, first_shape()) } by {
-    admitted_is_safe(steps, code.instructions, joins.typing, 0, first_shape())
-  }
+  proof typed_is_safe(bytes, code.instructions, joins.typing)
 
   Verified { instructions: Frozen.of(take code.instructions), typing: joins.typing }
 }

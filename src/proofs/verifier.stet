@@ -72,26 +72,92 @@ spec fn Joins.work_left(self) -> Int {
   })
 }
 
-proof fn admitted_is_safe(
-  steps: Int,
+proof fn typed_is_safe(bytes: [u8], instructions: [Instruction], typing: [Types?]) {
+  require decoder.is_decoding_of(instructions, bytes), is_typing_of(instructions, typing)
+  require admits(typing, 0, first_shape())
+  claim is_safe(bytes)
+
+  prove every path: Path { walked(bytes, path.jumps) is not none } by {
+    path_is_admitted(bytes, instructions, typing, path.jumps)
+  }
+}
+
+// The index of the instruction that a path leads to.
+spec fn index_after(instructions: [Instruction], jumps: [Bool]) -> Int {
+  if jumps.size == 0 { return 0 }
+  next_index(
+    instructions,
+    index_after(instructions, jumps[..jumps.size - 1]),
+    jumps[jumps.size - 1],
+  )
+}
+
+spec fn next_index(instructions: [Instruction], index: Int, jumps: Bool) -> Int {
+  Instruction { op, operand, .. } = instructions.get(index) else return 0
+  if op is :halt { return 0 }
+  if op is :jump or (jumps and op.operand is :target) { operand } else { index + 1 }
+}
+
+spec fn is_admitted(bytes: [u8], typing: [Types?], index: Int, point: safety.Point?) -> Bool {
+  point is some(at)
+    and at.offset == encoding.start_of(bytes, index)
+    and admits(typing, index, at.shape)
+}
+
+proof fn path_is_admitted(
+  bytes: [u8],
+  instructions: [Instruction],
+  typing: [Types?],
+  jumps: [Bool],
+) {
+  require decoder.is_decoding_of(instructions, bytes), is_typing_of(instructions, typing)
+  require admits(typing, 0, first_shape())
+  claim is_admitted(bytes, typing, index_after(instructions, jumps), walked(bytes, jumps))
+  decreases jumps.size
+
+  if jumps.size == 0 { return }
+  before = jumps[..jumps.size - 1]
+  path_is_admitted(bytes, instructions, typing, before)
+  from = walked(bytes, before) else return
+  move_is_admitted(
+    bytes,
+    instructions,
+    typing,
+    index_after(instructions, before),
+    from,
+    jumps[jumps.size - 1],
+  )
+}
+
+proof fn move_is_admitted(
+  bytes: [u8],
   instructions: [Instruction],
   typing: [Types?],
   index: Int,
-  shape: Shape,
+  from: safety.Point,
+  jumps: Bool,
 ) {
-  require is_typing_of(instructions, typing), admits(typing, index, shape)
-  claim is_safe_for(steps, instructions, index, shape)
-  decreases steps
+  require decoder.is_decoding_of(instructions, bytes), is_typing_of(instructions, typing)
+  require admits(typing, 0, first_shape()), is_admitted(bytes, typing, index, from)
+  claim is_admitted(
+    bytes,
+    typing,
+    next_index(instructions, index, jumps),
+    safety.moved(bytes, from, jumps),
+  )
 
-  if steps <= 0 { return }
   Instruction { op, operand, .. } = instructions[index]
-  after = stepped(shape, op, operand) else return
-  if op.operand is :target {
-    admitted_is_safe(steps - 1, instructions, typing, operand, after)
-  }
+  known = typing[index] else return
+  encoding.operand_is_right(op)
+  prove is_checked_at(instructions, typing, index)
+  step_keeps_truth(known.shape(), from.shape, op, operand, encoding.operand_at(bytes, from.offset))
+}
 
-  if op is not (:jump | :halt) {
-    admitted_is_safe(steps - 1, instructions, typing, index + 1, carried_on(after, op))
+// A step only looks at an operand that's a slot.
+proof fn step_keeps_truth(known: Shape, actual: Shape, op: Op, operand: Int, raw: Int) {
+  require is_true_of(known, actual), if encoding.has_slot(op) { operand == raw }
+  claim if stepped(known, op, operand) is some(after) {
+    stepped(actual, op, raw) is some(found) and is_true_of(after, found)
   }
 }
 
