@@ -11,16 +11,24 @@ pub inline fn row_of(lane: fn(Int) -> u8) -> Row {
 }
 
 // Each lane of `from` names a lane of `row`, in its low six bits. This is one instruction.
-pub inline fn shuffled(row: Row, from: Row) -> Row { row_of(k => row[Int(from[k] & 63)]) }
+pub inline fn shuffled(row: Row, from: Row) -> Row {
+  claim every k in 0..width { result[k] == row[from[k] % width] }
+
+  row_of(k => row[Int(from[k] & 63)])
+}
 
 pub inline fn load(bytes: [u8], at: Size) -> Row {
   require at + width <= bytes.size
+  claim every k in 0..width { result[k] == bytes[at + k] }
 
   row_of(k => bytes[at + k])
 }
 
 pub inline fn store(edit bytes: [u8], at: Size, row: Row) {
   require at + width <= bytes.size
+  claim every i in 0..bytes.size {
+    bytes[i] == if at <= i < at + width { row[i - at] } else { (old bytes)[i] }
+  }
 
   for k in 0..width { bytes[at + k] = row[k] }
 }

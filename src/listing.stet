@@ -2,6 +2,7 @@
 // the bytes are well formed, and leaves it to decoder.stet to say why not.
 
 import masks
+import ./blocks { Block, find_starts }
 import ./lanes { Row, row_of, shuffled, width }
 import ./ops { Op, slot_count }
 
@@ -33,12 +34,6 @@ pub data Listing {
   targets: List<u8>,
   group_sizes: List<u8>,
 }
-
-// The lanes at which instructions start in 64 bytes of the program. The last one fills the rest of
-// the row.
-data Block { starts: Row, count: Size }
-
-const sizes = row_of(k => if k < Op.all.size { 1 + Op.all[k].operand.size } else { 1 })
 
 // Returns none if the program is malformed, or has too many joins to number in a byte.
 pub inline fn list(bytes: [u8]) -> Listing? {
@@ -87,31 +82,6 @@ inline fn has_slot(opcode: u8) -> Bool { opcode & 0xfe == u8(Int(Op.load)) }
 inline fn code_of(opcode: u8, slot: u8) -> u8 {
   first: u8 = if opcode == u8(Int(Op.load)) { first_load } else { first_store }
   if has_slot(opcode) { first | slot } else { first_op | opcode }
-}
-
-// Follows instructions from `first` through the lanes below `limit`, and also returns where the
-// last one ends. It finds the way from every lane to the next instruction, then to the one 2 later,
-// 4 later and so on. The last instruction leads to itself.
-inline fn find_starts(bytes: Row, first: Int, limit: u8) -> (Block, Int) {
-  own_sizes = shuffled(sizes, bytes)
-  ends = row_of(k => u8(k) +% own_sizes[k])
-  var later = row_of(k => if ends[k] < limit { ends[k] } else { u8(k) })
-  var starts = [u8(first); width]
-  starts = leap(edit later, starts, 1)
-  starts = leap(edit later, starts, 2)
-  starts = leap(edit later, starts, 4)
-  starts = leap(edit later, starts, 8)
-  starts = leap(edit later, starts, 16)
-  starts = leap(edit later, starts, 32)
-  last = later[first]
-  count = masks.bitmask_x64(k => starts[k] != last).count_ones() + 1
-  (Block { starts, count }, shuffled(ends, later)[first])
-}
-
-inline fn leap(edit later: Row, starts: Row, distance: u8) -> Row {
-  moved = shuffled(later, starts)
-  later = shuffled(later, later)
-  row_of(k => if u8(k) & distance != 0 { moved[k] } else { starts[k] })
 }
 
 // Gives a number to each offset that's jumped to, and returns the first that's unused.
