@@ -3,11 +3,13 @@
 pub module
 
 import ./src/builder
+import ./src/encoding
 import ./src/loader
 import ./src/machine
 import ./src/ops
 import ./src/outcome
 import ./src/refusal
+import ./src/safety
 
 pub const max_depth = ops.max_depth
 pub const slot_count = ops.slot_count
@@ -28,7 +30,13 @@ pub type Fault = outcome.Fault
 pub type Cause = outcome.Cause
 
 // Checks a stranger's bytes, once. A turret can then run the program without checking any types.
-pub fn verify(bytes: [u8]) -> Program fails Refusal { loader.load(bytes) }
+pub fn verify(bytes: [u8]) -> Program fails Refusal {
+  claim never panics
+  claim terminates
+  claim if succeeds { encoding.is_well_formed(bytes) and safety.is_safe(bytes) }
+
+  loader.load(bytes)
+}
 
 // A handle, whose id the game chooses. A program can keep one for any number of ticks, so never
 // give a new enemy the id of one that's gone. A program can't make one, or see its id.

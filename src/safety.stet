@@ -103,6 +103,24 @@ pub spec fn gives(op: Op) -> [Kind] {
   }
 }
 
+// How many values an op takes from the stack, and how many it leaves there.
+pub spec fn taken_by(op: Op) -> Int {
+  match op {
+    :drop | :duplicate | :store => 1
+    :swap | :over => 2
+    else => needs(op).size
+  }
+}
+
+pub spec fn left_by(op: Op) -> Int {
+  match op {
+    :load => 1
+    :duplicate | :swap => 2
+    :over => 3
+    else => gives(op).size
+  }
+}
+
 // The table in ops.stet gives each op the types that it has here.
 pub proof fn types_are_right(op: Op) { claim op.pops == needs(op) and op.pushes == gives(op) }
 
@@ -115,4 +133,20 @@ pub spec fn is_true_of(known: Shape, actual: Shape) -> Bool {
   known.stack == actual.stack
     and known.slots.size == actual.slots.size
     and every slot, kind in known.slots { kind is none or actual.slots[slot] == kind }
+}
+
+// The model isn't so lax that anything passes. These underflow the stack, read an unset slot, fire
+// at a truth value and run past the end.
+pub proof fn mistakes_are_unsafe() {
+  claim not is_safe([0, 31]) by { goes_wrong([0, 31], [false]) }
+  claim not is_safe([4, 0, 31]) by { goes_wrong([4, 0, 31], [false]) }
+  claim not is_safe([7, 29, 31]) by { goes_wrong([7, 29, 31], [false, false]) }
+  claim not is_safe([30]) by { goes_wrong([30], [false, false]) }
+}
+
+proof fn goes_wrong(bytes: [u8], jumps: [Bool]) {
+  require walked(bytes, jumps) is none
+  claim not is_safe(bytes)
+
+  prove walked(bytes, Path { jumps }.jumps) is none
 }

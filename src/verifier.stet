@@ -10,7 +10,9 @@ import ./decoder { Code, Instruction }
 import ./encoding { is_well_formed }
 import ./ops { Op, max_code_size, max_depth, slot_count }
 import ./refusal { Refusal }
-import ./safety { Path, Shape, carried_on, first_shape, is_safe, is_true_of, stepped, walked }
+import ./safety {
+  Path, Shape, carried_on, first_shape, is_safe, is_true_of, left_by, stepped, taken_by, walked,
+}
 import ./types { Types }
 
 // A program that has been accepted. Only `verify` can make one.

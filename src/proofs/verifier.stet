@@ -175,20 +175,3 @@ internal proof fn step_is_in_bounds(program: Verified, index: Int, depth: Int) {
   claim if op.operand is :target { program.reaches(instruction.operand, after) }
   claim op is :jump | :halt or program.reaches(index + 1, after + Int(op is :scan))
 }
-
-internal spec fn taken_by(op: Op) -> Int {
-  match op {
-    :drop | :duplicate | :store => 1
-    :swap | :over => 2
-    else => op.pops.size
-  }
-}
-
-internal spec fn left_by(op: Op) -> Int {
-  match op {
-    :load => 1
-    :duplicate | :swap => 2
-    :over => 3
-    else => op.pushes.size
-  }
-}
