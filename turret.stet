@@ -3,7 +3,7 @@
 pub module
 
 import ./src/builder
-import ./src/encoding
+
 import ./src/loader
 import ./src/machine
 import ./src/ops
@@ -33,7 +33,7 @@ pub type Cause = outcome.Cause
 pub fn verify(bytes: [u8]) -> Program fails Refusal {
   claim never panics
   claim terminates
-  claim if succeeds { encoding.is_well_formed(bytes) and safety.is_safe(bytes) }
+  claim if succeeds { safety.is_acceptable(bytes) }
 
   loader.load(bytes)
 }

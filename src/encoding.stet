@@ -83,3 +83,10 @@ pub proof fn starts_rise(bytes: [u8], earlier: Int, later: Int) {
   require 0 <= earlier <= later
   claim start_of(bytes, earlier) + (later - earlier) <= start_of(bytes, later)
 }
+
+pub proof fn starts_differ(bytes: [u8], one: Int, other: Int) {
+  require one >= 0, other >= 0
+  claim one == other or start_of(bytes, one) != start_of(bytes, other)
+
+  starts_rise(bytes, min(one, other), max(one, other))
+}

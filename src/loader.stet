@@ -1,15 +1,14 @@
 // Turns a stranger's bytes into a program that a turret can run.
 
-import ./encoding { is_well_formed }
 import ./refusal { Refusal }
-import ./safety { is_safe }
+import ./safety { is_acceptable }
 import ./sweeper
 import ./verifier
 
 // A program that has been accepted. Only `load` can make one, and its copies share their bytes.
 pub type Program { internal readonly bytes: Frozen<List<u8>> }
   // No path through it goes wrong, however long it runs.
-  claim is_well_formed(@bytes.value) and is_safe(@bytes.value)
+  claim is_acceptable(@bytes.value)
 
 // Whatever the sweeper doesn't accept goes to the plain verifier, so each refusal comes from there.
 pub fn load(bytes: [u8]) -> Program fails Refusal {

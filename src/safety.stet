@@ -1,7 +1,7 @@
 // What it means for a program to be safe. Only claims use this, so it's written to be obvious. It
 // reads the bytes themselves, and has each op's types from README.md and not from ops.stet.
 
-import ./encoding { can_jump, end_of, is_instruction_at, op_at, operand_at }
+import ./encoding { can_jump, end_of, is_instruction_at, is_well_formed, op_at, operand_at }
 import ./ops { Kind, Op }
 
 // The types of a running program's values. The top of the stack is last, and an unset slot is none.
@@ -18,6 +18,31 @@ pub spec data Path { jumps: List<Bool> }
 pub spec fn is_safe(bytes: [u8]) -> Bool {
   opaque
   every path: Path { walked(bytes, path.jumps) is not none }
+}
+
+// Whether paths that meet have the same types on the stack.
+pub spec fn stacks_agree(bytes: [u8]) -> Bool {
+  opaque
+  every one: Path {
+    every other: Path { agree(walked(bytes, one.jumps), walked(bytes, other.jumps)) }
+  }
+}
+
+pub spec fn agree(one: Point?, other: Point?) -> Bool {
+  if one is some(a) and other is some(b) and a.offset == b.offset {
+    a.shape.stack == b.shape.stack
+  } else {
+    true
+  }
+}
+
+// All that README.md asks of a program.
+pub spec fn is_acceptable(bytes: [u8]) -> Bool {
+  opaque
+
+  claim if result { bytes.size <= 65_535 }
+
+  is_well_formed(bytes) and is_safe(bytes) and stacks_agree(bytes)
 }
 
 // Returns where a path leads, or none if it goes wrong on the way.

@@ -5,13 +5,13 @@
 part proofs/sweeper
 
 import masks
-import ./encoding { is_well_formed }
+import ./encoding
 import ./lanes { Row, row_of, shuffled, width }
 import ./listing {
   Listing, code_count, first_join, first_load, first_op, first_store, max_group_size,
 }
 import ./ops { Kind, Op, max_code_size, slot_count }
-import ./safety { Path, Point, Shape, is_safe, left_by, taken_by }
+import ./safety { Path, Point, Shape, is_acceptable, is_safe, left_by, taken_by }
 import ./verifier
 
 // A lane has a bit for each thing that some path leaves there. So merging is an `or`, and code that
@@ -49,7 +49,7 @@ const max_sweeps = 4
 pub simd fn accepts(bytes: [u8]) -> Bool {
   claim never panics
   claim terminates
-  claim if result { is_well_formed(bytes) and is_safe(bytes) }
+  claim if result { is_acceptable(bytes) }
   tested claim if result { verifier.accepts(bytes) }
 
   if bytes.size > max_code_size { return false }
@@ -64,7 +64,7 @@ inline fn settles<n>(code: Listing, bytes: ProofOnly<List<u8>>) -> Bool {
   proved require code.is_of(bytes) and code.join_limit <= n
   claim never panics
   claim terminates
-  claim if result { is_safe(bytes) }
+  claim if result { is_safe(bytes) and safety.stacks_agree(bytes) }
 
   // For each join: what jumps have brought to it, and what the last sweep went on from it with.
   // They're local arrays so that each row has a cache line to itself.

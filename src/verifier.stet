@@ -7,7 +7,7 @@
 part proofs/verifier
 
 import ./decoder { Code, Instruction }
-import ./encoding { is_well_formed }
+import ./encoding
 import ./ops { Op, max_code_size, max_depth, slot_count }
 import ./refusal { Refusal }
 import ./safety {
@@ -32,7 +32,7 @@ pub fn verify(bytes: [u8]) -> Verified fails Refusal {
   claim never panics
   claim terminates
   claim if succeeds { decoder.is_decoding_of(result.instructions.value, bytes) }
-  claim if succeeds { is_well_formed(bytes) and is_safe(bytes) }
+  claim if succeeds { safety.is_acceptable(bytes) }
 
   code = decoder.decode(bytes)
   if code.instructions.is_empty() { fail Refusal { offset: 0, reason: :runs_off_end } }

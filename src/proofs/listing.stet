@@ -167,7 +167,7 @@ proof fn joins_are_listed(
       one == other or start_of(bytes, one) != start_of(bytes, other)
     }
   } by {
-    encoding.starts_rise(bytes, min(one, other), max(one, other))
+    encoding.starts_differ(bytes, one, other)
   }
 }
 

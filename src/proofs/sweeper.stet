@@ -329,14 +329,67 @@ proof fn path_is_covered(bytes: [u8], code: Listing, seen: [Row], jumps: [Bool])
   }
 }
 
+proof fn clean_row_has_one_stack(row: Row, rule: Rule, one: Shape, other: Shape) {
+  require is_clean(row, rule), covers(row, one), covers(row, other)
+  claim one.stack == other.stack
+
+  prove every k in top..first_constant { lane_of(one, k) == lane_of(other, k) }
+
+  lower = top + min(one.stack.size, other.stack.size)
+  prove lower == first_constant or lane_of(one, lower) == lane_of(other, lower)
+  prove one.stack.size == other.stack.size
+  prove every position in 0..one.stack.size { one.stack[position] == other.stack[position] } by {
+    k = top + one.stack.size - 1 - position
+    prove lane_of(one, k) == lane_of(other, k)
+  }
+}
+
+proof fn covered_points_agree(bytes: [u8], code: Listing, seen: [Row], one: Point?, other: Point?) {
+  require leads_to(code.codes, seen, [0; width]),
+    is_covered(bytes, seen, one),
+    is_covered(bytes, seen, other)
+  claim safety.agree(one, other)
+
+  a = one else return
+  b = other else return
+  prove every i in 0..seen.size {
+    every j in 0..seen.size {
+      if encoding.start_of(bytes, i) == encoding.start_of(bytes, j)
+          and covers(seen[i], a.shape)
+          and covers(seen[j], b.shape) {
+        a.shape.stack == b.shape.stack
+      }
+    }
+  } by {
+    encoding.starts_differ(bytes, i, j)
+    clean_row_has_one_stack(seen[i], rule_at(code.codes, i), a.shape, b.shape)
+  }
+}
+
 proof fn swept_is_safe(bytes: [u8], code: Listing, seen: [Row], arrived: [Row], followed: [Row]) {
   require code.is_of(bytes), is_swept(code, seen, arrived, followed)
   require code.join_limit <= arrived.size, code.join_limit <= followed.size
   require every join in first_join..code.join_limit { admits(followed[join], arrived[join]) }
-  claim is_safe(bytes)
+  claim is_safe(bytes) and safety.stacks_agree(bytes)
 
   prove is_closed(bytes, code, seen)
   prove every path: Path { safety.walked(bytes, path.jumps) is not none } by {
     path_is_covered(bytes, code, seen, path.jumps)
+  }
+
+  prove every one: Path {
+    every other: Path {
+      safety.agree(safety.walked(bytes, one.jumps), safety.walked(bytes, other.jumps))
+    }
+  } by {
+    path_is_covered(bytes, code, seen, one.jumps)
+    path_is_covered(bytes, code, seen, other.jumps)
+    covered_points_agree(
+      bytes,
+      code,
+      seen,
+      safety.walked(bytes, one.jumps),
+      safety.walked(bytes, other.jumps),
+    )
   }
 }

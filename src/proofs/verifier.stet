@@ -75,10 +75,24 @@ spec fn Joins.work_left(self) -> Int {
 proof fn typed_is_safe(bytes: [u8], instructions: [Instruction], typing: [Types?]) {
   require decoder.is_decoding_of(instructions, bytes), is_typing_of(instructions, typing)
   require admits(typing, 0, first_shape())
-  claim is_safe(bytes)
+  claim is_safe(bytes) and safety.stacks_agree(bytes)
 
   prove every path: Path { walked(bytes, path.jumps) is not none } by {
     path_is_admitted(bytes, instructions, typing, path.jumps)
+  }
+
+  prove every one: Path {
+    every other: Path {
+      safety.agree(walked(bytes, one.jumps), walked(bytes, other.jumps))
+    }
+  } by {
+    path_is_admitted(bytes, instructions, typing, one.jumps)
+    path_is_admitted(bytes, instructions, typing, other.jumps)
+    encoding.starts_differ(
+      bytes,
+      index_after(instructions, one.jumps),
+      index_after(instructions, other.jumps),
+    )
   }
 }
 
