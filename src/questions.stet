@@ -1,0 +1,56 @@
+// The only place where a turret asks the game's sensors anything. For proofs, each question is
+// noted in a log with its answer, so they needn't suppose that an answer stays the same.
+
+import ../turret { Enemy, Sensors, Sighting }
+
+pub spec type Exchange = enemy_at(Int, Enemy?) | sight(Enemy, Sighting?) | is_loaded(Bool)
+
+pub type Log = ProofOnly<List<Exchange>>
+
+// A log that may go on into the future. A claim about every script covers all that the sensors
+// could say next.
+pub spec data Script { log: List<Exchange> }
+
+// Whether one of the first `count` answers gave this enemy.
+pub spec fn was_scanned(enemy: Enemy, log: [Exchange], count: Int) -> Bool {
+  any at, exchange in log {
+    at < count and exchange is :enemy_at(_, some(found)) and found == enemy
+  }
+}
+
+// Whether the first `count` questions only ask about enemies that an earlier answer gave.
+pub spec fn only_sights_scanned(log: [Exchange], count: Int) -> Bool {
+  every at, exchange in log {
+    if at < count and exchange is :sight(enemy, _) { was_scanned(enemy, log, at) }
+  }
+}
+
+// Returns the enemy at a position. There's none to ask about if that can't be a position in a list.
+pub inline fn enemy_at(sensors: any Sensors, position: Int, edit log: Log) -> Enemy? {
+  claim if 0 <= position <= 1 << 56 {
+    log == old log + [:enemy_at(position, result)]
+  } else {
+    log == old log and result is none
+  }
+
+  at = try Size.of(position)
+  found = sensors.enemy_at(at)
+  log = proof_only(log + [:enemy_at(position, found)])
+  found
+}
+
+pub inline fn sight(sensors: any Sensors, enemy: Enemy, edit log: Log) -> Sighting? {
+  claim log == old log + [:sight(enemy, result)]
+
+  seen = sensors.sight(enemy)
+  log = proof_only(log + [:sight(enemy, seen)])
+  seen
+}
+
+pub inline fn is_loaded(sensors: any Sensors, edit log: Log) -> Bool {
+  claim log == old log + [:is_loaded(result)]
+
+  answer = sensors.is_loaded()
+  log = proof_only(log + [:is_loaded(answer)])
+  answer
+}
