@@ -2,12 +2,33 @@
 // is set, since the verifier has.
 
 import ../turret { Enemy, Sensors }
+import ./encoding { end_of, op_at, operand_at }
 import ./ops { Op, quotient, remainder }
 import ./outcome { Outcome, fault }
-import ./registers { Registers, in_slot, on_stack }
+import ./questions { Log, Script }
+import ./reach { reaches }
+import ./registers { Registers, in_slot, on_stack, slots_in, stack_in, state_in, zero }
+import ./untagged { State }
 
 // The offset of the next instruction to run, and how many values are on the stack.
 pub data Place { offset: u16 = 0, depth: u8 = 0 }
+
+// Whether a tick that leaves a turret like this has ended as `end` does.
+pub spec fn has_ended_as(
+  end: State,
+  ended: Outcome,
+  place: Place,
+  values: Registers,
+  asked: Int,
+) -> Bool {
+  end.status.gives(ended)
+    and end
+      == if ended is :fired(_) | :waited {
+        State { ..state_in(values, place.offset, place.depth, asked), status: end.status }
+      } else {
+        untagged.over(asked, end.status)
+      }
+}
 
 // Runs until the program fires, waits, halts or faults. If it fires or waits, this moves `place` to
 // where it carries on.
@@ -17,90 +38,162 @@ pub fn run(
   edit values: Registers,
   sensors: any Sensors,
   fuel: Size,
+  edit log: Log,
 ) -> Outcome {
+  proved require reaches(bytes, place.offset, place.depth)
+  claim never panics
+  claim terminates
   claim if result is :fired(enemy) { sensors.sight(enemy) is not none }
+  claim reaches(bytes, place.offset, place.depth) and values[zero] == (old values)[zero]
+  claim (old log).is_prefix_of(log)
+  spec start = state_in(old values, (old place).offset, (old place).depth, (old log).size)
+  claim has_ended_as(start.ticked(bytes, fuel, log), result, place, values, log.size)
 
   var next: Size = place.offset, stack = Stack(values, place.depth)
-  for _ in 0..fuel {
-    offset = next
-    op = Op.all[bytes[offset]]
-    next += 1
-    match op {
-      :drop => _ = stack.pop(values)
-      :duplicate => stack.push(edit values, stack.top)
-      :swap => stack.set(edit values, replace(edit values[stack.at + 1], stack.top))
-      :over => stack.push(edit values, values[stack.at + 1])
-      :load => {
-        stack.push(edit values, values[in_slot(bytes[next])])
-        next += 1
+  for done in 0..fuel {
+    invariant reaches(bytes, next, stack.size()) and stack.is_on(values)
+    invariant values[zero] == (old values)[zero] and (old log).is_prefix_of(log)
+    invariant every script: Script {
+      if log.is_prefix_of(script.log) {
+        start.after(bytes, done, script.log) == state_in(values, next, stack.size(), log.size)
       }
-      :store => {
-        values[in_slot(bytes[next])] = stack.pop(values)
-        next += 1
-      }
-      :push => {
-        stack.push(edit values, i32.wrap(bytes.load_le32(next)))
-        next += 4
-      }
-      :push_true => stack.push(edit values, 1)
-      :push_false => stack.push(edit values, 0)
-      :add => stack.combine(edit values, (a, b) => a +% b)
-      :subtract => stack.combine(edit values, (a, b) => a -% b)
-      :multiply => stack.combine(edit values, (a, b) => a *% b)
-      :divide => {
-        if stack.top == 0 { return fault(offset, :divided_by_zero) }
-        stack.combine(edit values, quotient)
-      }
-      :remainder => {
-        if stack.top == 0 { return fault(offset, :divided_by_zero) }
-        stack.combine(edit values, remainder)
-      }
-      :less => stack.combine(edit values, (a, b) => Int(a < b))
-      :equal | :same_enemy => stack.combine(edit values, (a, b) => Int(a == b))
-      :invert => stack.set(edit values, stack.top ^ 1)
-      :both => stack.combine(edit values, (a, b) => a & b)
-      :either => stack.combine(edit values, (a, b) => a | b)
-      :jump => next = bytes.load_le16(next)
-      :jump_if => if stack.pop(values) != 0 { next = bytes.load_le16(next) } else { next += 2 }
-      :jump_unless => if stack.pop(values) == 0 { next = bytes.load_le16(next) } else { next += 2 }
-      :scan => if Size.of(stack.top) is some(position)
-          and sensors.enemy_at(position) is some(enemy) {
-        stack.set(edit values, enemy.id)
-        next += 2
-      } else {
-        _ = stack.pop(values)
-        next = bytes.load_le16(next)
-      }
-      :is_present => stack.set(edit values, Int(sensors.sight(Enemy { id: stack.top }) is not none))
-      :health | :distance | :speed => {
-        seen = sensors.sight(Enemy { id: stack.top }) else return fault(offset, :enemy_vanished)
-        stack.set(edit values, match op {
-          :health => seen.health
-          :distance => seen.distance
-          else => seen.speed
-        })
-      }
-      :is_loaded => stack.push(edit values, Int(sensors.is_loaded()))
-      :fire => {
-        enemy = Enemy { id: stack.pop(values) }
-        if sensors.sight(enemy) is none { return fault(offset, :enemy_vanished) }
-        place = Place { offset: u16(next), depth: stack.depth() }
-        return :fired(enemy)
-      }
-      :wait => {
-        place = Place { offset: u16(next), depth: stack.depth() }
-        return :waited
-      }
-      :halt => return :halted
+    }
+
+    ended = step(bytes, edit next, edit stack, edit values, sensors, edit log) else continue
+    if ended is :fired(_) | :waited { place = Place { offset: u16(next), depth: stack.depth() } }
+
+    spec script = Script { log }
+    prove has_ended_as(start.after(bytes, done + 1, script.log), ended, place, values, log.size)
+    proof untagged.ended_run_stays(start, bytes, done + 1, fuel, log)
+    return ended
+  }
+
+  prove start.after(bytes, fuel, Script { log }.log)
+    == state_in(values, next, stack.size(), log.size)
+  fault(next, :out_of_fuel)
+}
+
+// Runs one instruction, and returns an outcome if that ends the tick.
+inline fn step(
+  bytes: [u8],
+  edit next: Size,
+  edit stack: Stack,
+  edit values: Registers,
+  sensors: any Sensors,
+  edit log: Log,
+) -> Outcome? {
+  proved require reaches(bytes, next, stack.size()) and stack.is_on(values)
+  claim never panics
+  claim if result is some(:fired(enemy)) { sensors.sight(enemy) is not none }
+  claim (old log).is_prefix_of(log) and values[zero] == (old values)[zero]
+  claim if result is none | some(:fired(_) | :waited) {
+    reaches(bytes, next, stack.size()) and stack.is_on(values)
+  }
+
+  spec start = state_in(old values, old next, (old stack).size(), (old log).size)
+  claim every script: Script {
+    if log.is_prefix_of(script.log) {
+      is_left_as(
+        start.stepped(bytes, script.log),
+        result,
+        state_in(values, next, stack.size(), log.size),
+      )
     }
   }
 
-  fault(next, :out_of_fuel)
+  offset = next
+  proof reach.step_is_in_bounds(bytes, offset, stack.size())
+  op = Op.all[bytes[offset]]
+  prove op == op_at(bytes, offset)
+  next += 1
+  match op {
+    :drop => _ = stack.pop(values)
+    :duplicate => stack.push(edit values, stack.top)
+    :swap => stack.set(edit values, replace(edit values[stack.at + 1], stack.top))
+    :over => stack.push(edit values, values[stack.at + 1])
+    :load => {
+      stack.push(edit values, values[in_slot(bytes[next])])
+      next += 1
+    }
+    :store => {
+      values[in_slot(bytes[next])] = stack.pop(values)
+      next += 1
+    }
+    :push => {
+      stack.push(edit values, i32.wrap(bytes.load_le32(next)))
+      next += 4
+    }
+    :push_true => stack.push(edit values, 1)
+    :push_false => stack.push(edit values, 0)
+    :add => stack.combine(edit values, (a, b) => a +% b)
+    :subtract => stack.combine(edit values, (a, b) => a -% b)
+    :multiply => stack.combine(edit values, (a, b) => a *% b)
+    :divide => {
+      if stack.top == 0 { return fault(offset, :divided_by_zero) }
+      stack.combine(edit values, quotient)
+    }
+    :remainder => {
+      if stack.top == 0 { return fault(offset, :divided_by_zero) }
+      stack.combine(edit values, remainder)
+    }
+    :less => stack.combine(edit values, (a, b) => Int(a < b))
+    :equal | :same_enemy => stack.combine(edit values, (a, b) => Int(a == b))
+    :invert => stack.set(edit values, Int(stack.top == 0))
+    :both => stack.combine(edit values, (a, b) => if b != 0 { a } else { 0 })
+    :either => stack.combine(edit values, (a, b) => if b != 0 { 1 } else { a })
+    :jump => next = bytes.load_le16(next)
+    :jump_if => if stack.pop(values) != 0 { next = bytes.load_le16(next) } else { next += 2 }
+    :jump_unless => if stack.pop(values) == 0 { next = bytes.load_le16(next) } else { next += 2 }
+    :scan => if questions.enemy_at(sensors, stack.top, edit log) is some(enemy) {
+      stack.set(edit values, enemy.id)
+      next += 2
+    } else {
+      _ = stack.pop(values)
+      next = bytes.load_le16(next)
+    }
+    :is_present => {
+      seen = questions.sight(sensors, Enemy { id: stack.top }, edit log)
+      stack.set(edit values, Int(seen is not none))
+    }
+    :health | :distance | :speed => {
+      seen = questions.sight(sensors, Enemy { id: stack.top }, edit log)
+        else return fault(offset, :enemy_vanished)
+      stack.set(edit values, match op {
+        :health => seen.health
+        :distance => seen.distance
+        else => seen.speed
+      })
+    }
+    :is_loaded => stack.push(edit values, Int(questions.is_loaded(sensors, edit log)))
+    :fire => {
+      enemy = Enemy { id: stack.pop(values) }
+      if questions.sight(sensors, enemy, edit log) is none { return fault(offset, :enemy_vanished) }
+      return :fired(enemy)
+    }
+    :wait => return :waited
+    :halt => return :halted
+  }
+
+  none
+}
+
+spec fn is_left_as(expected: State, ended: Outcome?, found: State) -> Bool {
+  match ended {
+    none => expected == found
+    some(:fired(enemy)) => expected == State { ..found, status: :fired(enemy) }
+    some(:waited) => expected == State { ..found, status: :waited }
+    some(other) =>
+      expected.status.gives(other) and expected == untagged.over(found.asked, expected.status)
+  }
 }
 
 // `top` is a copy of the value on top, which is in the register `at`. For an empty stack, that's
 // the register just past the bottom.
 type Stack { at: Int, top: Int }
+
+spec fn Stack.size(self) -> Int { zero - @at }
+
+spec fn Stack.is_on(self, values: Registers) -> Bool { 0 <= @at <= zero and @top == values[@at] }
 
 inline fn Stack.new(values: Registers, depth: Int) -> Stack {
   at = on_stack(depth - 1)

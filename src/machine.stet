@@ -4,6 +4,7 @@ import ../turret { Sensors }
 import ./interpreter { Place }
 import ./loader { Program }
 import ./outcome { Outcome }
+import ./questions { Log }
 import ./registers { Registers }
 import ./steps { Ending, Exit }
 import ./translator { Translation, max_translated_size }
@@ -16,6 +17,7 @@ pub type Turret {
   next: Exit = Exit {},
   place: Place = Place {},
   values: Registers = registers.new(),
+  log: Log = proof_only([]),
 }
 
 pub fn Turret.new(take program: Program) -> Turret { Turret { program } }
@@ -64,7 +66,7 @@ fn Turret.translate(edit self) {
 fn Turret.interpret(edit self, sensors: any Sensors, fuel: Size) -> Outcome {
   claim if result is :fired(enemy) { sensors.sight(enemy) is not none }
 
-  ended = interpreter.run(@program.bytes.value, edit @place, edit @values, sensors, fuel)
+  ended = interpreter.run(@program.bytes.value, edit @place, edit @values, sensors, fuel, edit @log)
 
   // The slots needn't be cleared, since the program will set each one again before it reads it.
   if ended is :halted | :faulted(_) { @place = Place {} }

@@ -1,5 +1,8 @@
 // The instruction set. Each instruction is an opcode byte and then its operand, if it has one.
 
+import ./encoding
+import ./tagged
+
 // With two bits for each type, a whole stack fits in one word, and so do all the slots.
 pub const max_depth = 32
 pub const slot_count = 32
@@ -67,12 +70,16 @@ pub table Op  | operand: Operand | pops: [Kind]       | pushes: [Kind] {
 // The lowest number divided by -1 wraps, as other arithmetic does.
 pub fn quotient(a: Int, b: Int) -> Int {
   require b != 0
+  claim never panics
+  claim result == tagged.quotient_of(a, b)
 
   if b == -1 { 0 -% a } else { a / b }
 }
 
 pub fn remainder(a: Int, b: Int) -> Int {
   require b != 0
+  claim never panics
+  claim result == tagged.remainder_of(a, b)
 
   if b == -1 { 0 } else { a % b }
 }
@@ -80,4 +87,9 @@ pub fn remainder(a: Int, b: Int) -> Int {
 const instruction_sizes = Op.all.map(op => 1 + op.operand.size)
 
 // One lookup, where going by the Op takes three that each wait for the last.
-pub inline fn size_of(opcode: u8) -> Int { instruction_sizes[opcode] }
+pub inline fn size_of(opcode: u8) -> Int {
+  proved require opcode < Op.all.size
+  claim result == encoding.length_of(opcode)
+
+  instruction_sizes[opcode]
+}

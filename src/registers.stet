@@ -2,6 +2,7 @@
 // enemy's id.
 
 import ./ops { max_depth, slot_count }
+import ./untagged { State }
 
 // The stack grows down from the working registers, and the slots go up from them. Most programs
 // only use the first few of each, which then share a few cache lines.
@@ -32,3 +33,16 @@ pub fn new() -> Registers { [0; register_count] }
 pub fn on_stack(position: Int) -> Register { u8(max_depth - 1 - position) }
 
 pub fn in_slot(slot: Int) -> Register { u8(first_slot + slot) }
+
+// The program's values, when each is in its own register.
+pub spec fn state_in(values: Registers, offset: Int, depth: Int, asked: Int) -> State {
+  State { offset, stack: stack_in(values, depth), slots: slots_in(values), asked, status: :running }
+}
+
+pub spec fn stack_in(values: Registers, depth: Int) -> [Int] {
+  range_list(0, depth.clamp(0, max_depth)).map(position => values[max_depth - 1 - position])
+}
+
+pub spec fn slots_in(values: Registers) -> [Int] {
+  range_list(0, slot_count).map(slot => values[first_slot + slot])
+}
