@@ -45,12 +45,7 @@ fn computing_from(bytes: [u8], start: Int, limit: Int) -> Arm {
   var end = start, instructions = u8(0), is_safe_divisor = false
   while end < limit and instructions < max_instructions {
     op = Op.all[bytes[end]]
-    match op {
-      :drop | :duplicate | :swap | :over | :load | :store | :push | :push_true | :push_false => {}
-      :add | :subtract | :multiply => {}
-      :divide | :remainder if is_safe_divisor => {}
-      else => break
-    }
+    if not only_computes(op) or (op is :divide | :remainder and not is_safe_divisor) { break }
 
     is_safe_divisor =
       op is :push and i16.of(i32.wrap(bytes.load_le32(end + 1))) is some(n) and n != 0
@@ -59,6 +54,14 @@ fn computing_from(bytes: [u8], start: Int, limit: Int) -> Arm {
   }
 
   Arm { end, instructions }
+}
+
+pub fn only_computes(op: Op) -> Bool {
+  match op {
+    :drop | :duplicate | :swap | :over | :load | :store | :push | :push_true | :push_false => true
+    :add | :subtract | :multiply | :divide | :remainder => true
+    else => false
+  }
 }
 
 fn first_arrival(marks: [Mark], start: Int, end: Int) -> Int? {

@@ -4,7 +4,9 @@
 
 import ./formulas { Formula, Sum, held_in }
 import ./ops { max_depth }
-import ./registers { Register, first_reading, first_slot, held, on_stack, spare, zero }
+import ./registers {
+  Register, Writable, first_reading, first_slot, held, on_stack, spare, wide, zero,
+}
 import ./steps {
   Choice, Comparison, Exit, Guard, Measure, Measuring, Move, Part, ShortSum, Step, Term, Test,
   if_equal,
@@ -15,9 +17,10 @@ import ./steps {
 //
 // `measuring` is the index of a step that may take on later measurements of its enemy. In a
 // conditional arm, `guard` is for the next assignment. The steps before `sealed` can't be merged
-// with a later one.
+// with a later one. `measure_offsets` has the offset of each instruction that measures, in order.
 pub type Emitter {
   pub readonly steps: List<Step>,
+  pub readonly measure_offsets: List<u16>,
   pub readonly depth: Int = 0,
   stack: [Formula; max_depth] = [held_in(zero); max_depth],
   measuring: Size? = none,
@@ -26,12 +29,16 @@ pub type Emitter {
   sealed: Size = 0,
 }
 
+// The program is left to the interpreter.
+pub data Untranslatable {}
+
 pub const last_test_failed = Test { left: held, passes: if_equal }
 
 pub fn Emitter.new(expected_steps: Size) -> Emitter {
-  var steps = List<Step>()
+  var steps = List<Step>(), measure_offsets = List<u16>()
   steps.reserve(expected_steps)
-  Emitter { steps }
+  measure_offsets.reserve(expected_steps / 4)
+  Emitter { steps, measure_offsets }
 }
 
 // Starts again with this many values, all settled.
@@ -101,8 +108,9 @@ pub fn Emitter.swap(edit self) {
 
 // Pushes a measurement of an enemy. It joins an earlier step if nothing since then could be seen
 // from outside. If it's about to be stored, it may go straight to that slot.
-pub fn Emitter.measure(edit self, enemy: Register, measure: Measure, offset: Int, slot: Register?) {
-  var index = @steps.size, step = Measuring { enemy, offset: u16(offset) }
+pub fn Emitter.measure(edit self, enemy: Register, measure: Measure, offset: u16, slot: Writable?) {
+  first = u16.of(@measure_offsets.size) else fail Untranslatable {}
+  var index = @steps.size, step = Measuring { enemy, first }
   if @measuring is some(earlier)
       and @steps[earlier] is :measure(open)
       and open.enemy == enemy
@@ -128,6 +136,7 @@ pub fn Emitter.measure(edit self, enemy: Register, measure: Measure, offset: Int
   step.measures |= u16(Int(measure)) << (2 * step.count)
   step.count += 1
   @steps[index] = :measure(step)
+  @measure_offsets.push(offset)
   @measuring = if to == enemy { none } else { index }
   @push(held_in(to))
 }
@@ -161,7 +170,7 @@ pub fn Emitter.seal(edit self) {
   (@measuring, @sealed) = (none, @steps.size)
 }
 
-pub fn Emitter.assign(edit self, to: Register, formula: Formula) {
+pub fn Emitter.assign(edit self, to: Writable, formula: Formula) {
   if @guard is some(guard) {
     @assign_if(guard, to, formula)
   } else {
@@ -169,7 +178,7 @@ pub fn Emitter.assign(edit self, to: Register, formula: Formula) {
   }
 }
 
-fn assignment(to: Register, formula: Formula) -> Step {
+fn assignment(to: Writable, formula: Formula) -> Step {
   match formula {
     :sum(Sum { first, second, third, constant }) => :assign(to, first, second, third, constant)
     :test(test) =>
@@ -177,7 +186,7 @@ fn assignment(to: Register, formula: Formula) -> Step {
   }
 }
 
-fn Emitter.assign_if(edit self, guard: Guard, to: Register, formula: Formula) {
+fn Emitter.assign_if(edit self, guard: Guard, to: Writable, formula: Formula) {
   @guard = Guard { test: last_test_failed.inverted() }
 
   // An arm often keeps two things, such as a score and its enemy.
@@ -192,8 +201,8 @@ fn Emitter.assign_if(edit self, guard: Guard, to: Register, formula: Formula) {
   }
 
   value = formula.as_short_sum() else {
-    @emit(assignment(registers.wide, formula))
-    ShortSum { scaled: Part { register: registers.wide } }
+    @emit(assignment(wide, formula))
+    ShortSum { scaled: Part { register: wide } }
   }
 
   @emit(:choose(Choice { guard, to, value }))
@@ -201,15 +210,16 @@ fn Emitter.assign_if(edit self, guard: Guard, to: Register, formula: Formula) {
 
 // The stack has to be settled.
 pub fn Emitter.jump(edit self, exit: Exit) {
-  if @last_open_step() is some(:assign(to, first, second, _, constant))
+  if @last_open_step() is some(:assign(to, first, second, third, constant))
       and first == Part { register: to }
       and second.register == zero
+      and third.register == zero
       and i16.of(constant) is some(by) {
     _ = @steps.pop()
     return @emit(:jump(to, by, exit))
   }
 
-  @emit(:jump(zero, 0, exit))
+  @emit(:jump(wide, 0, exit))
 }
 
 fn Emitter.last_open_step(self) -> Step? {
@@ -220,7 +230,7 @@ fn Emitter.last_open_step(self) -> Step? {
 // time, and other steps may only write `spare`. The stack has to be settled.
 pub fn Emitter.begin_arm(edit self, test: Test, instructions: u8) {
   @guard = Guard { test, skipped: instructions }
-  if Formula.test(test).reads(spare) { @assign(zero, held_in(zero)) }
+  if Formula.test(test).reads(spare) { @assign(wide, held_in(zero)) }
 }
 
 pub fn Emitter.is_in_arm(self) -> Bool { @guard is not none }
@@ -228,7 +238,7 @@ pub fn Emitter.is_in_arm(self) -> Bool { @guard is not none }
 // Leaves the arm's test in `held`, even if it assigned nothing.
 pub fn Emitter.end_arm(edit self) {
   @settle_all()
-  if @guard is some(guard) and guard.skipped > 0 { @assign(zero, held_in(zero)) }
+  if @guard is some(guard) and guard.skipped > 0 { @assign(wide, held_in(zero)) }
   @guard = none
 }
 

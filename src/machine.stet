@@ -7,11 +7,14 @@ import ./outcome { Outcome }
 import ./questions { Log }
 import ./registers { Registers }
 import ./steps { Ending, Exit }
-import ./translator { Translation, max_translated_size }
+import ./translator { Translation }
+
+type Mode = new | translated | interpreted
 
 // `next` is where its next tick starts, or `place` if the program isn't translated.
 pub type Turret {
   program: Program,
+  mode: Mode = :new,
   translation: Translation = Translation {},
   start: Exit = Exit {},
   next: Exit = Exit {},
@@ -26,12 +29,19 @@ pub fn Turret.new(take program: Program) -> Turret { Turret { program } }
 pub fn Turret.tick(edit self, sensors: any Sensors, fuel: Size) -> Outcome {
   claim if result is :fired(enemy) { sensors.sight(enemy) is not none }
 
-  if not @is_translated() {
-    if @program.bytes.size > max_translated_size { return @interpret(sensors, fuel) }
-    @translate()
+  if @mode is not :translated {
+    if @mode is :new { @translate() }
+    if @mode is :interpreted { return @interpret(sensors, fuel) }
   }
 
-  ending = steps.run(@translation.steps, edit @next, edit @values, sensors, fuel) catch fault {
+  ending = steps.run(
+    @translation.steps,
+    @translation.measure_offsets,
+    edit @next,
+    edit @values,
+    sensors,
+    fuel,
+  ) catch fault {
     Ending.ended(:faulted(fault))
   }
 
@@ -40,27 +50,29 @@ pub fn Turret.tick(edit self, sensors: any Sensors, fuel: Size) -> Outcome {
       if ended is :halted | :faulted(_) { @next = @start }
       ended
     }
-    :vanished(offset, after) => {
-      @next = @start
-      outcome.fault(translator.later_measure(@program.bytes.value, offset, after), :enemy_vanished)
-    }
     :low_on_fuel(balance) => {
       entry = @translation.entries[@next.entry]
       @place = entry.place
       ended = @interpret(sensors, balance + entry.cost)
-      @next = @translation.start_at(translator.entry_at(@translation.entries, @place.offset))
+      @resume()
       ended
     }
   }
 }
 
-fn Turret.is_translated(self) -> Bool { not @translation.steps.is_empty() }
-
 // Translating takes several times as long as verifying, so it waits until a turret first runs.
 fn Turret.translate(edit self) {
-  @translation = translator.translate(@program)
-  @start = @translation.start_at(0)
-  @next = @start
+  @mode = :interpreted
+  @translation = translator.translate(@program) catch _ { return }
+  @resume()
+  @start = @next
+}
+
+// Goes on from `place` with the steps, or with the interpreter for good if no step starts there.
+fn Turret.resume(edit self) {
+  @mode = :interpreted
+  entry = translator.entry_at(@translation.entries, @place.offset) else return
+  (@mode, @next) = (:translated, @translation.start_at(entry))
 }
 
 fn Turret.interpret(edit self, sensors: any Sensors, fuel: Size) -> Outcome {

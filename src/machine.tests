@@ -6,6 +6,7 @@ import ../tests/juggler
 import ../tests/players
 import ../turret { Enemy, Sighting }
 import ./plain_machine
+import ./translator { max_translated_size }
 import ./verifier
 
 fn untagged(value: Value) -> Int {
@@ -17,7 +18,7 @@ fn untagged(value: Value) -> Int {
 }
 
 fn Turret.stack(self) -> List<Int> {
-  place = if @is_translated() { @translation.entries[@next.entry].place } else { @place }
+  place = if @mode is :translated { @translation.entries[@next.entry].place } else { @place }
   List.filled_by(place.depth, position => @values[registers.on_stack(position)])
 }
 
@@ -30,6 +31,9 @@ fn expect_same_ticks(bytes: [u8], program: Program, edit rng: random.Rng) {
     field = Field { ..with_enemies(ids), has_round: rng.chance(0.5) }
     fuel = if rng.chance(0.05) { rng.below(30) } else { 300 }
     expect fast.tick(field, fuel) == slow.tick(lines, field, fuel)
+
+    // If the translator gave up, nothing would go wrong, but ticks would be slow.
+    expect (fast.mode is :translated) == (bytes.size <= max_translated_size)
     expect fast.stack() == slow.stack.map(value => untagged(value))
     for slot, held in slow.slots {
       if held is some(value) {

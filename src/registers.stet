@@ -12,10 +12,10 @@ pub const zero: Register = max_depth
 pub const held: Register = zero + 1
 
 // For a value that can't go in its own register yet.
-pub const spare: Register = zero + 2
+pub const spare: Writable = zero + 2
 
-// For a sum that's too wide for the step that needs it.
-pub const wide: Register = zero + 3
+// For a sum that's too wide for the step that needs it, or a result that nothing needs.
+pub const wide: Writable = zero + 3
 
 // These are for what the sensors report.
 pub const first_reading: Register = zero + 4
@@ -25,6 +25,10 @@ pub const first_slot = max_depth + 4 + reading_count
 const register_count = first_slot + slot_count
 
 pub type Register = u8 where it < register_count
+
+// No step names `zero` or `held` as the place for its result.
+pub type Writable = Register where it != zero and it != held
+
 pub type Registers = [Int; register_count]
 
 pub fn new() -> Registers { [0; register_count] }
@@ -32,7 +36,7 @@ pub fn new() -> Registers { [0; register_count] }
 // The bottom of the stack is at position 0.
 pub fn on_stack(position: Int) -> Register { u8(max_depth - 1 - position) }
 
-pub fn in_slot(slot: Int) -> Register { u8(first_slot + slot) }
+pub fn in_slot(slot: Int) -> Writable { u8(first_slot + slot) }
 
 // The program's values, when each is in its own register.
 pub spec fn state_in(values: Registers, offset: Int, depth: Int, asked: Int) -> State {

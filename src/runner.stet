@@ -8,11 +8,12 @@ import ./outcome { Fault, Outcome }
 
 // A run that the fuel may not cover is left to the interpreter, which counts each instruction. Even
 // then its charge has been taken, so `balance` is negative.
-pub type Ending = ended(Outcome) | vanished(offset: u16, after: Int) | low_on_fuel(balance: Int)
+pub type Ending = ended(Outcome) | low_on_fuel(balance: Int)
 
 // Runs from `next` until the tick ends or the fuel is low, and sets `next` to where to carry on.
 pub fn run(
   steps: [Step],
+  measure_offsets: List<u16>,
   edit next: Exit,
   edit values: Registers,
   sensors: any Sensors,
@@ -57,7 +58,8 @@ pub fn run(
         // A game's sensors may use ports, so each instruction has to ask for itself. If they don't,
         // the compiler sees that every pass gets the same answer, and only works it out once.
         for done in 0..measuring.count {
-          seen = sensors.sight(enemy) else return :vanished(measuring.offset, done)
+          seen =
+            sensors.sight(enemy) else fail vanished(measure_offsets[Int(measuring.first) + done])
           values[measuring.to[done]] = chosen(
             measures & 1 != 0,
             seen.distance,
@@ -100,7 +102,7 @@ pub fn run(
       }
       :fire(at, offset, exit) => {
         enemy = Enemy { id: values[at] }
-        if sensors.sight(enemy) is none { return :vanished(offset, 0) }
+        if sensors.sight(enemy) is none { fail vanished(offset) }
         next = exit
         return :ended(:fired(enemy))
       }
@@ -121,6 +123,8 @@ pub fn run(
     prefetch_more(steps, edit ahead)
   }
 }
+
+fn vanished(offset: u16) -> Fault { Fault { offset, cause: :enemy_vanished } }
 
 const steps_per_line = 4
 const values_per_line = 8

@@ -7,10 +7,12 @@
 
 part runner
 
-import ./registers { Register, Registers, reading_count, zero }
+import ./registers { Register, Registers, Writable, reading_count, wide, zero }
 
 // The value of `register + constant`. All arithmetic here wraps.
 pub data Term { register: Register = zero, constant: i16 = 0 }
+
+pub fn Term.is_never_zero(self) -> Bool { @register == zero and @constant != 0 }
 
 // The value of `register * factor`.
 pub data Part { register: Register = zero, factor: i16 = 1 }
@@ -34,14 +36,14 @@ pub type Measure = health | distance | speed
 type Count = u8 where it <= reading_count
 
 // Measures one enemy `count` times, and puts each answer in a register. `measures` has two bits for
-// each, from the lowest up. `offset` is the first one's instruction, and the rest are the next that
-// measure anything.
+// each, from the lowest up. `first` is where their instructions start in the list of measure
+// offsets.
 pub data Measuring {
   enemy: Register,
   count: Count = 0,
-  offset: u16,
+  first: u16,
   measures: u16 = 0,
-  to: [Register; reading_count] = [zero; reading_count],
+  to: [Writable; reading_count] = [wide; reading_count],
 }
 
 // The way to a step. `entry` says what that step stands for in the program's bytes.
@@ -52,22 +54,22 @@ pub data Measuring {
 pub data Exit { step: u16 = 0, charge: i16 = 0, entry: u16 = 0 }
 
 // Sets `to` to `if_holds` or `otherwise`.
-pub data Comparison { to: Register, test: Test, if_holds: Term, otherwise: Register }
+pub data Comparison { to: Writable, test: Test, if_holds: Term, otherwise: Register }
 
 // If the test fails, a step that has this changes nothing, and gives back the fuel for `skipped`
 // instructions. It takes no branch either way, and leaves the test's answer in `held`.
 pub data Guard { test: Test, skipped: u8 = 0 }
 
-pub data Choice { guard: Guard, to: Register, value: ShortSum }
+pub data Choice { guard: Guard, to: Writable, value: ShortSum }
 
-pub data Move { to: Register, value: Term }
+pub data Move { to: Writable, value: Term }
 
 // `offset` is the instruction's, in case it faults.
-pub data Operation { to: Register, offset: u16, value: ShortSum, by: Term }
+pub data Operation { to: Writable, offset: u16, value: ShortSum, by: Term }
 
 // A jump first adds `by` to `counter`, as the end of most loops does.
 pub type Step =
-  | assign(to: Register, first: Part, second: Part, third: Part, constant: i32)
+  | assign(to: Writable, first: Part, second: Part, third: Part, constant: i32)
   | compare(Comparison)
   | choose(Choice)
   | choose_two(Guard, Move, Move)
@@ -75,11 +77,11 @@ pub type Step =
   | divide(Operation)
   | remainder(Operation)
   | measure(Measuring)
-  | is_present(to: Register, enemy: Register)
-  | is_loaded(to: Register)
+  | is_present(to: Writable, enemy: Register)
+  | is_loaded(to: Writable)
   | branch(Test, Exit)
-  | scan(to: Register, position: Term, exit: Exit)
-  | jump(counter: Register, by: i16, exit: Exit)
+  | scan(to: Writable, position: Term, exit: Exit)
+  | jump(counter: Writable, by: i16, exit: Exit)
   | fire(enemy: Register, offset: u16, exit: Exit)
   | wait(Exit)
   | halt
@@ -91,7 +93,7 @@ pub fn Step.can_follow(self, enemy: Register) -> Bool {
     :choose(Choice { to, .. }) | :multiply(Operation { to, .. }) => to != enemy
     :choose_two(_, first, second) => first.to != enemy and second.to != enemy
     :divide(Operation { to, by, .. }) | :remainder(Operation { to, by, .. }) =>
-      to != enemy and by.register == zero and by.constant != 0
+      to != enemy and by.is_never_zero()
     :measure(_) | :is_present(..) | :is_loaded(_) | :branch(..) | :scan(..) => false
     :jump(..) | :fire(..) | :wait(_) | :halt => false
   }

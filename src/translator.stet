@@ -1,40 +1,48 @@
 // Translates an accepted program's bytes into steps.
 
-import ./arms { Arm }
-import ./emitter { Emitter, last_test_failed }
+import ./arms
+import ./emitter { Emitter, Untranslatable, last_test_failed }
 import ./formulas { Formula, added, compared, constant, held_in, multiplied }
 import ./interpreter { Place }
 import ./loader { Program }
 import ./ops { Op, size_of }
-import ./registers { Register, in_slot, on_stack, spare, zero }
+import ./registers { Writable, in_slot, on_stack, spare, zero }
 import ./steps { Comparison, Exit, Measure, Operation, Step, Term, Test, if_equal, if_less }
 import ./survey { Mark, survey }
 
 // A longer program is only interpreted. That keeps a turret's memory, and the time that it takes to
-// translate, small whatever a player sends. It also lets a run's cost and a step's index fit in 16
-// bits, as an instruction is translated at most twice, and never needs more than three steps.
+// translate, small whatever a player sends.
 pub const max_translated_size = 8_192
 
 // An instruction that can be jumped to. `cost` is the fuel for the rest of its run.
 pub data Entry { place: Place, step: u16, cost: i16 }
 
-// The entries are in order, so the program's start is the first.
-pub data Translation { steps: List<Step> = [], entries: List<Entry> = [] }
-
-// The way to start a tick at an entry.
-pub fn Translation.start_at(self, entry: Int) -> Exit {
-  Exit { step: @entries[entry].step, charge: @entries[entry].cost, entry: u16(entry) }
+// The entries are in order of their offsets.
+pub data Translation {
+  steps: List<Step> = [],
+  entries: List<Entry> = [],
+  measure_offsets: List<u16> = [],
 }
 
-pub fn entry_at(entries: [Entry], offset: Int) -> Int {
-  entries.partition_point(entry => entry.place.offset < offset)
+// The way to start a tick at an entry.
+pub fn Translation.start_at(self, entry: u16) -> Exit {
+  Exit { step: @entries[entry].step, charge: @entries[entry].cost, entry }
+}
+
+pub fn entry_at(entries: [Entry], offset: Int) -> u16? {
+  index = entries.partition_point(entry => entry.place.offset < offset)
+  if entries.get(index) is some(entry) and entry.place.offset == offset {
+    u16.of(index)
+  } else {
+    none
+  }
 }
 
 // `next` is the offset of the next instruction, and `passed` counts those before it. `run_ends` has
 // that count at the end of each step's run.
 //
-// Until `link`, an entry's `cost` and an exit's `charge` have the count where they are, and an
-// exit's `entry` has its target's offset.
+// Until `link`, an entry's `cost` and an exit's `charge` have the count where they are. An
+// exit's `entry` has its target's offset, and its `step` the depth of the stack.
 type Translator {
   bytes: [u8],
   marks: List<Mark>,
@@ -45,10 +53,12 @@ type Translator {
   run_ends: List<i16> = [],
 }
 
-pub fn translate(program: Program) -> Translation {
-  require program.bytes.size <= max_translated_size
-
+// Gives up if a step's index or a run's cost doesn't fit in 16 bits, or if what survey.stet or
+// arms.stet found turns out to be wrong. So a slip in those could only cost speed.
+pub fn translate(program: Program) -> Translation fails Untranslatable {
   bytes = program.bytes.value[..]
+  if bytes.size > max_translated_size { fail Untranslatable {} }
+
   var translator = Translator { bytes, marks: survey(bytes), out: Emitter(bytes.size / 4) }
   translator.entries.reserve(bytes.size / 16)
   translator.run_ends.reserve(bytes.size / 4)
@@ -69,7 +79,8 @@ fn Translator.translate_run(edit self) {
     if @marks[@next].arrivals > 0 {
       @out.seal()
       place = Place { offset: u16(@next), depth: u8(@out.depth) }
-      @entries.push(Entry { place, step: u16(@out.steps.size), cost: @passed })
+      step = u16.of(@out.steps.size) else fail Untranslatable {}
+      @entries.push(Entry { place, step, cost: @passed })
     }
 
     if Op.all[@bytes[@next]] is :jump_if | :jump_unless {
@@ -94,11 +105,14 @@ fn Translator.translate_conditional(edit self) -> Bool {
   }
 
   depth = @out.depth
-  @translate_arm(found.first, jumps.inverted())
+  end = @translate_arm(found.first.instructions, jumps.inverted())
+  @next = target
   if found.second is some(second) {
     @out.restart(depth)
-    @translate_arm(second, last_test_failed)
+    @next = @translate_arm(second.instructions, last_test_failed)
   }
+
+  if @next != end { fail Untranslatable {} }
 
   // Code that's also reached from elsewhere needs its own steps, which this path jumps over.
   shared = found.shared_from else {
@@ -112,14 +126,26 @@ fn Translator.translate_conditional(edit self) -> Bool {
   false
 }
 
-fn Translator.translate_arm(edit self, arm: Arm, test: Test) {
-  if arm.instructions == 0 { return }
-  @out.begin_arm(test, arm.instructions)
-  while @next < arm.end {
-    if Op.all[@bytes[@next]] is :jump { _ = @take_op() } else { _ = @translate_instruction() }
+// Returns the offset that the arm leads to.
+fn Translator.translate_arm(edit self, instructions: u8, test: Test) -> Int {
+  if instructions == 0 { return @next }
+
+  @out.begin_arm(test, instructions)
+  last = Int(@passed) + instructions
+  while @passed < last and Op.all[@bytes[@next]] is not :jump {
+    if not arms.only_computes(Op.all[@bytes[@next]]) { fail Untranslatable {} }
+    _ = @translate_instruction()
   }
 
+  var end = @next
+  if @passed < last {
+    end = @target(@next)
+    _ = @take_op()
+  }
+
+  if @passed != last { fail Untranslatable {} }
   @out.end_arm()
+  end
 }
 
 // Returns the op. Some also take in the instruction after them.
@@ -150,6 +176,8 @@ fn Translator.translate_instruction(edit self) -> Op {
       // An arm relies on a constant divisor staying one, so the two are popped separately.
       by = @out.pop(Formula.as_term)
       value = @out.pop(Formula.as_short_sum)
+      if @out.is_in_arm() and not by.is_never_zero() { fail Untranslatable {} }
+
       operation = Operation { to: @destination(), offset: u16(offset), value, by }
       @produce(operation.to, if op is :divide { :divide(operation) } else { :remainder(operation) })
     }
@@ -218,19 +246,19 @@ fn Translator.translate_instruction(edit self) -> Op {
 inline fn Translator.take_op(edit self) -> Op {
   op = Op.all[@bytes[@next]]
   @next += size_of(@bytes[@next])
-  @passed += 1
+  @passed = @passed.checked_add(1) else fail Untranslatable {}
   op
 }
 
 // If the next instruction is a store that nothing jumps to, this passes it and returns its slot.
-fn Translator.take_store(edit self) -> Register? {
+fn Translator.take_store(edit self) -> Writable? {
   if not @is_only_next(@next, :store) { return none }
   slot = in_slot(@bytes[@next + 1])
   _ = @take_op()
   slot
 }
 
-fn Translator.take_duplicate_and_store(edit self) -> Register? {
+fn Translator.take_duplicate_and_store(edit self) -> Writable? {
   if not (@is_only_next(@next, :duplicate) and @is_only_next(@next + 1, :store)) { return none }
   _ = @take_op()
   @take_store()
@@ -243,7 +271,7 @@ fn Translator.is_only_next(self, offset: Int, op: Op) -> Bool {
 
 fn Translator.target(self, jump: Int) -> Int { @bytes.load_le16(jump + 1) }
 
-fn Translator.store(edit self, slot: Register) {
+fn Translator.store(edit self, slot: Writable) {
   formula = @out.pop(formula => formula)
   if formula == held_in(slot) { return }
   @out.save_readers(slot)
@@ -268,29 +296,18 @@ fn Translator.multiply(edit self) {
 fn Translator.measure(edit self, offset: Int, measure: Measure) {
   enemy = @out.pop(Formula.as_register)
   slot = @take_store()
-  @out.measure(enemy, measure, offset, slot)
+  @out.measure(enemy, measure, u16(offset), slot)
   if slot is some(stored) { @store(stored) }
 }
 
-// Returns the offset of a later measurement in a step, from that of its first.
-pub fn later_measure(bytes: [u8], first: Int, later: Int) -> Size {
-  var offset = first, left = later
-  while left > 0 {
-    offset += size_of(bytes[offset])
-    if Op.all[bytes[offset]] is :health | :distance | :speed { left -= 1 }
-  }
-
-  offset
-}
-
 // Frees a register for an instruction's result. That's a slot if the result is stored at once.
-fn Translator.destination(edit self) -> Register {
+fn Translator.destination(edit self) -> Writable {
   to = if @out.is_in_arm() { spare } else { @take_store() else on_stack(@out.depth) }
   @out.save_readers(to)
   to
 }
 
-inline fn Translator.produce(edit self, to: Register, step: Step) {
+inline fn Translator.produce(edit self, to: Writable, step: Step) {
   @out.emit(step)
   if to < zero or to == spare { @out.push(held_in(to)) }
 }
@@ -298,36 +315,43 @@ inline fn Translator.produce(edit self, to: Register, step: Step) {
 // Settles the stack, and returns an exit that `link` will complete.
 fn Translator.leave_for(edit self, target: Int) -> Exit {
   @out.settle_all()
-  Exit { charge: @passed, entry: u16(target) }
+  Exit { step: u16(@out.depth), charge: @passed, entry: u16(target) }
 }
 
 // Completes the entries and exits, now that every step has its index and every run has its length.
 fn Translator.link(self) -> Translation {
-  entries = @entries.map(entry => Entry { ..entry, cost: @run_ends[entry.step] - entry.cost })
-  var linked = Translation {
-    steps: copy @out.steps,
-    entries: entries.map(entry => past_jump(entry, @out.steps[entry.step], entries)),
-  }
-
-  for index in 0..linked.steps.size {
-    var step = linked.steps[index]
-    if edit step is :branch(_, exit)
-        | :scan(_, _, exit)
-        | :jump(_, _, exit)
-        | :fire(_, _, exit)
-        | :wait(exit) {
-      start = linked.start_at(entry_at(entries, exit.entry))
-      exit = Exit { ..start, charge: start.charge - (@run_ends[index] - exit.charge) }
-      linked.steps[index] = step
+  costed = @entries.map(entry => Entry { ..entry, cost: @run_ends[entry.step] - entry.cost })
+  entries = costed.map(entry => past_jump(entry, @out.steps[entry.step], costed))
+  var steps = copy @out.steps
+  for index in 0..steps.size {
+    var step = steps[index]
+    if edit step is :branch(_, exit) | :scan(_, _, exit) | :jump(_, _, exit) {
+      exit = linked(exit, entries, Int(@run_ends[index]) - exit.charge)
+      steps[index] = step
+    } else if edit step is :fire(_, _, exit) | :wait(exit) {
+      exit = linked(exit, entries, 0)
+      steps[index] = step
     }
   }
 
-  linked
+  Translation { steps, entries, measure_offsets: copy @out.measure_offsets }
+}
+
+// `unused` is the fuel that was paid for the rest of the run that the exit leaves.
+fn linked(exit: Exit, entries: [Entry], unused: Int) -> Exit {
+  entry = target_of(exit, entries) else fail Untranslatable {}
+  charge = i16.of(entries[entry].cost - unused) else fail Untranslatable {}
+  Exit { step: entries[entry].step, charge, entry }
+}
+
+fn target_of(exit: Exit, entries: [Entry]) -> u16? {
+  entry = try entry_at(entries, exit.entry)
+  if entries[entry].place.depth == exit.step { entry } else { none }
 }
 
 // If an entry's first step only jumps, as one after a fire often does, it can lead to the target.
 fn past_jump(entry: Entry, first: Step, entries: [Entry]) -> Entry {
   :jump(_, 0, exit) = first else return entry
-  target = entries[entry_at(entries, exit.entry)]
-  Entry { ..entry, step: target.step, cost: entry.cost + target.cost }
+  target = entries[target_of(exit, entries) else return entry]
+  Entry { ..entry, step: target.step, cost: entry.cost.checked_add(target.cost) else return entry }
 }
