@@ -7,7 +7,8 @@ import ./outcome { Outcome }
 import ./questions { Log }
 import ./registers { Registers }
 import ./steps { Ending, Exit }
-import ./translator { Translation }
+import ./translation { Translation, entry_at }
+import ./translator
 
 type Mode = new | translated | interpreted
 
@@ -35,12 +36,13 @@ pub fn Turret.tick(edit self, sensors: any Sensors, fuel: Size) -> Outcome {
   }
 
   ending = steps.run(
-    @translation.steps,
-    @translation.measure_offsets,
+    @translation,
     edit @next,
     edit @values,
     sensors,
     fuel,
+    edit @log,
+    proof_only(@program.bytes.value),
   ) catch fault {
     Ending.ended(:faulted(fault))
   }
@@ -71,7 +73,7 @@ fn Turret.translate(edit self) {
 // Goes on from `place` with the steps, or with the interpreter for good if no step starts there.
 fn Turret.resume(edit self) {
   @mode = :interpreted
-  entry = translator.entry_at(@translation.entries, @place.offset) else return
+  entry = entry_at(@translation.entries, @place.offset) else return
   (@mode, @next) = (:translated, @translation.start_at(entry))
 }
 

@@ -5,7 +5,7 @@
 // comes next, and a wrong guess costs more than a step does. So there are few kinds, and each does
 // a lot, even if some of that is adding 0 or multiplying by 1.
 
-part runner
+part runner, proofs/runner
 
 import ./registers { Register, Registers, Writable, reading_count, wide, zero }
 

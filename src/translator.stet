@@ -9,34 +9,11 @@ import ./ops { Op, size_of }
 import ./registers { Writable, in_slot, on_stack, spare, zero }
 import ./steps { Comparison, Exit, Measure, Operation, Step, Term, Test, if_equal, if_less }
 import ./survey { Mark, survey }
+import ./translation { Entry, Translation, entry_at }
 
 // A longer program is only interpreted. That keeps a turret's memory, and the time that it takes to
 // translate, small whatever a player sends.
 pub const max_translated_size = 8_192
-
-// An instruction that can be jumped to. `cost` is the fuel for the rest of its run.
-pub data Entry { place: Place, step: u16, cost: i16 }
-
-// The entries are in order of their offsets.
-pub data Translation {
-  steps: List<Step> = [],
-  entries: List<Entry> = [],
-  measure_offsets: List<u16> = [],
-}
-
-// The way to start a tick at an entry.
-pub fn Translation.start_at(self, entry: u16) -> Exit {
-  Exit { step: @entries[entry].step, charge: @entries[entry].cost, entry }
-}
-
-pub fn entry_at(entries: [Entry], offset: Int) -> u16? {
-  index = entries.partition_point(entry => entry.place.offset < offset)
-  if entries.get(index) is some(entry) and entry.place.offset == offset {
-    u16.of(index)
-  } else {
-    none
-  }
-}
 
 // `next` is the offset of the next instruction, and `passed` counts those before it. `run_ends` has
 // that count at the end of each step's run.
