@@ -2,7 +2,9 @@
 // the processor guesses it badly. If its arms are short and only compute, it's quicker to run both,
 // and let only one take effect.
 
+import ./encoding
 import ./ops { Op, size_of }
+import ./reach { reaches }
 import ./survey { Mark }
 
 // About as much work as a wrong guess costs.
@@ -16,10 +18,23 @@ pub data Arm { end: Int, instructions: u8 }
 pub data Arms { first: Arm, second: Arm? = none, shared_from: Int? }
 
 // `start` is just after the conditional jump.
-pub fn find(bytes: [u8], marks: [Mark], start: Int, target: Int) -> Arms? {
+pub fn find(bytes: [u8], marks: [Mark], start: Int, target: Int, depth: ProofOnly<Int>) -> Arms? {
+  proved require reaches(bytes, start, depth)
+    and reaches(bytes, target, depth)
+    and marks.size == bytes.size
+  claim never panics
+  claim terminates
+  claim if result is some(arms) {
+    (arms.second is none or arms.first.instructions > 0)
+      and if arms.shared_from is some(shared) { 0 <= shared < marks.size }
+  }
+
+  proof reach.place_is_in_bounds(bytes, start, depth)
+  proof reach.place_is_in_bounds(bytes, target, depth)
+
   if target < start { return none }
 
-  first = computing_from(bytes, start, target)
+  first = computing_from(bytes, start, target, depth)
   if first.end == target {
     return Arms { first, shared_from: first_arrival(marks, start, target) }
   }
@@ -27,7 +42,7 @@ pub fn find(bytes: [u8], marks: [Mark], start: Int, target: Int) -> Arms? {
   if first.end + 3 != target or Op.all[bytes[first.end]] is not :jump { return none }
 
   end = Int(bytes.load_le16(first.end + 1))
-  second = computing_from(bytes, target, end)
+  second = computing_from(bytes, target, end, depth)
   if second.end != end { return none }
 
   // The conditional jump is itself one of the arrivals at its target.
@@ -41,17 +56,34 @@ pub fn find(bytes: [u8], marks: [Mark], start: Int, target: Int) -> Arms? {
 
 // Returns the instructions from `start` toward `limit` that can't fault, jump, compare or use the
 // sensors.
-fn computing_from(bytes: [u8], start: Int, limit: Int) -> Arm {
+fn computing_from(bytes: [u8], start: Int, limit: Int, depth: ProofOnly<Int>) -> Arm {
+  proved require reaches(bytes, start, depth)
+  claim never panics
+  claim terminates
+  claim start <= result.end < bytes.size and result.instructions <= max_instructions
+  claim encoding.is_instruction_at(bytes, result.end)
+
   var end = start, instructions = u8(0), is_safe_divisor = false
+  spec var depth_at_end = Int(depth)
   while end < limit and instructions < max_instructions {
+    invariant reaches(bytes, end, depth_at_end)
+      and start <= end
+      and instructions <= max_instructions
+
+    proof reach.step_is_in_bounds(bytes, end, depth_at_end)
+    spec after = reach.depth_after(bytes, end, depth_at_end)
     op = Op.all[bytes[end]]
     if not only_computes(op) or (op is :divide | :remainder and not is_safe_divisor) { break }
 
     is_safe_divisor =
       op is :push and i16.of(i32.wrap(bytes.load_le32(end + 1))) is some(n) and n != 0
+    prove op == encoding.op_at(bytes, end)
+    spec depth_at_end = after
     end += size_of(bytes[end])
     instructions += 1
   }
+
+  proof reach.step_is_in_bounds(bytes, end, depth_at_end)
 
   Arm { end, instructions }
 }
@@ -65,6 +97,10 @@ pub fn only_computes(op: Op) -> Bool {
 }
 
 fn first_arrival(marks: [Mark], start: Int, end: Int) -> Int? {
+  proved require 0 <= start and end <= marks.size
+  claim never panics
+  claim if result is some(offset) { start <= offset < end }
+
   for offset in start..end {
     if marks[offset].arrivals > 0 { return offset }
   }

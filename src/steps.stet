@@ -29,7 +29,12 @@ pub const if_greater: Orders = 0b100
 
 pub data Test { left: Register, passes: Orders, right: Term = Term {} }
 
-pub fn Test.inverted(self) -> Test { Test { ..self, passes: @passes ^ 0b111 } }
+pub fn Test.inverted(self) -> Test {
+  claim result.left == @left and result.right == @right
+  claim every core: Core { core.passes(result) != core.passes(self) }
+
+  Test { ..self, passes: @passes ^ 0b111 }
+}
 
 pub type Measure = health | distance | speed
 

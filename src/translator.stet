@@ -76,7 +76,7 @@ fn Translator.translate_conditional(edit self) -> Bool {
   condition = @out.pop(Formula.as_test)
   jumps = if @take_op() is :jump_if { condition } else { condition.inverted() }
   exit = @leave_for(target)
-  found = arms.find(@bytes, @marks, @next, target) else {
+  found = arms.find(@bytes, @marks, @next, target, proof_only(@out.depth)) else {
     @out.emit(:branch(jumps, exit))
     return true
   }
