@@ -22,7 +22,7 @@ pub const first_reading: Register = zero + 4
 pub const reading_count = 8
 
 pub const first_slot = max_depth + 4 + reading_count
-const register_count = first_slot + slot_count
+pub const register_count = first_slot + slot_count
 
 pub type Register = u8 where it < register_count
 

@@ -132,7 +132,7 @@ fn Translator.translate_instruction(edit self) -> Op {
   match op {
     :drop => @out.drop(1)
     :duplicate => if @take_store() is some(slot) {
-      @store(slot)
+      @out.store(slot)
       @out.push(held_in(slot))
     } else {
       @out.push_copy(@out.depth - 1)
@@ -140,7 +140,7 @@ fn Translator.translate_instruction(edit self) -> Op {
     :swap => @out.swap()
     :over => @out.push_copy(@out.depth - 2)
     :load => @out.push(held_in(in_slot(@bytes[offset + 1])))
-    :store => @store(in_slot(@bytes[offset + 1]))
+    :store => @out.store(in_slot(@bytes[offset + 1]))
     :push => @out.push(constant(i32.wrap(@bytes.load_le32(offset + 1))))
     :push_true => @out.push(constant(1))
     :push_false => @out.push(constant(0))
@@ -156,7 +156,10 @@ fn Translator.translate_instruction(edit self) -> Op {
       if @out.is_in_arm() and not by.is_never_zero() { fail Untranslatable {} }
 
       operation = Operation { to: @destination(), offset: u16(offset), value, by }
-      @produce(operation.to, if op is :divide { :divide(operation) } else { :remainder(operation) })
+      @out.produce(
+        operation.to,
+        if op is :divide { :divide(operation) } else { :remainder(operation) },
+      )
     }
     :less | :equal | :same_enemy => {
       test = @out.pop_two((a, b) => compared(a, b, if op is :less { if_less } else { if_equal }))
@@ -175,7 +178,7 @@ fn Translator.translate_instruction(edit self) -> Op {
       }
 
       to = @destination()
-      @produce(to, :compare(Comparison { to, test, if_holds, otherwise }))
+      @out.produce(to, :compare(Comparison { to, test, if_holds, otherwise }))
     }
     :jump => {
       exit = @leave_for(@target(offset))
@@ -186,24 +189,24 @@ fn Translator.translate_instruction(edit self) -> Op {
       position = @out.pop(Formula.as_term)
       exit = @leave_for(@target(offset))
       if @take_duplicate_and_store() is some(slot) {
-        @out.emit(:scan(slot, position, exit))
+        @out.produce(slot, :scan(slot, position, exit))
         @out.push(held_in(slot))
       } else {
         to = @destination()
-        @produce(to, :scan(to, position, exit))
+        @out.produce(to, :scan(to, position, exit))
       }
     }
     :is_present => {
       enemy = @out.pop(Formula.as_register)
       to = @destination()
-      @produce(to, :is_present(to, enemy))
+      @out.produce(to, :is_present(to, enemy))
     }
     :health => @measure(offset, :health)
     :distance => @measure(offset, :distance)
     :speed => @measure(offset, :speed)
     :is_loaded => {
       to = @destination()
-      @produce(to, :is_loaded(to))
+      @out.produce(to, :is_loaded(to))
     }
     :fire => {
       enemy = @out.pop(Formula.as_register)
@@ -248,13 +251,6 @@ fn Translator.is_only_next(self, offset: Int, op: Op) -> Bool {
 
 fn Translator.target(self, jump: Int) -> Int { @bytes.load_le16(jump + 1) }
 
-fn Translator.store(edit self, slot: Writable) {
-  formula = @out.pop(formula => formula)
-  if formula == held_in(slot) { return }
-  @out.save_readers(slot)
-  @out.assign(slot, formula)
-}
-
 fn Translator.multiply(edit self) {
   if @out.try_pop_two(multiplied) is some(product) { return @out.push(product) }
 
@@ -267,14 +263,13 @@ fn Translator.multiply(edit self) {
   })
 
   to = @destination()
-  @produce(to, :multiply(Operation { to, offset: 0, value, by }))
+  @out.produce(to, :multiply(Operation { to, offset: 0, value, by }))
 }
 
 fn Translator.measure(edit self, offset: Int, measure: Measure) {
   enemy = @out.pop(Formula.as_register)
   slot = @take_store()
   @out.measure(enemy, measure, u16(offset), slot)
-  if slot is some(stored) { @store(stored) }
 }
 
 // Frees a register for an instruction's result. That's a slot if the result is stored at once.
@@ -282,11 +277,6 @@ fn Translator.destination(edit self) -> Writable {
   to = if @out.is_in_arm() { spare } else { @take_store() else on_stack(@out.depth) }
   @out.save_readers(to)
   to
-}
-
-inline fn Translator.produce(edit self, to: Writable, step: Step) {
-  @out.emit(step)
-  if to < zero or to == spare { @out.push(held_in(to)) }
 }
 
 // Settles the stack, and returns an exit that `link` will complete.
