@@ -206,6 +206,21 @@ proof fn wrapping_first_is_the_same(number: Int, by: Int) {
   prove wrapped(number) * by == number * by - (1 << 64) * (turns * by)
 }
 
+// Returns two values in the forms that a step multiplies, whichever way round they fit.
+pub fn factors(one: Formula, other: Formula) -> (ShortSum, Term)? {
+  claim if result is some((value, by)) {
+    [value.scaled.register, value.added, by.register].all(
+      register => one.has(register) or other.has(register)
+    )
+      and every core: Core {
+        core.short_sum(value) * core.term(by) == one.value(core) * other.value(core)
+      }
+  }
+
+  if other.as_term() is some(by) { return (try one.as_short_sum(), by) }
+  (try other.as_short_sum(), try one.as_term())
+}
+
 // Returns a test of whether the order of `one` and `other` is among `passes`.
 pub fn compared(one: Formula, other: Formula, passes: Orders) -> Test? {
   claim never panics

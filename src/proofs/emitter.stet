@@ -407,7 +407,7 @@ spec fn Emitter.has_room(self, index: Int, enemy: Register) -> Bool {
 
 pub spec fn ends_run(step: Step) -> Bool { step is :jump(..) | :fire(..) | :wait(_) | :halt }
 
-proof fn same_view(one: Emitter, other: Emitter, trial: Trial) {
+pub proof fn same_view(one: Emitter, other: Emitter, trial: Trial) {
   require one.core(trial) == other.core(trial),
     one.formulas() == other.formulas(),
     one.guard == other.guard

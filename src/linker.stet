@@ -1,0 +1,99 @@
+// Completes a translation's entries and exits, once every step has its index and every run has its
+// length.
+
+part proofs/linker
+
+import ./agreement { agrees }
+import ./effects { Core, World }
+import ./emitter { Untranslatable, ends_run }
+import ./questions { Exchange, Script }
+import ./reach { reaches }
+import ./steps { Exit, Step }
+import ./translation { Entry, Translation, entry_at, state_at }
+import ./views { Trial, stopped_view }
+
+// The translator counts the instructions that it passes. `run_ends` has that count at the end of
+// each step's run, and an entry's `cost` and an exit's `charge` have it where they are. An exit's
+// `entry` has its target's offset, and its `step` the depth of the stack.
+pub data Draft { steps: [Step], entries: [Entry], run_ends: [i16], measure_offsets: [u16] }
+
+pub fn Draft.linked(self, bytes: ProofOnly<List<u8>>) -> Translation fails Untranslatable {
+  proved require @is_of(bytes)
+  claim never panics
+  claim terminates
+  claim if succeeds { result.is_of(bytes) }
+
+  var entries = copy @entries, steps = copy @steps
+  for index, entry in @entries {
+    invariant entries.size == @entries.size
+      and every done in 0..index { @is_linked_entry(@entries[done], entries[done]) }
+
+    prove @is_right_from(entry, bytes)
+    entries[index] = @linked_entry(entry, bytes)
+  }
+
+  for index, step in @steps {
+    invariant steps.size == @steps.size
+    invariant every done in 0..index {
+      is_linked(@steps[done], steps[done], entries, @run_ends[done])
+    }
+
+    steps[index] = linked_step(step, entries, @run_ends[index])
+  }
+
+  translation = Translation { steps, entries, measure_offsets: copy @measure_offsets }
+  proof linking_is_right(self, translation, bytes)
+  translation
+}
+
+// If an entry's first step only jumps, as one after a fire often does, it can lead to the target.
+inline fn Draft.linked_entry(self, entry: Entry, bytes: ProofOnly<List<u8>>) -> Entry {
+  proved require @is_of(bytes) and @is_right_from(entry, bytes)
+  claim never panics
+  claim @is_linked_entry(entry, result)
+
+  if @steps[entry.step] is :jump(_, 0, exit) and target_of(exit, @entries) is some(index) {
+    target = @entries[index]
+    prove @is_right_from(target, bytes)
+    if i16.of(Int(exit.charge) - entry.cost + @cost_of(target)) is some(cost) {
+      return Entry { ..entry, step: target.step, cost }
+    }
+  }
+
+  Entry { ..entry, cost: i16(@cost_of(entry)) }
+}
+
+fn Draft.cost_of(self, entry: Entry) -> Int { Int(@run_ends[entry.step]) - entry.cost }
+
+inline fn linked_step(step: Step, entries: [Entry], run_end: i16) -> Step fails Untranslatable {
+  claim never panics
+  claim if succeeds { is_linked(step, result, entries, run_end) }
+
+  match step {
+    :branch(test, exit) => :branch(test, linked_exit(exit, entries, run_end))
+    :scan(to, position, exit) => :scan(to, position, linked_exit(exit, entries, run_end))
+    :jump(counter, by, exit) => :jump(counter, by, linked_exit(exit, entries, run_end))
+    :fire(enemy, offset, exit) => :fire(enemy, offset, linked_exit(exit, entries, exit.charge))
+    :wait(exit) => :wait(linked_exit(exit, entries, exit.charge))
+    else => step
+  }
+}
+
+// What was paid for the rest of the run that the exit leaves comes off its charge.
+inline fn linked_exit(exit: Exit, entries: [Entry], run_end: i16) -> Exit fails Untranslatable {
+  claim never panics
+  claim if succeeds { is_linked_exit(exit, result, entries, run_end) }
+
+  entry = target_of(exit, entries) else fail Untranslatable {}
+  unused = Int(run_end) - exit.charge
+  charge = i16.of(entries[entry].cost - unused) else fail Untranslatable {}
+  Exit { step: entries[entry].step, charge, entry }
+}
+
+inline fn target_of(exit: Exit, entries: [Entry]) -> u16? {
+  claim never panics
+  claim if result is some(index) { index < entries.size and is_target(entries[index], exit) }
+
+  entry = try entry_at(entries, exit.entry)
+  if entries[entry].place.depth == exit.step { entry } else { none }
+}
