@@ -1,19 +1,75 @@
 // A turret, which is one running copy of a program.
 
+part proofs/machine
+
 import ../turret { Sensors }
-import ./interpreter { Place }
+import ./interpreter { Place, has_ended_as }
 import ./loader { Program }
 import ./outcome { Outcome }
-import ./questions { Log }
-import ./registers { Registers }
+import ./questions { Exchange, Log, Script }
+import ./reach { reaches }
+import ./registers { Registers, state_in, zero }
 import ./steps { Ending, Exit }
+import ./tagged { Checked }
 import ./translation { Translation, entry_at }
 import ./translator
+import ./untagged { State }
+
+// `log` and `checked` exist only in proofs. One has all that it has ever asked the sensors, with
+// their answers, and the other is where the checked interpreter has got to on those answers.
+pub type Turret {
+  engine: Engine,
+  log: Log = proof_only([]),
+  checked: ProofOnly<Checked> = proof_only(tagged.restarted(0, :running)),
+}
+  claim @engine.is_ready()
+  // Each of its untagged values is the one that the checked interpreter has a tag on.
+  claim @engine.state(@log.size).stands_for(@checked) and @checked.is_on_a_path(@engine.bytes())
+  // It has only ever measured or fired at an enemy that a scan gave it, and holds no other.
+  claim questions.only_sights_scanned(@log, @log.size) and @checked.only_knows_scanned(@log)
+
+pub fn Turret.new(take program: Program) -> Turret {
+  claim never panics
+  claim result.engine.bytes() == program.bytes.value and result.log.size == 0
+  claim result.checked == tagged.restarted(0, :running)
+
+  proof reach.start_is_reached(program.bytes.value)
+  proof tagged.restart_is_on_a_path(program.bytes.value, 0, :running)
+  Turret { engine: Engine { program } }
+}
+
+// Runs the program until it fires, waits, halts or faults. Each instruction takes one unit of fuel.
+pub fn Turret.tick(edit self, sensors: any Sensors, fuel: Size) -> Outcome {
+  claim never panics
+  claim terminates
+  claim @engine.bytes() == (old @engine).bytes() and (old @log).is_prefix_of(@log)
+
+  // It does just what the checked interpreter does with this much fuel, and asks the same
+  // questions.
+  claim @has_ticked_to((old @checked).ticked(@engine.bytes(), fuel, @log), result)
+
+  // It asks no more questions than it has fuel, and only fires if the last one found its target.
+  claim @log.size <= (old @log).size + fuel
+  claim if result is :fired(enemy) { @log.last() is some(:sight(seen, some(_))) and seen == enemy }
+  claim if result is :fired(enemy) { sensors.sight(enemy) is not none }
+
+  ended = @engine.tick(sensors, fuel, edit @log)
+  proof tick_is_checked(old @engine, @engine, @checked, old @log, @log, fuel, ended)
+  @checked =
+    proof_only(Checked { ..@checked.ticked(@engine.bytes(), fuel, @log), status: :running })
+  ended
+}
+
+spec fn Turret.has_ticked_to(self, end: Checked, ended: Outcome) -> Bool {
+  end.status.gives(ended)
+    and end.asked == @log.size
+    and @checked == Checked { ..end, status: :running }
+}
 
 type Mode = new | translated | interpreted
 
 // `next` is where its next tick starts, or `place` if the program isn't translated.
-pub type Turret {
+type Engine {
   program: Program,
   mode: Mode = :new,
   translation: Translation = Translation {},
@@ -21,18 +77,24 @@ pub type Turret {
   next: Exit = Exit {},
   place: Place = Place {},
   values: Registers = registers.new(),
-  log: Log = proof_only([]),
 }
 
-pub fn Turret.new(take program: Program) -> Turret { Turret { program } }
-
-// Runs the program until it fires, waits, halts or faults. Each instruction takes one unit of fuel.
-pub fn Turret.tick(edit self, sensors: any Sensors, fuel: Size) -> Outcome {
+inline fn Engine.tick(edit self, sensors: any Sensors, fuel: Size, edit log: Log) -> Outcome {
+  proved require @is_ready()
+  claim never panics
+  claim terminates
+  claim @is_ready() and @bytes() == (old self).bytes() and (old log).is_prefix_of(log)
+  claim @has_ended_as(
+    (old self).state((old log).size).ticked(@bytes(), fuel, log),
+    result,
+    log.size,
+  )
   claim if result is :fired(enemy) { sensors.sight(enemy) is not none }
 
+  proof reach.start_is_reached(@bytes())
   if @mode is not :translated {
     if @mode is :new { @translate() }
-    if @mode is :interpreted { return @interpret(sensors, fuel) }
+    if @mode is :interpreted { return @interpret(sensors, fuel, edit log) }
   }
 
   ending = steps.run(
@@ -41,12 +103,13 @@ pub fn Turret.tick(edit self, sensors: any Sensors, fuel: Size) -> Outcome {
     edit @values,
     sensors,
     fuel,
-    edit @log,
-    proof_only(@program.bytes.value),
+    edit log,
+    proof_only(@bytes()),
   ) catch fault {
     Ending.ended(:faulted(fault))
   }
 
+  proof entries_are_reached(@translation, @bytes())
   match ending {
     :ended(ended) => {
       if ended is :halted | :faulted(_) { @next = @start }
@@ -54,8 +117,10 @@ pub fn Turret.tick(edit self, sensors: any Sensors, fuel: Size) -> Outcome {
     }
     :low_on_fuel(balance) => {
       entry = @translation.entries[@next.entry]
-      @place = entry.place
-      ended = @interpret(sensors, balance + entry.cost)
+      (@mode, @place) = (:interpreted, entry.place)
+      spec asked = log
+      ended = @interpret(sensors, balance + entry.cost, edit log)
+      prove asked.is_prefix_of(Script { log }.log)
       @resume()
       ended
     }
@@ -63,24 +128,52 @@ pub fn Turret.tick(edit self, sensors: any Sensors, fuel: Size) -> Outcome {
 }
 
 // Translating takes several times as long as verifying, so it waits until a turret first runs.
-fn Turret.translate(edit self) {
+fn Engine.translate(edit self) {
+  proved require @is_ready() and @mode is :new
+  claim never panics
+  claim terminates
+  claim @is_ready() and @mode is not :new and @here() == (old self).here()
+
   @mode = :interpreted
   @translation = translator.translate(@program) catch _ { return }
+  @start = @translation.start_at(entry_at(@translation.entries, 0) else return)
+  proof entries_are_reached(@translation, @bytes())
+  proof reach.start_is_reached(@bytes())
+  proof reach.depth_is_unique(@bytes(), 0, 0, @translation.entry_of(@start).place.depth)
   @resume()
-  @start = @next
 }
 
 // Goes on from `place` with the steps, or with the interpreter for good if no step starts there.
-fn Turret.resume(edit self) {
-  @mode = :interpreted
+fn Engine.resume(edit self) {
+  proved require @is_ready() and @mode is :interpreted and @has_steps()
+  claim never panics
+  claim @is_ready() and @mode is not :new and @here() == (old self).here()
+
   entry = entry_at(@translation.entries, @place.offset) else return
+  proof entries_are_reached(@translation, @bytes())
+  proof reach.depth_is_unique(
+    @bytes(),
+    @place.offset,
+    @place.depth,
+    @translation.entries[entry].place.depth,
+  )
   (@mode, @next) = (:translated, @translation.start_at(entry))
 }
 
-fn Turret.interpret(edit self, sensors: any Sensors, fuel: Size) -> Outcome {
+fn Engine.interpret(edit self, sensors: any Sensors, fuel: Size, edit log: Log) -> Outcome {
+  proved require @is_ready() and @mode is :interpreted
+  claim never panics
+  claim terminates
+  claim @is_ready() and (old log).is_prefix_of(log)
+  claim @has_ended_as(
+    (old self).state((old log).size).ticked(@bytes(), fuel, log),
+    result,
+    log.size,
+  )
   claim if result is :fired(enemy) { sensors.sight(enemy) is not none }
 
-  ended = interpreter.run(@program.bytes.value, edit @place, edit @values, sensors, fuel, edit @log)
+  proof reach.start_is_reached(@bytes())
+  ended = interpreter.run(@program.bytes.value, edit @place, edit @values, sensors, fuel, edit log)
 
   // The slots needn't be cleared, since the program will set each one again before it reads it.
   if ended is :halted | :faulted(_) { @place = Place {} }

@@ -17,7 +17,7 @@ fn untagged(value: Value) -> Int {
   }
 }
 
-fn Turret.stack(self) -> List<Int> {
+fn Engine.stack(self) -> List<Int> {
   place = if @mode is :translated { @translation.entries[@next.entry].place } else { @place }
   List.filled_by(place.depth, position => @values[registers.on_stack(position)])
 }
@@ -33,11 +33,11 @@ fn expect_same_ticks(bytes: [u8], program: Program, edit rng: random.Rng) {
     expect fast.tick(field, fuel) == slow.tick(lines, field, fuel)
 
     // If the translator gave up, nothing would go wrong, but ticks would be slow.
-    expect (fast.mode is :translated) == (bytes.size <= max_translated_size)
-    expect fast.stack() == slow.stack.map(value => untagged(value))
+    expect (fast.engine.mode is :translated) == (bytes.size <= max_translated_size)
+    expect fast.engine.stack() == slow.stack.map(value => untagged(value))
     for slot, held in slow.slots {
       if held is some(value) {
-        expect fast.values[registers.in_slot(slot)] == untagged(value)
+        expect fast.engine.values[registers.in_slot(slot)] == untagged(value)
       }
     }
   }

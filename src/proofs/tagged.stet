@@ -129,3 +129,18 @@ pub proof fn longer_log_keeps_scans(state: Checked, log: [Exchange], longer: [Ex
 
   prove every at in 0..log.size { longer[at] == log[at] }
 }
+
+pub proof fn ended_run_restarts(from: Checked, bytes: [u8], count: Int, log: [Exchange]) {
+  require from.status is :running
+
+  spec end = from.after(bytes, count, log)
+  claim if end.status is :halted | :faulted(..) { end == restarted(end.asked, end.status) }
+
+  decreases count
+
+  if count <= 0 { return }
+  ended_run_restarts(from, bytes, count - 1, log)
+  before = from.after(bytes, count - 1, log)
+  unfold before.stepped(bytes, log)
+  cases op_at(bytes, before.offset)
+}
