@@ -43,7 +43,6 @@ pub fn run(
   proved require reaches(bytes, place.offset, place.depth)
   claim never panics
   claim terminates
-  claim if result is :fired(enemy) { sensors.sight(enemy) is not none }
   claim reaches(bytes, place.offset, place.depth) and values[zero] == (old values)[zero]
   claim (old log).is_prefix_of(log)
   spec start = state_in(old values, (old place).offset, (old place).depth, (old log).size)
@@ -84,7 +83,6 @@ inline fn step(
 ) -> Outcome? {
   proved require reaches(bytes, next, stack.size()) and stack.is_on(values)
   claim never panics
-  claim if result is some(:fired(enemy)) { sensors.sight(enemy) is not none }
   claim (old log).is_prefix_of(log) and values[zero] == (old values)[zero]
   claim if result is none | some(:fired(_) | :waited) {
     reaches(bytes, next, stack.size()) and stack.is_on(values)
@@ -144,7 +142,7 @@ inline fn step(
     :jump => next = bytes.load_le16(next)
     :jump_if => if stack.pop(values) != 0 { next = bytes.load_le16(next) } else { next += 2 }
     :jump_unless => if stack.pop(values) == 0 { next = bytes.load_le16(next) } else { next += 2 }
-    :scan => if questions.enemy_at(sensors, stack.top, edit log) is some(enemy) {
+    :scan => if questions.scan(sensors, stack.top, edit log) is some(enemy) {
       stack.set(edit values, enemy.id)
       next += 2
     } else {

@@ -51,7 +51,6 @@ pub fn Turret.tick(edit self, sensors: any Sensors, fuel: Size) -> Outcome {
   // It asks no more questions than it has fuel, and only fires if the last one found its target.
   claim @log.size <= (old @log).size + fuel
   claim if result is :fired(enemy) { @log.last() is some(:sight(seen, some(_))) and seen == enemy }
-  claim if result is :fired(enemy) { sensors.sight(enemy) is not none }
 
   ended = @engine.tick(sensors, fuel, edit @log)
   proof tick_is_checked(old @engine, @engine, @checked, old @log, @log, fuel, ended)
@@ -89,7 +88,6 @@ inline fn Engine.tick(edit self, sensors: any Sensors, fuel: Size, edit log: Log
     result,
     log.size,
   )
-  claim if result is :fired(enemy) { sensors.sight(enemy) is not none }
 
   proof reach.start_is_reached(@bytes())
   if @mode is not :translated {
@@ -170,7 +168,6 @@ fn Engine.interpret(edit self, sensors: any Sensors, fuel: Size, edit log: Log) 
     result,
     log.size,
   )
-  claim if result is :fired(enemy) { sensors.sight(enemy) is not none }
 
   proof reach.start_is_reached(@bytes())
   ended = interpreter.run(@program.bytes.value, edit @place, edit @values, sensors, fuel, edit log)

@@ -26,15 +26,20 @@ pub spec fn only_sights_scanned(log: [Exchange], count: Int) -> Bool {
 }
 
 // Returns the enemy at a position. There's none to ask about if that can't be a position in a list.
-pub inline fn enemy_at(sensors: any Sensors, position: Int, edit log: Log) -> Enemy? {
+pub inline fn scan(sensors: any Sensors, position: Int, edit log: Log) -> Enemy? {
   claim if 0 <= position <= 1 << 56 {
     log == old log + [:enemy_at(position, result)]
   } else {
     log == old log and result is none
   }
 
-  at = try Size.of(position)
-  found = sensors.enemy_at(at)
+  enemy_at(sensors, try Size.of(position), edit log)
+}
+
+pub inline fn enemy_at(sensors: any Sensors, position: Size, edit log: Log) -> Enemy? {
+  claim log == old log + [:enemy_at(position, result)]
+
+  found = sensors.enemy_at(position)
   log = proof_only(log + [:enemy_at(position, found)])
   found
 }

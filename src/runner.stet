@@ -29,7 +29,6 @@ pub fn run(
   proved require translation.is_of(bytes) and translation.is_start(next) and values[zero] == 0
   claim never panics
   claim terminates
-  claim if succeeds and result is :ended(:fired(enemy)) { sensors.sight(enemy) is not none }
   claim (old log).is_prefix_of(log) and values[zero] == 0
   spec start = state_at(translation.entry_of(old next), core_of(old values, old log, 0))
   claim if fails fault {
@@ -164,7 +163,7 @@ pub fn run(
         continue
       }
       :scan(to, position, exit) => {
-        if questions.enemy_at(sensors, position.of(values), edit log) is some(enemy) {
+        if questions.scan(sensors, position.of(values), edit log) is some(enemy) {
           values[to] = enemy.id
           proof did(core, step, core_of(values, log, balance), log)
           continue

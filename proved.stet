@@ -1,0 +1,64 @@
+// Has `stet prove` try a tick with sensors that use a port, and so may give any answer at any time.
+// By itself it only tries sensors that give the same answer to the same question.
+
+import ./src/questions
+import ./turret { Enemy, Outcome, Sensors, Sighting, Turret }
+
+pub port Radar {
+  enemy_at(position: Size) -> Enemy?
+  sight(enemy: Enemy) -> Sighting?
+  is_loaded() -> Bool
+}
+
+data Unsteady {}
+
+Unsteady is Sensors {
+  fn enemy_at(self, position: Size) -> Enemy? { Radar.enemy_at(position) }
+
+  fn sight(self, enemy: Enemy) -> Sighting? { Radar.sight(enemy) }
+
+  fn is_loaded(self) -> Bool { Radar.is_loaded() }
+}
+
+// All that a game does with a stranger's bytes.
+pub fn play(bytes: [u8], fuels: [Size]) -> Outcome? {
+  claim never panics
+  claim terminates
+
+  program = turret.verify(bytes) catch _ { return none }
+  var running = Turret(program), last: Outcome? = none
+  for fuel in fuels { last = running.tick(Unsteady {}, fuel) }
+  last
+}
+
+// A tick's claims are about a log. Each function that adds to it asks the sensors that question
+// once, and returns their answer.
+pub fn sight_is_asked_once(enemy: Enemy, edit log: questions.Log) -> Sighting? {
+  claim Radar.sight.calls.size == 1 and Radar.enemy_at never called and Radar.is_loaded never called
+  claim any Radar.sight(asked) returned seen { asked == enemy and seen == result }
+
+  questions.sight(Unsteady {}, enemy, edit log)
+}
+
+pub fn enemy_at_is_asked_once(position: Size, edit log: questions.Log) -> Enemy? {
+  claim Radar.enemy_at.calls.size == 1 and Radar.sight never called and Radar.is_loaded never called
+  claim any Radar.enemy_at(asked) returned found { asked == position and found == result }
+
+  questions.enemy_at(Unsteady {}, position, edit log)
+}
+
+pub fn is_loaded_is_asked_once(edit log: questions.Log) -> Bool {
+  claim Radar.is_loaded.calls.size == 1 and Radar.sight never called and Radar.enemy_at never called
+  claim any Radar.is_loaded returned answer { answer == result }
+
+  questions.is_loaded(Unsteady {}, edit log)
+}
+
+// No question is left out of the log, or asked twice.
+pub fn tick(edit running: Turret, fuel: Size) -> Outcome {
+  claim before Radar.enemy_at(_) { Radar.enemy_at.calls.size == questions.enemy_at.calls.size }
+  claim before Radar.sight(_) { Radar.sight.calls.size == questions.sight.calls.size }
+  claim before Radar.is_loaded() { Radar.is_loaded.calls.size == questions.is_loaded.calls.size }
+
+  running.tick(Unsteady {}, fuel)
+}
