@@ -4,6 +4,8 @@ pub module
 
 import ./src/builder
 
+import ./src/decoder
+import ./src/encoding
 import ./src/loader
 import ./src/machine
 import ./src/ops
@@ -34,6 +36,9 @@ pub fn verify(bytes: [u8]) -> Program fails Refusal {
   claim never panics
   claim terminates
   claim if succeeds { safety.is_acceptable(bytes) }
+  claim if fails refused and not encoding.is_well_formed(bytes) {
+    decoder.is_malformed_as(bytes, refused)
+  }
 
   loader.load(bytes)
 }

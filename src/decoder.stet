@@ -2,7 +2,7 @@
 
 import ./encoding { end_of, is_instruction_at, is_well_formed, op_at, operand_at, start_of }
 import ./ops { Op, max_code_size, slot_count }
-import ./refusal { Refusal }
+import ./refusal { Reason, Refusal }
 
 // `operand` is a literal, a slot or the index of the instruction to jump to, as the op says.
 // `offset` is where the instruction was in the bytes, for refusals and faults.
@@ -22,6 +22,7 @@ pub fn decode(bytes: [u8]) -> Code fails Refusal {
   }
 
   claim if succeeds { is_well_formed(bytes) }
+  claim if fails refusal { is_malformed_as(bytes, refusal) }
 
   if bytes.size > max_code_size { fail Refusal { offset: max_code_size, reason: :too_long } }
 
@@ -39,6 +40,7 @@ pub fn decode(bytes: [u8]) -> Code fails Refusal {
         or (index < instructions.size and instructions[index].offset == at)
     }
 
+    invariant every index, instruction in instructions { index_at[instruction.offset] == index }
     invariant every index in jumps {
       index < instructions.size and instructions[index].op.operand is :target
     }
@@ -81,6 +83,19 @@ pub fn decode(bytes: [u8]) -> Code fails Refusal {
         and raw[target].offset == raw[jumps[i]].operand
     }
 
+    prove every at in 0..bytes.size {
+      if index_at[at] == inside_instruction { not is_start(bytes, at) }
+    } by {
+      prove every later in raw.size..at + 1 { start_of(bytes, later) >= bytes.size } by {
+        encoding.starts_rise(bytes, raw.size, later)
+      }
+
+      prove every earlier in 0..raw.size {
+        raw[earlier].offset == start_of(bytes, earlier) and index_at[raw[earlier].offset] == earlier
+      }
+    }
+
+    prove raw[index].offset == start_of(bytes, index) and is_start(bytes, raw[index].offset)
     edit jump = instructions[index]
     target = find_target(jump, index_at)
     jump.operand = target
@@ -90,6 +105,34 @@ pub fn decode(bytes: [u8]) -> Code fails Refusal {
   prove encoding.has_instructions(bytes, instructions.size)
 
   Code { instructions, targets }
+}
+
+// Whether a refusal's place is the start of an instruction, and its reason is true of that.
+pub spec fn is_malformed_as(bytes: [u8], refusal: Refusal) -> Bool {
+  Refusal { offset, reason } = refusal
+  if reason is :too_long { return bytes.size > 65_535 and offset == 65_535 }
+
+  offset < bytes.size and is_start(bytes, offset) and is_wrong_at(bytes, offset, reason)
+}
+
+spec fn is_wrong_at(bytes: [u8], offset: Int, reason: Reason) -> Bool {
+  (op, operand) = (op_at(bytes, offset), operand_at(bytes, offset))
+  match reason {
+    :unknown_opcode(opcode) => opcode == encoding.byte_at(bytes, offset) and opcode >= 32
+    :truncated => end_of(bytes, offset) > bytes.size
+    :no_such_slot(slot) => encoding.has_slot(op) and slot == operand and slot >= 32
+    :jump_outside_code(target) =>
+      encoding.can_jump(op) and target == operand and target >= bytes.size
+    :jump_into_instruction(target) => encoding.can_jump(op)
+      and target == operand
+      and target < bytes.size
+      and not is_start(bytes, target)
+    else => false
+  }
+}
+
+spec fn is_start(bytes: [u8], offset: Int) -> Bool {
+  any index in 0..offset + 1 { start_of(bytes, index) == offset }
 }
 
 // Whether every slot and every jump's target exists.
@@ -139,6 +182,10 @@ fn read_instruction(bytes: [u8], offset: Size) -> Instruction fails Refusal {
       and result.op == op_at(bytes, offset)
       and result.operand == operand_at(bytes, offset)
       and offset + 1 + result.op.operand.size == end_of(bytes, offset)
+  }
+
+  claim if fails refusal {
+    refusal.offset == offset and is_wrong_at(bytes, offset, refusal.reason)
   }
 
   opcode = bytes[offset]

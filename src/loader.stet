@@ -1,5 +1,7 @@
 // Turns a stranger's bytes into a program that a turret can run.
 
+import ./decoder
+import ./encoding
 import ./refusal { Refusal }
 import ./safety { is_acceptable }
 import ./sweeper
@@ -17,6 +19,9 @@ pub fn load(bytes: [u8]) -> Program fails Refusal {
   claim if verifier.accepts(bytes) { succeeds }
   tested claim if succeeds { verifier.accepts(bytes) }
   claim if succeeds { result.bytes.value == bytes }
+  claim if fails refusal and not encoding.is_well_formed(bytes) {
+    decoder.is_malformed_as(bytes, refusal)
+  }
 
   if not sweeper.accepts(bytes) { _ = verifier.verify(bytes) }
   Program { bytes: Frozen.of(copy bytes) }

@@ -33,6 +33,9 @@ pub fn verify(bytes: [u8]) -> Verified fails Refusal {
   claim terminates
   claim if succeeds { decoder.is_decoding_of(result.instructions.value, bytes) }
   claim if succeeds { safety.is_acceptable(bytes) }
+  claim if fails refusal and not encoding.is_well_formed(bytes) {
+    decoder.is_malformed_as(bytes, refusal)
+  }
 
   code = decoder.decode(bytes)
   if code.instructions.is_empty() { fail Refusal { offset: 0, reason: :runs_off_end } }
