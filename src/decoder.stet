@@ -21,6 +21,10 @@ pub fn decode(bytes: [u8]) -> Code fails Refusal {
     is_in_range(result) and is_decoding_of(result.instructions, bytes)
   }
 
+  claim if succeeds {
+    every target in result.targets { encoding.is_jumped_to(bytes, start_of(bytes, target)) }
+  }
+
   claim if succeeds { is_well_formed(bytes) }
   claim if fails refusal { is_malformed_as(bytes, refusal) }
 
@@ -83,6 +87,9 @@ pub fn decode(bytes: [u8]) -> Code fails Refusal {
         and raw[target].offset == raw[jumps[i]].operand
     }
 
+    invariant every target in targets { encoding.is_jumped_to(bytes, start_of(bytes, target)) }
+
+    proof encoding.target_is_jumped_to(bytes, index)
     prove every at in 0..bytes.size {
       if index_at[at] == inside_instruction { not is_start(bytes, at) }
     } by {

@@ -25,6 +25,15 @@ pub spec fn start_of(bytes: [u8], index: Int) -> Int {
   if index <= 0 { 0 } else { end_of(bytes, start_of(bytes, index - 1)) }
 }
 
+// Whether one of the program's instructions can jump to this offset.
+pub spec fn is_jumped_to(bytes: [u8], offset: Int) -> Bool {
+  opaque
+  any index in 0..bytes.size {
+    from = start_of(bytes, index)
+    can_jump(op_at(bytes, from)) and operand_at(bytes, from) == offset
+  }
+}
+
 pub spec fn end_of(bytes: [u8], offset: Int) -> Int { offset + length_of(byte_at(bytes, offset)) }
 
 pub spec fn is_instruction_at(bytes: [u8], offset: Int) -> Bool {
@@ -77,6 +86,13 @@ pub proof fn operand_is_right(op: Op) {
   claim 1 + op.operand.size == length_of(Int(op))
   claim (op.operand is :slot) == has_slot(op) and (op.operand is :target) == can_jump(op)
   claim (op.operand is :literal) == (op is :push)
+}
+
+pub proof fn target_is_jumped_to(bytes: [u8], index: Int) {
+  require index >= 0, can_jump(op_at(bytes, start_of(bytes, index)))
+  claim is_jumped_to(bytes, operand_at(bytes, start_of(bytes, index)))
+
+  unfold is_jumped_to(bytes, operand_at(bytes, start_of(bytes, index)))
 }
 
 pub proof fn starts_rise(bytes: [u8], earlier: Int, later: Int) {

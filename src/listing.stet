@@ -50,6 +50,13 @@ pub spec fn Listing.is_of(self, bytes: [u8]) -> Bool {
     and has_groups(@group_sizes, @joins, @targets, @count)
 }
 
+// Whether only the targets of jumps have a join's number, and so a row of types of their own.
+spec fn Listing.joins_where_paths_meet(self, bytes: [u8]) -> Bool {
+  @count <= @joins.size and every index in 0..@count {
+    @joins[index] == 0 or encoding.is_jumped_to(bytes, start_of(bytes, index))
+  }
+}
+
 pub spec fn code_at(bytes: [u8], offset: Int) -> Int {
   match op_at(bytes, offset) {
     :load => first_load + operand_at(bytes, offset)
@@ -104,6 +111,7 @@ pub inline fn list(bytes: [u8]) -> Listing? {
   claim never panics
   claim terminates
   claim if result is some(listed) { listed.is_of(bytes) }
+  claim if result is some(listed) { listed.joins_where_paths_meet(bytes) }
 
   room = bytes.size.round_up(width) + 2 * width
   var padded = List<u8>(), blocks = List<Block>()
@@ -260,8 +268,11 @@ inline fn number_joins(
     is_numbering(join_at, limit) and has_targets(targets, join_at, bytes, count)
   }
 
+  claim only_numbers_targets(join_at, bytes)
+
   var unused = first_join, first: Size = 0
   while first < count {
+    invariant only_numbers_targets(join_at, bytes)
     invariant is_numbering(join_at, unused)
       and has_targets(targets, join_at, bytes, min(first, count))
 
@@ -275,6 +286,7 @@ inline fn number_joins(
     }
 
     while jumps != 0 {
+      invariant only_numbers_targets(join_at, bytes)
       invariant is_numbering(join_at, unused) and has_targets(targets, join_at, bytes, first)
       invariant every k in 0..width {
         if has_bit(jumps, k) { first + k < count and jumps_at(bytes, first + k) }
@@ -292,6 +304,7 @@ inline fn number_joins(
       prove offset == operand_at(bytes, start_of(bytes, index))
       if offset >= join_at.size or unused > 255 { return none }
 
+      proof encoding.target_is_jumped_to(bytes, index)
       targets[index] = number_join(edit join_at, offset, edit unused)
     }
 
@@ -314,7 +327,7 @@ inline fn number_join(edit join_at: [u8], offset: Size, edit unused: Int) -> u8 
   proved require offset < join_at.size and unused <= 255 and is_numbering(join_at, unused)
   claim never panics
   claim is_numbering(join_at, unused) and result >= first_join and result == join_at[offset]
-  claim every at, join in old join_at { join == 0 or join_at[at] == join }
+  claim every at, join in old join_at { (at == offset and join == 0) or join_at[at] == join }
 
   known = Int(join_at[offset])
   join = u8(if known == 0 { unused } else { known })

@@ -44,6 +44,9 @@ pub fn verify(bytes: [u8]) -> Verified fails Refusal {
   joins.arrive(code.instructions[0], 0, Types())
   while joins.next_pending() is some((index, known)) {
     invariant joins.fits(code.instructions) and joins.is_checked(code.instructions, -1)
+
+    // Types are stored only where paths meet. No other proof needs this.
+    invariant joins.are_where_paths_meet(bytes)
     decreases joins.work_left()
 
     follow(code.instructions, index, known, edit joins)
@@ -116,6 +119,7 @@ type Joins {
   typing: ProofOnly<List<Types?>>,
 }
   claim @typing.size == @position_of.size and @all.size <= not_a_join
+  claim @all.size == @position_of.count(position => position != not_a_join)
   claim every index, position in @position_of {
     if position != not_a_join {
       position < @all.size
@@ -135,10 +139,21 @@ type Joins {
 
 const not_a_join: u16 = max_code_size
 
+spec fn Joins.are_where_paths_meet(self, bytes: [u8]) -> Bool {
+  every index, position in @position_of {
+    position == not_a_join
+      or index == 0
+      or encoding.is_jumped_to(bytes, encoding.start_of(bytes, index))
+  }
+}
+
 fn Joins.new(code: Code) -> Joins {
   proved require decoder.is_in_range(code) and code.instructions.size > 0
   claim never panics
   claim result.fits(code.instructions) and every known in result.typing { known is none }
+  claim every index, position in result.position_of {
+    position == not_a_join or index == 0 or any target in code.targets { target == index }
+  }
 
   var all: List<Join> = [Join {}]
   var position_of = List.filled(code.instructions.size, not_a_join)
@@ -149,6 +164,10 @@ fn Joins.new(code: Code) -> Joins {
       and position_of[0] == 0
 
     invariant every earlier in 0..done { position_of[code.targets[earlier]] != not_a_join }
+    invariant all.size == position_of.count(position => position != not_a_join)
+    invariant every index, position in position_of {
+      position == not_a_join or index == 0 or any jumped_to in code.targets { jumped_to == index }
+    }
 
     if position_of[target] == not_a_join {
       position_of[target] = u16(all.size)

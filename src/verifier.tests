@@ -91,3 +91,17 @@ test "code that can't be reached has to be well formed, but its types don't matt
     reason: :no_such_slot(40),
   }
 }
+
+test "types are stored at the start and once for each target, and not after a branch" {
+  lines: [(Op, u8)] = [
+    (:is_loaded, 0),
+    (:jump_if, 5),
+    (:is_loaded, 0),
+    (:jump_if, 5),
+    (:wait, 0),
+    (:jump, 0),
+  ]
+  joins = Joins(decoder.decode(code(lines)))
+  expect joins.all.size == 2
+  for index in u16(0)..6 { expect joins.has(index) == (index is 0 | 5) }
+}

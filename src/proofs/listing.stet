@@ -80,6 +80,10 @@ spec fn is_numbering(join_at: [u8], limit: Int) -> Bool {
     }
 }
 
+spec fn only_numbers_targets(join_at: [u8], bytes: [u8]) -> Bool {
+  every offset, join in join_at { join == 0 or encoding.is_jumped_to(bytes, offset) }
+}
+
 spec fn jumps_at(bytes: [u8], index: Int) -> Bool { can_jump(op_at(bytes, start_of(bytes, index))) }
 
 spec fn has_target(targets: [u8], join_at: [u8], bytes: [u8], index: Int) -> Bool {
