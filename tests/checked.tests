@@ -1,7 +1,7 @@
 // A slow interpreter that trusts nothing. It runs raw bytes, tags every value and checks every
 // step. It shares no code or table with the package, so that one slip can't change both.
 
-import turret { Enemy, Fault, Outcome, Sensors }
+import turret { Enemy, Fault, Kind, Outcome, Sensors }
 import ./field
 
 // In order of their opcodes.
@@ -14,8 +14,22 @@ const names: List<Text> = [
 
 pub type Value = number(Int) | truth(Bool) | enemy(Enemy)
 
+pub fn Value.kind(self) -> Kind {
+  match self {
+    :number(_) => :number
+    :truth(_) => :truth
+    :enemy(_) => :enemy
+  }
+}
+
 // What the verifier is there to rule out.
-pub type Unsafe = malformed | outside_code | underflow | overflow | unset_slot | wrong_type
+pub type Unsafe =
+  | malformed
+  | outside_code
+  | underflow
+  | overflow
+  | unset_slot
+  | wrong_type(needed: Kind, found: Kind)
 
 pub data Line { name: Text, operand: Int, size: Int }
 
@@ -142,17 +156,20 @@ fn Machine.push(edit self, values: [Value]) {
 fn Machine.pop(edit self) -> Value { @stack.pop() else fail Unsafe.underflow }
 
 fn Machine.pop_number(edit self) -> Int {
-  :number(number) = @pop() else fail Unsafe.wrong_type
+  value = @pop()
+  :number(number) = value else fail Unsafe.wrong_type(:number, value.kind())
   number
 }
 
 fn Machine.pop_truth(edit self) -> Bool {
-  :truth(truth) = @pop() else fail Unsafe.wrong_type
+  value = @pop()
+  :truth(truth) = value else fail Unsafe.wrong_type(:truth, value.kind())
   truth
 }
 
 fn Machine.pop_enemy(edit self) -> Enemy {
-  :enemy(enemy) = @pop() else fail Unsafe.wrong_type
+  value = @pop()
+  :enemy(enemy) = value else fail Unsafe.wrong_type(:enemy, value.kind())
   enemy
 }
 
@@ -170,5 +187,5 @@ test "each kind of unsafe step is caught" {
   expect first_tick([0]) fails Unsafe.underflow
   expect first_tick([7, 19, 0, 0]) fails Unsafe.overflow
   expect first_tick([4, 0]) fails Unsafe.unset_slot
-  expect first_tick([7, 29]) fails Unsafe.wrong_type
+  expect first_tick([7, 29]) fails Unsafe.wrong_type(:enemy, :truth)
 }

@@ -2,7 +2,7 @@
 // steps in the checked interpreter, with one sample value standing for each type.
 
 import random
-import turret { Builder, Enemy, Op, Refusal, Sensors, Sighting }
+import turret { Builder, Enemy, Kind, Op, Reason, Refusal, Sensors, Sighting }
 import ./checked { Machine, Value }
 import ./generator
 
@@ -62,13 +62,94 @@ fn is_safe(bytes: [u8]) -> Bool {
   find_trouble(lines) is none
 }
 
+// Whether some path, or some pair of paths, goes wrong at a refusal's place and for its reason.
+// Short paths go first, since a loop that changes the stack has very many long ones.
+fn is_deserved(refusal: Refusal, lines: Map<Int, checked.Line>) -> Bool {
+  if lines.is_empty() {
+    return refusal == Refusal { offset: 0, reason: :runs_off_end }
+  }
+
+  var seen = Set<Machine>(), arrivals = List<Machine>(), waiting = Deque<Machine>()
+  waiting.push_back(Machine {})
+  while waiting.pop_front() is some(state) {
+    if seen.has(state) { continue }
+    seen.add(state)
+    if state.offset == refusal.offset {
+      if goes_wrong(state, refusal.reason, lines) { return true }
+      if arrivals.any(other => disagree(state, other, refusal.reason, lines)) { return true }
+      arrivals.push(state)
+    }
+
+    for choice in [true, false] {
+      var machine = with_samples(state, choice)
+      outcome = machine.step(lines, Rigged { has_enemy: choice }) catch _ { continue }
+      if outcome != :halted { waiting.push_back(with_samples(machine, true)) }
+    }
+  }
+
+  false
+}
+
+fn goes_wrong(state: Machine, reason: Reason, lines: Map<Int, checked.Line>) -> Bool {
+  [true, false].any(choice => {
+    var machine = with_samples(state, choice)
+    outcome = machine.step(lines, Rigged { has_enemy: choice }) catch problem {
+      return match (problem, reason) {
+        (:underflow, :stack_underflow) | (:overflow, :stack_overflow) => true
+        (:unset_slot, :unset_slot(slot)) => loads(lines, state.offset, slot)
+        (:wrong_type(needed, found), _) => reason == :wrong_type(needed, found)
+        else => false
+      }
+    }
+
+    reason is :runs_off_end and outcome != :halted and not lines.has(machine.offset)
+  })
+}
+
+fn disagree(one: Machine, other: Machine, reason: Reason, lines: Map<Int, checked.Line>) -> Bool {
+  match reason {
+    :depths_differ(a, b) =>
+      a != b and [a, b].sorted() == [Int(one.stack.size), other.stack.size].sorted()
+    :types_differ(a, b) if a != b and one.stack.size == other.stack.size => {
+      pairs = List.filled_by(one.stack.size, at => (one.stack[at].kind(), other.stack[at].kind()))
+      pairs.has((a, b)) or pairs.has((b, a))
+    }
+    :unset_slot(slot) => loads(lines, one.offset, slot) and one.slots[slot] != other.slots[slot]
+    else => false
+  }
+}
+
+fn loads(lines: Map<Int, checked.Line>, offset: Int, slot: Int) -> Bool {
+  lines.get(offset) is some(line) and line.name == "load" and line.operand == slot
+}
+
 fn refusal_of(bytes: [u8]) -> Refusal? {
   _ = turret.verify(bytes) catch refusal { return refusal }
   none
 }
 
 fn expect_same_verdict(bytes: [u8]) {
-  expect (bytes, refusal_of(bytes) is none) == (bytes, is_safe(bytes))
+  verdict = refusal_of(bytes)
+  expect (bytes, verdict is none) == (bytes, is_safe(bytes))
+
+  // It's proved that malformed bytes get a true refusal.
+  refusal = verdict else return
+  lines = checked.parse(bytes) catch _ { return }
+  expect (bytes, refusal, is_deserved(refusal, lines)) == (bytes, refusal, true)
+}
+
+test "the search only agrees with the right place and reason" {
+  lines = checked.parse([7, 29, 31])
+  expect is_deserved(Refusal { offset: 1, reason: :wrong_type(:enemy, :truth) }, lines)
+  expect not is_deserved(Refusal { offset: 0, reason: :wrong_type(:enemy, :truth) }, lines)
+  others: [Reason] = [
+    :wrong_type(:truth, :enemy),
+    :stack_underflow,
+    :unset_slot(0),
+    :runs_off_end,
+    :truncated,
+  ]
+  for reason in others { expect not is_deserved(Refusal { offset: 1, reason }, lines) }
 }
 
 test "any bytes are accepted exactly if they're safe" (bytes: List<u8>) {
@@ -124,7 +205,7 @@ test "every tangle of four pieces is accepted exactly if it's safe" {
 }
 
 // Slot 0 has to hold an enemy.
-fn write_value(edit program: Builder, kind: turret.Kind) {
+fn write_value(edit program: Builder, kind: Kind) {
   match kind {
     :number => program.push(0)
     :truth => program.op(:push_true)
@@ -142,9 +223,7 @@ test "every op, on every small or nearly full stack, is refused just where it go
       program.scan("none")
       program.store(0)
       for _ in 0..padding { program.op(:push_false) }
-      for place in 0..count {
-        write_value(edit program, turret.Kind.all[mix / 3.pow(place) % 3])
-      }
+      for place in 0..count { write_value(edit program, Kind.all[mix / 3.pow(place) % 3]) }
 
       match op {
         :load => program.load(0)
