@@ -100,7 +100,12 @@ pub fn Builder.bytes(self) -> List<u8> fails LabelError | Refusal {
 }
 
 // A program that's built by calls gets the same checks as one that arrives as bytes.
-pub fn Builder.verify(self) -> Program fails LabelError | Refusal { loader.load(@bytes()) }
+pub fn Builder.verify(self) -> Program fails LabelError | Refusal {
+  claim never panics
+  claim terminates
+
+  loader.load(@bytes())
+}
 
 fn Builder.put_opcode(edit self, op: Op) { @code.push(u8(Int(op))) }
 
