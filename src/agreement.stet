@@ -154,8 +154,6 @@ pub proof fn stopped_trial_agrees(
   require view.has_stopped(), agrees(trial, view, bytes, here, passed), passed <= later
   claim agrees(trial, view, bytes, there, later)
 
-  unfold agrees(trial, view, bytes, here, passed)
-  unfold agrees(trial, view, bytes, there, later)
   if view.mode is :over {
     untagged.ended_run_stays(
       trial.start,
@@ -174,22 +172,15 @@ pub proof fn instruction_agrees(trial: Trial, view: View, bytes: [u8], here: Int
   spec next = performed_at(view, bytes, here, passed + 1, trial.world.log)
   claim agrees(trial, next, bytes, end_of(bytes, here), passed + 1)
 
-  if view.has_stopped() {
-    stopped_trial_agrees(trial, view, bytes, here, passed, end_of(bytes, here), passed + 1)
-    return
-  }
+  if view.has_stopped() { return }
 
-  unfold agrees(trial, view, bytes, here, passed)
   (op, log) = (op_at(bytes, here), trial.world.log)
   count = passed - trial.passed - (view.balance - trial.core.balance) + 1
   (from, to) = (State { ..view.state, offset: here }, state_after(trial, bytes, count))
-  prove to == from.performed(op, operand_at(bytes, here), end_of(bytes, here), log)
   view_is_performed(view, op, operand_at(bytes, here), here, end_of(bytes, here), passed + 1, log)
   if to.status is not :running {
     untagged.ended_run_stays(trial.start, bytes, count, passed + 1 - trial.passed, log)
   }
-
-  unfold agrees(trial, next, bytes, end_of(bytes, here), passed + 1)
 }
 
 proof fn view_is_performed(
@@ -233,20 +224,6 @@ pub proof fn jump_agrees(trial: Trial, view: View, bytes: [u8], here: Int, passe
   spec is_taken = op is :jump or (view.below_top(0) != 0) == (op is :jump_if)
   spec there = if is_taken { operand_at(bytes, here) } else { end_of(bytes, here) }
   claim agrees(trial, if op is :jump { view } else { view.dropped(1) }, bytes, there, passed + 1)
-
-  if view.has_stopped() {
-    stopped_trial_agrees(trial, view, bytes, here, passed, there, passed + 1)
-    return
-  }
-
-  unfold agrees(trial, view, bytes, here, passed)
-  unfold State { ..view.state, offset: here }.performed(
-    op,
-    operand_at(bytes, here),
-    end_of(bytes, here),
-    trial.world.log,
-  )
-  unfold agrees(trial, if op is :jump { view } else { view.dropped(1) }, bytes, there, passed + 1)
 }
 
 pub proof fn leaving_agrees(
@@ -259,9 +236,6 @@ pub proof fn leaving_agrees(
 ) {
   require agrees(trial, view, bytes, here, passed), passed > trial.passed
   claim agrees(trial, view.left(here, :running, passed), bytes, there, passed)
-
-  unfold agrees(trial, view, bytes, here, passed)
-  unfold agrees(trial, view.left(here, :running, passed), bytes, there, passed)
 }
 
 // An arm that's skipped is counted, and then given back.
@@ -278,15 +252,6 @@ pub proof fn skipping_agrees(
     passed > trial.passed,
     skipped >= 0
   claim agrees(
-    trial,
-    View { ..view, balance: view.balance + skipped },
-    bytes,
-    here,
-    passed + skipped,
-  )
-
-  unfold agrees(trial, view, bytes, here, passed)
-  unfold agrees(
     trial,
     View { ..view, balance: view.balance + skipped },
     bytes,

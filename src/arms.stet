@@ -29,9 +29,6 @@ pub fn find(bytes: [u8], marks: [Mark], start: Int, target: Int, depth: ProofOnl
       and if arms.shared_from is some(shared) { 0 <= shared < marks.size }
   }
 
-  proof reach.place_is_in_bounds(bytes, start, depth)
-  proof reach.place_is_in_bounds(bytes, target, depth)
-
   if target < start { return none }
 
   first = computing_from(bytes, start, target, depth)
@@ -66,6 +63,7 @@ fn computing_from(bytes: [u8], start: Int, limit: Int, depth: ProofOnly<Int>) ->
   var end = start, instructions = u8(0), is_safe_divisor = false
   spec var depth_at_end = Int(depth)
   while end < limit and instructions < max_instructions {
+    // Some path gets to `end`, so there's a whole instruction there.
     invariant reaches(bytes, end, depth_at_end)
       and start <= end
       and instructions <= max_instructions
@@ -77,7 +75,6 @@ fn computing_from(bytes: [u8], start: Int, limit: Int, depth: ProofOnly<Int>) ->
 
     is_safe_divisor =
       op is :push and i16.of(i32.wrap(bytes.load_le32(end + 1))) is some(n) and n != 0
-    prove op == encoding.op_at(bytes, end)
     spec depth_at_end = after
     end += size_of(bytes[end])
     instructions += 1

@@ -38,7 +38,6 @@ pub inline fn find_starts(bytes: Row, first: Int, limit: u8) -> (Block, Int) {
   next = row_of(k => if ends[k] < limit { ends[k] } else { u8(k) })
   prove every k in 0..width { sizes[k] == length_of(k) }
   prove every k in 0..width { ends[k] == lane_after(bytes, k) }
-  prove rises(next, limit)
 
   var later = copy next, starts = [u8(first); width]
   starts = leap(edit later, starts, 1, proof_only(next))
@@ -48,7 +47,6 @@ pub inline fn find_starts(bytes: Row, first: Int, limit: u8) -> (Block, Int) {
   starts = leap(edit later, starts, 16, proof_only(next))
   starts = leap(edit later, starts, 32, proof_only(next))
   last = later[first]
-  prove every k in 0..width { starts[k] == hopped(next, first, k) }
   proof hops_end_at(next, limit, first, starts, last)
 
   before_last = masks.bitmask_x64(k => starts[k] != last)
@@ -76,8 +74,6 @@ inline fn leap(edit later: Row, starts: Row, distance: u8, next: ProofOnly<Row>)
 
   prove every k in 0..width {
     k % (2 * distance) == k % distance + if u8(k) & distance != 0 { distance } else { 0 }
-  } by {
-    cases distance
   }
 
   moved = shuffled(later, starts)

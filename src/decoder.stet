@@ -71,7 +71,6 @@ pub fn decode(bytes: [u8]) -> Code fails Refusal {
   var targets = List<u16>()
   spec raw = instructions
   for done, index in jumps {
-    invariant instructions.size == raw.size and targets.size == done
     invariant every i, instruction in instructions {
       instruction.op == raw[i].op and instruction.offset == raw[i].offset
     }
@@ -87,19 +86,11 @@ pub fn decode(bytes: [u8]) -> Code fails Refusal {
         and raw[target].offset == raw[jumps[i]].operand
     }
 
-    invariant every target in targets { encoding.is_jumped_to(bytes, start_of(bytes, target)) }
-
     proof encoding.target_is_jumped_to(bytes, index)
     prove every at in 0..bytes.size {
       if index_at[at] == inside_instruction { not is_start(bytes, at) }
     } by {
-      prove every later in raw.size..at + 1 { start_of(bytes, later) >= bytes.size } by {
-        encoding.starts_rise(bytes, raw.size, later)
-      }
-
-      prove every earlier in 0..raw.size {
-        raw[earlier].offset == start_of(bytes, earlier) and index_at[raw[earlier].offset] == earlier
-      }
+      prove every later in raw.size..at + 1 { start_of(bytes, later) >= bytes.size }
     }
 
     prove raw[index].offset == start_of(bytes, index) and is_start(bytes, raw[index].offset)
@@ -108,8 +99,6 @@ pub fn decode(bytes: [u8]) -> Code fails Refusal {
     jump.operand = target
     targets.push(target)
   }
-
-  prove encoding.has_instructions(bytes, instructions.size)
 
   Code { instructions, targets }
 }

@@ -165,13 +165,6 @@ pub fn Emitter.push_copy(edit self, position: Int) {
 
   formula = @stack[position]
   if not (formula.as_term() is some(term) and term.register >= zero) { @settle(position) }
-  prove every trial: Trial {
-    if @view(trial).is_going() {
-      @view(trial).below_top(@depth - 1 - position) == @stack[position].value(@core(trial))
-    }
-  } by {
-    unfold @view(trial)
-  }
 
   @push(@stack[position])
 }
@@ -199,9 +192,6 @@ pub fn Emitter.swap(edit self) {
   prove every trial: Trial {
     view = before.view(trial)
     @view(trial) == view.dropped(2).pushed(view.below_top(0)).pushed(view.below_top(1))
-  } by {
-    unfold before.view(trial)
-    unfold @view(trial)
   }
 }
 
@@ -354,9 +344,6 @@ inline fn Emitter.open_measuring(edit self, enemy: Register) -> Size {
   first = u16.of(@measure_offsets.size) else fail Untranslatable {}
   @measuring = none
   spec closed = self
-  prove every trial: Trial { @view(trial) == (old self).view(trial) } by {
-    same_view(old self, self, trial)
-  }
 
   @free_readings()
   spec freed = self
@@ -367,9 +354,7 @@ inline fn Emitter.open_measuring(edit self, enemy: Register) -> Size {
       @core(trial) == freed.core(trial) and @view(trial) == freed.view(trial)
     }
   } by {
-    prove @steps[..@steps.size - 1] == freed.steps
     unfold freed.core(trial).did(:measure(Measuring { enemy, first }), trial.world)
-    same_view(freed, self, trial)
   }
 
   @steps.size - 1
@@ -457,7 +442,6 @@ fn Emitter.free_readings(edit self) {
 
   for position in 0..@depth {
     invariant @settles(old self)
-    invariant every lower in 0..position { not reads_a_reading(@stack[lower]) }
 
     if reads_a_reading(@stack[position]) {
       if @next_reading < first_slot { return }
@@ -465,11 +449,7 @@ fn Emitter.free_readings(edit self) {
     }
   }
 
-  spec before = self
   @next_reading = first_reading
-  prove every trial: Trial { @view(trial) == before.view(trial) } by {
-    same_view(before, self, trial)
-  }
 }
 
 inline fn reads_a_reading(formula: Formula) -> Bool {
@@ -509,11 +489,7 @@ pub fn Emitter.seal(edit self) {
   }
 
   @settle_all()
-  spec before = self
   (@measuring, @sealed) = (none, @steps.size)
-  prove every trial: Trial { @view(trial) == before.view(trial) } by {
-    same_view(before, self, trial)
-  }
 }
 
 fn Emitter.assign(edit self, to: Writable, formula: Formula) {
@@ -567,19 +543,6 @@ fn Emitter.assign_if(edit self, guard: Guard, to: Writable, formula: Formula) {
       if @takes(trial) {
         is_assigned(before, guard, @core(trial), @guard, to, formula.value(before))
       }
-    } by {
-      choices_merge(
-        ran(trial, (old @steps)[..(old @steps).size - 1]),
-        earlier,
-        first,
-        second,
-        trial.world,
-      )
-      choice_assigns(
-        (old self).core(trial),
-        Choice { guard, to, value: as_sum(value) },
-        trial.world,
-      )
     }
 
     return
@@ -677,13 +640,6 @@ pub fn Emitter.begin_arm(edit self, test: Test, instructions: u8) {
 
   guard = Guard { test, skipped: instructions }
   if Formula.test(test).reads(spare) { @test_now(guard) } else { @guard = guard }
-  prove every trial: Trial {
-    if @takes(trial) {
-      @view(trial) == view_of((old self).core(trial), @formulas(), guard)
-    }
-  } by {
-    unfold @view(trial)
-  }
 }
 
 // Runs a guard's test, so that later steps only have to look at `held`.
@@ -708,12 +664,7 @@ fn Emitter.test_now(edit self, guard: Guard) {
     }
   } by {
     (before, after) = ((old self).core(trial), @core(trial))
-    choice_assigns(before, choice, trial.world)
-    unfold @view(trial)
-    if before.stop is none {
-      values_are_kept(before, after, -1, 0, @formulas(), -1)
-      prove views.values_of(@formulas(), after) == views.values_of(@formulas(), before)
-    }
+    if before.stop is none { values_are_kept(before, after, -1, 0, @formulas(), -1) }
   }
 }
 
@@ -742,28 +693,11 @@ pub fn Emitter.end_arm(edit self) {
   @settle_all()
   spec settled = self
   if @guard is some(guard) and guard.skipped > 0 { @test_now(guard) }
-  spec tested = self
   prove every trial: Trial {
     if @takes(trial) { @view(trial) == settled.view(trial) }
-  } by {
-    unfold settled.view(trial)
   }
 
   @guard = none
-  prove every trial: Trial {
-    (before, core) = (tested.view(trial), @core(trial))
-    if before.mode is :skipping {
-      core.stop is none
-        and core.passes(last_test_failed)
-        and views.all_of(core) == before.state
-        and core.balance == before.balance
-    } else {
-      @view(trial) == before and (core.stop is not none or not core.passes(last_test_failed))
-    }
-  } by {
-    unfold tested.view(trial)
-    unfold @view(trial)
-  }
 }
 
 pub fn Emitter.emit(edit self, step: Step) {
@@ -810,7 +744,6 @@ inline fn Emitter.settle_below(edit self, end: Int) {
 
   for position in 0..end {
     invariant @settles(old self) and every lower in 0..position { is_settled_in(@stack, lower) }
-    invariant if (old self).is_settled() { self == old self }
 
     @settle_alone(position)
   }
@@ -828,8 +761,6 @@ fn Emitter.settle_alone(edit self, position: Int) {
 
   @assign(own, @stack[position])
   @stack[position] = held_in(own)
-  prove @formulas() == (old self).formulas().with_item_at(position, held_in(own))
-  prove are_clear_of((old self).formulas(), own, position)
   prove every trial: Trial {
     if @takes(trial) { @view(trial) == (old self).view(trial) }
   } by {
@@ -841,7 +772,5 @@ fn Emitter.settle_alone(edit self, position: Int) {
       (old self).formulas(),
       position,
     )
-    unfold (old self).view(trial)
-    unfold @view(trial)
   }
 }

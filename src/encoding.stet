@@ -91,8 +91,6 @@ pub proof fn operand_is_right(op: Op) {
 pub proof fn target_is_jumped_to(bytes: [u8], index: Int) {
   require index >= 0, can_jump(op_at(bytes, start_of(bytes, index)))
   claim is_jumped_to(bytes, operand_at(bytes, start_of(bytes, index)))
-
-  unfold is_jumped_to(bytes, operand_at(bytes, start_of(bytes, index)))
 }
 
 pub proof fn starts_rise(bytes: [u8], earlier: Int, later: Int) {
@@ -103,6 +101,4 @@ pub proof fn starts_rise(bytes: [u8], earlier: Int, later: Int) {
 pub proof fn starts_differ(bytes: [u8], one: Int, other: Int) {
   require one >= 0, other >= 0
   claim one == other or start_of(bytes, one) != start_of(bytes, other)
-
-  starts_rise(bytes, min(one, other), max(one, other))
 }

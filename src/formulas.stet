@@ -189,21 +189,7 @@ fn scaled(formula: Formula, by: Int) -> Formula? {
     constant: try i32.of(sum.constant * by),
   }
 
-  prove every core: Core { product.total(core) == sum.total(core) * by }
-  prove every core: Core {
-    wrapped(sum.total(core) * by) == wrapped(wrapped(sum.total(core)) * by)
-  } by {
-    wrapping_first_is_the_same(sum.total(core), by)
-  }
-
   :sum(product)
-}
-
-proof fn wrapping_first_is_the_same(number: Int, by: Int) {
-  claim wrapped(wrapped(number) * by) == wrapped(number * by)
-
-  turns = (number + (1 << 63)).floor_div(1 << 64)
-  prove wrapped(number) * by == number * by - (1 << 64) * (turns * by)
 }
 
 // Returns two values in the forms that a step multiplies, whichever way round they fit.

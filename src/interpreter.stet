@@ -61,14 +61,10 @@ pub fn run(
     ended = step(bytes, edit next, edit stack, edit values, sensors, edit log) else continue
     if ended is :fired(_) | :waited { place = Place { offset: u16(next), depth: stack.depth() } }
 
-    spec script = Script { log }
-    prove has_ended_as(start.after(bytes, done + 1, script.log), ended, place, values, log.size)
     proof untagged.ended_run_stays(start, bytes, done + 1, fuel, log)
     return ended
   }
 
-  prove start.after(bytes, fuel, Script { log }.log)
-    == state_in(values, next, stack.size(), log.size)
   fault(next, :out_of_fuel)
 }
 

@@ -24,22 +24,9 @@ pub fn Draft.linked(self, bytes: ProofOnly<List<u8>>) -> Translation fails Untra
   claim if succeeds { result.is_of(bytes) }
 
   var entries = copy @entries, steps = copy @steps
-  for index, entry in @entries {
-    invariant entries.size == @entries.size
-      and every done in 0..index { @is_linked_entry(@entries[done], entries[done]) }
+  for index, entry in @entries { entries[index] = @linked_entry(entry, bytes) }
 
-    prove @is_right_from(entry, bytes)
-    entries[index] = @linked_entry(entry, bytes)
-  }
-
-  for index, step in @steps {
-    invariant steps.size == @steps.size
-    invariant every done in 0..index {
-      is_linked(@steps[done], steps[done], entries, @run_ends[done])
-    }
-
-    steps[index] = linked_step(step, entries, @run_ends[index])
-  }
+  for index, step in @steps { steps[index] = linked_step(step, entries, @run_ends[index]) }
 
   translation = Translation { steps, entries, measure_offsets: copy @measure_offsets }
   proof linking_is_right(self, translation, bytes)
@@ -54,7 +41,6 @@ inline fn Draft.linked_entry(self, entry: Entry, bytes: ProofOnly<List<u8>>) -> 
 
   if @steps[entry.step] is :jump(_, 0, exit) and target_of(exit, @entries) is some(index) {
     target = @entries[index]
-    prove @is_right_from(target, bytes)
     if i16.of(Int(exit.charge) - entry.cost + @cost_of(target)) is some(cost) {
       return Entry { ..entry, step: target.step, cost }
     }

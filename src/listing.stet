@@ -184,6 +184,8 @@ inline fn list_codes(
     invariant base == width * blocks.size and next == start_of(bytes, count)
     invariant next <= base + 4 and (base <= next or size <= next) and base < size + width
     invariant has_codes(codes, bytes, count) or next > size
+
+    // The later passes find jumps and joins from these, without decoding again.
     invariant has_operands(lows, highs, bytes, count) and has_blocks(blocks, bytes, count)
     decreases size + width - base
 
@@ -217,7 +219,6 @@ inline fn list_codes(
     lanes.store(edit codes, count, coded)
     lanes.store(edit lows, count, low)
     lanes.store(edit highs, count, high)
-    proof block_is_added(blocks, block, bytes, count)
     blocks.push(block)
     count += block.count
     next = base + end
@@ -272,6 +273,7 @@ inline fn number_joins(
 
   var unused = first_join, first: Size = 0
   while first < count {
+    // This is why the sweeper has rows of types only where paths meet.
     invariant only_numbers_targets(join_at, bytes)
     invariant is_numbering(join_at, unused)
       and has_targets(targets, join_at, bytes, min(first, count))
@@ -304,7 +306,6 @@ inline fn number_joins(
       prove offset == operand_at(bytes, start_of(bytes, index))
       if offset >= join_at.size or unused > 255 { return none }
 
-      proof encoding.target_is_jumped_to(bytes, index)
       targets[index] = number_join(edit join_at, offset, edit unused)
     }
 
@@ -356,7 +357,6 @@ inline fn list_joins(
     invariant found == joins_found(bytes, join_at, listed)
     invariant every index in 0..listed { joins[index] == byte_at(join_at, start_of(bytes, index)) }
 
-    proof listed_rises(blocks, number + 1, blocks.size)
     prove is_block(block, bytes, number * width, listed)
 
     row = shuffled(lanes.load(join_at, number * width), block.starts)
@@ -394,10 +394,6 @@ inline fn size_groups(count: Size, joins: [u8], targets: [u8], edit group_sizes:
 
   var first: Size = 0
   while first < count {
-    invariant every index in 0..min(first, count) {
-      group_sizes[index] == group_size(joins, targets, index, 1)
-    }
-
     var row = [u8(max_group_size); width]
     for size in reverse 1..max_group_size {
       invariant every k in 0..width { row[k] == group_size(joins, targets, first + k, size) }

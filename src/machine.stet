@@ -33,7 +33,6 @@ pub fn Turret.new(take program: Program) -> Turret {
   claim result.engine.bytes() == program.bytes.value and result.log.size == 0
   claim result.checked == tagged.restarted(0, :running)
 
-  proof reach.start_is_reached(program.bytes.value)
   proof tagged.restart_is_on_a_path(program.bytes.value, 0, :running)
   Turret { engine: Engine { program } }
 }
@@ -89,7 +88,6 @@ inline fn Engine.tick(edit self, sensors: any Sensors, fuel: Size, edit log: Log
     log.size,
   )
 
-  proof reach.start_is_reached(@bytes())
   if @mode is not :translated {
     if @mode is :new { @translate() }
     if @mode is :interpreted { return @interpret(sensors, fuel, edit log) }
@@ -107,7 +105,6 @@ inline fn Engine.tick(edit self, sensors: any Sensors, fuel: Size, edit log: Log
     Ending.ended(:faulted(fault))
   }
 
-  proof entries_are_reached(@translation, @bytes())
   match ending {
     :ended(ended) => {
       if ended is :halted | :faulted(_) { @next = @start }
@@ -116,9 +113,7 @@ inline fn Engine.tick(edit self, sensors: any Sensors, fuel: Size, edit log: Log
     :low_on_fuel(balance) => {
       entry = @translation.entries[@next.entry]
       (@mode, @place) = (:interpreted, entry.place)
-      spec asked = log
       ended = @interpret(sensors, balance + entry.cost, edit log)
-      prove asked.is_prefix_of(Script { log }.log)
       @resume()
       ended
     }
@@ -135,7 +130,6 @@ fn Engine.translate(edit self) {
   @mode = :interpreted
   @translation = translator.translate(@program) catch _ { return }
   @start = @translation.start_at(entry_at(@translation.entries, 0) else return)
-  proof entries_are_reached(@translation, @bytes())
   proof reach.start_is_reached(@bytes())
   proof reach.depth_is_unique(@bytes(), 0, 0, @translation.entry_of(@start).place.depth)
   @resume()
@@ -148,7 +142,8 @@ fn Engine.resume(edit self) {
   claim @is_ready() and @mode is not :new and @here() == (old self).here()
 
   entry = entry_at(@translation.entries, @place.offset) else return
-  proof entries_are_reached(@translation, @bytes())
+
+  // Paths that meet have the same stack, so an entry with this offset has this depth too.
   proof reach.depth_is_unique(
     @bytes(),
     @place.offset,

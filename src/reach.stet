@@ -21,9 +21,6 @@ pub spec fn reaches(bytes: [u8], offset: Int, depth: Int) -> Bool {
 pub proof fn start_is_reached(bytes: [u8]) {
   require is_acceptable(bytes)
   claim is_reached(bytes, first_point()) and reaches(bytes, 0, 0)
-
-  prove walked(bytes, Path { jumps: [] }.jumps) == first_point()
-  prove is_reached(bytes, first_point())
 }
 
 pub proof fn move_is_reached(bytes: [u8], from: Point, jumps: Bool) {
@@ -79,10 +76,6 @@ proof fn point_is_in_bounds(bytes: [u8], from: Point) {
 
   move_is_reached(bytes, from, true)
   move_is_reached(bytes, from, false)
-  jumped = moved(bytes, from, true) else return
-  onward = moved(bytes, from, false) else return
-  prove reaches(bytes, jumped.offset, jumped.shape.stack.size)
-  prove reaches(bytes, onward.offset, onward.shape.stack.size)
 }
 
 pub proof fn place_is_in_bounds(bytes: [u8], offset: Int, depth: Int) {
@@ -97,11 +90,4 @@ pub proof fn place_is_in_bounds(bytes: [u8], offset: Int, depth: Int) {
 pub proof fn depth_is_unique(bytes: [u8], offset: Int, one: Int, other: Int) {
   require reaches(bytes, offset, one), reaches(bytes, offset, other)
   claim one == other
-
-  prove safety.stacks_agree(bytes)
-  prove every a: Point {
-    every b: Point {
-      if is_reached(bytes, a) and is_reached(bytes, b) { safety.agree(a, b) }
-    }
-  }
 }

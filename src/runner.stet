@@ -80,6 +80,8 @@ pub fn run(
     invariant 0 <= index <= steps.size
       and 0 <= at_entry <= fuel
       and 0 <= balance <= at_entry + 32_768 + 255 * index
+
+    // Whatever the sensors say next, the steps from here end the tick as the program would.
     invariant is_on_track(
       translation,
       bytes,
@@ -245,8 +247,6 @@ inline fn Measuring.run(
   enemy = Enemy { id: values[@enemy] }
   var measures = u32(@measures)
   for done in 0..Int(@count) {
-    invariant (old log).is_prefix_of(log) and values[zero] == 0
-
     invariant 0 <= done <= 8 and measures == u32(@measures) >> (2 * done)
     invariant every script: Script {
       if log.is_prefix_of(script.log) {
@@ -255,23 +255,11 @@ inline fn Measuring.run(
       }
     }
 
-    spec before = core_of(values, log, balance)
     seen = questions.sight(sensors, enemy, edit log) else {
       spec script = Script { log }
       spec world = World { log: script.log, measure_offsets }
-      prove core.measured(self, enemy.id, done, world) == before
-      prove core.measured(self, enemy.id, done + 1, world) == before.measured_once(
-        enemy.id,
-        effects.measure_at(@measures, done),
-        @to[done],
-        @first + done,
-        world,
-      )
       proof effects.stopped_measuring_stays(core, self, enemy.id, done + 1, @count, world)
       prove core.did(:measure(self), world) == core.measured(self, enemy.id, done + 1, world)
-      prove (old log).is_prefix_of(script.log)
-        and core.did(:measure(self), world).stop != :over(:unsafe)
-      prove @first + done < measure_offsets.size
       fail vanished(measure_offsets[Int(@first) + done])
     }
 

@@ -172,6 +172,4 @@ pub proof fn mistakes_are_unsafe() {
 proof fn goes_wrong(bytes: [u8], jumps: [Bool]) {
   require walked(bytes, jumps) is none
   claim not is_safe(bytes)
-
-  prove walked(bytes, Path { jumps }.jumps) is none
 }

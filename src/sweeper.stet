@@ -73,7 +73,6 @@ inline fn settles<n>(code: Listing, bytes: ProofOnly<List<u8>>) -> Bool {
     var seen: ProofOnly<List<Row>> = proof_only([])
     if not sweep(code, edit arrived, edit followed, edit seen, bytes) { return false }
     if is_settled(arrived[first_join..code.join_limit], followed[first_join..code.join_limit]) {
-      prove every join in first_join..code.join_limit { admits(followed[join], arrived[join]) }
       proof swept_is_safe(bytes, code, seen, arrived, followed)
 
       return true

@@ -80,16 +80,13 @@ fn Translator.translate_run(edit self) {
     @is_between_runs() and @bytes == old @bytes and @next >= 0 and @passed > old @passed
   }
 
-  proof reach.place_is_in_bounds(@bytes, @next, @marks[@next].depth)
   @out.restart(@marks[@next].depth)
 
   @out.seal()
-  proof run_begins(old self, self)
   loop {
     invariant @is_in_run() and @is_ready() and @bytes == old @bytes and @passed >= old @passed
     decreases 32_767 - @passed
 
-    proof reach.place_is_in_bounds(@bytes, @next, @out.depth)
     if @marks[@next].arrivals > 0 { @add_entry() }
 
     spec before = self
@@ -149,7 +146,6 @@ fn Translator.translate_conditional(edit self) -> Bool {
 
   @translate_arms(found, jumps, target)
   prove @keeps_up(old self)
-  proof reach.place_is_in_bounds(@bytes, @next, @out.depth)
 
   // Code that's also reached from elsewhere needs its own steps, which this path jumps over.
   shared = found.shared_from else {
@@ -162,11 +158,6 @@ fn Translator.translate_conditional(edit self) -> Bool {
   over = @leave_for(@next)
   @out.jump(over)
   @next = shared
-  prove every trial: Trial {
-    if @out.takes(trial) {
-      @out.view(trial) == joined.out.view(trial).left(joined.next, :running, @passed)
-    }
-  }
 
   prove every trial: Trial {
     if @out.takes(trial) and (old self).agrees(trial) { @agrees(trial) }
@@ -188,13 +179,7 @@ inline fn Translator.fork(edit self) -> (Test, Exit) {
   target = @target(@pass())
   condition = @out.pop(Formula.as_test)
   jumps = if op is :jump_if { condition } else { condition.inverted() }
-  spec popped = @out
   exit = @leave_for(target)
-  prove every trial: Trial {
-    if @out.takes(trial) {
-      @out.core(trial).passes(jumps) == popped.core(trial).passes(jumps)
-    }
-  }
 
   prove every trial: Trial {
     if @out.takes(trial) and (old self).agrees(trial) { @agrees_on_a_way(trial, jumps, target) }
@@ -289,19 +274,7 @@ fn Translator.translate_arm(edit self, instructions: u8, test: Test) -> Int {
     }
   }
 
-  spec open = @out
   @out.end_arm()
-  prove every trial: Trial {
-    if @out.takes(trial) { @has_tried_arm(old self, test, instructions, end, trial) }
-  } by {
-    (earlier, view) = ((old @out).core(trial), begun.out.view(trial))
-    prove (old @out).takes(trial) and begun.out.takes(trial) and open.takes(trial)
-    if earlier.stop is none and not earlier.passes(test) {
-      prove view.mode is :skipping and open.view(trial) == view
-    } else {
-      prove view == (old @out).view(trial)
-    }
-  }
 
   end
 }
@@ -369,7 +342,6 @@ inline fn Translator.duplicate(edit self) {
   proof reach.step_is_in_bounds(@bytes, @next, @out.depth + 1)
   slot = @take_store() else {
     @out.push_copy(@out.depth - 1)
-    proof done_is_translated(old self, self, 0)
     return
   }
 
@@ -589,7 +561,6 @@ inline fn Translator.wait(edit self) {
   claim if succeeds { @has_translated(old self) }
   claim if succeeds { @has_ended_run() }
 
-  proof reach.step_is_in_bounds(@bytes, @next, @out.depth)
   _ = @pass()
   exit = @leave_for(@next)
   @out.emit(:wait(exit))
@@ -713,13 +684,6 @@ fn Translator.leave_for(edit self, target: Int) -> Exit {
   }
 
   @out.settle_all()
-  prove every trial: Trial {
-    if @out.view(trial).is_going() {
-      @out.view(trial) == views.settled_view(@out.core(trial), @out.depth)
-    }
-  } by {
-    emitter.settled_stack_is_in_registers(@out, trial)
-  }
 
   Exit { step: u16(@out.depth), charge: @passed, entry: u16(target) }
 }

@@ -176,7 +176,5 @@ pub proof fn runs_agree(state: State, checked: Checked, bytes: [u8], count: Int,
       end_of(bytes, from.offset),
       log,
     )
-  } else {
-    unfold slow.stepped(bytes, log)
   }
 }

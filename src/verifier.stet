@@ -81,8 +81,6 @@ fn follow(instructions: [Instruction], start: u16, known: Types, edit joins: Joi
   loop {
     invariant joins.fits(instructions) and joins.is_checked(instructions, index)
     invariant index < instructions.size and joins.typing[index] == current
-    invariant admits(joins.typing, 0, first_shape())
-      and joins.work_left() <= (old joins).work_left()
     decreases instructions.size - index
 
     Instruction { op, offset, operand } = instructions[index]
@@ -158,17 +156,7 @@ fn Joins.new(code: Code) -> Joins {
   var all: List<Join> = [Join {}]
   var position_of = List.filled(code.instructions.size, not_a_join)
   position_of[0] = 0
-  for done, target in code.targets {
-    invariant all.size <= done + 1
-      and position_of.size == code.instructions.size
-      and position_of[0] == 0
-
-    invariant every earlier in 0..done { position_of[code.targets[earlier]] != not_a_join }
-    invariant all.size == position_of.count(position => position != not_a_join)
-    invariant every index, position in position_of {
-      position == not_a_join or index == 0 or any jumped_to in code.targets { jumped_to == index }
-    }
-
+  for target in code.targets {
     if position_of[target] == not_a_join {
       position_of[target] = u16(all.size)
       all.push(Join {})

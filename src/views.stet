@@ -141,26 +141,3 @@ pub spec fn differs_in(before: Core, after: Core, to: Int, value: Int) -> Bool {
 }
 
 pub spec fn is_scratch(register: Int) -> Bool { register == held or register == wide }
-
-pub proof fn value_is_kept(before: Core, after: Core, to: Int, value: Int, formula: Formula) {
-  require differs_in(before, after, to, value)
-  require every register: Register {
-    if formula.reads(register) { register != to and not is_scratch(register) }
-  }
-
-  claim formula.value(after) == formula.value(before)
-
-  prove every register: Register {
-    if formula.reads(register) { after.get(register) == before.get(register) }
-  }
-
-  if formula is :sum(sum) {
-    prove formula.reads(sum.first.register)
-      and formula.reads(sum.second.register)
-      and formula.reads(sum.third.register)
-  }
-
-  if formula is :test(test) {
-    prove formula.reads(test.left) and formula.reads(test.right.register)
-  }
-}

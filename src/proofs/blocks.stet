@@ -50,7 +50,6 @@ proof fn hops_end_at(next: Row, limit: Int, first: Int, starts: Row, last: Int) 
   claim every k in 1..width { starts[k] == next[starts[k - 1]] }
 
   hops_rise(next, limit, first, width - 1, width - 1)
-  hops_rise(next, limit, first, width - 1, width)
   prove every k in 0..width {
     starts[k] < limit and (next[starts[k]] == starts[k]) == (starts[k] == last)
   } by {

@@ -238,12 +238,6 @@ proof fn values_are_kept(
   claim if (to < 0 or zero <= to < first_slot) and after.asked == before.asked {
     views.all_of(after) == views.all_of(before)
   }
-
-  prove every position, formula in stack {
-    position == except or formula.value(after) == formula.value(before)
-  } by {
-    views.value_is_kept(before, after, to, value, formula)
-  }
 }
 
 // An assignment to a register that no formula reads is only seen if that's a slot.
@@ -261,7 +255,6 @@ proof fn assignment_is_viewed(
   claim if view.is_going() and to != wide { after.core(trial).get(to) == value }
 
   (core, next) = (before.core(trial), after.core(trial))
-  unfold before.view(trial)
   unfold after.view(trial)
   if core.stop is not none { return }
   values_are_kept(
@@ -272,7 +265,6 @@ proof fn assignment_is_viewed(
     before.formulas(),
     -1,
   )
-  prove views.values_of(before.formulas(), next) == views.values_of(before.formulas(), core)
 }
 
 proof fn settling_is_unseen(
@@ -302,24 +294,11 @@ proof fn settling_is_unseen(
     stack,
     position,
   )
-  if is_on(core, guard) {
-    prove held_in(own).value(next) == stack[position].value(core)
-    prove views.values_of(stack.with_item_at(position, held_in(own)), next)
-      == views.values_of(stack, core)
-  }
 }
 
 pub proof fn settled_stack_is_in_registers(out: Emitter, trial: Trial) {
   require out.is_settled(), out.view(trial).is_going()
   claim out.view(trial) == views.settled_view(out.core(trial), out.depth)
-
-  core = out.core(trial)
-  unfold out.view(trial)
-  prove every position in 0..out.depth {
-    out.formulas()[position].value(core) == core.get(on_stack(position))
-  }
-
-  prove views.values_of(out.formulas(), core) == registers.stack_in(core.bank.values, out.depth)
 }
 
 // Whether a step gives a result to this register, and writes no other.
@@ -359,9 +338,6 @@ proof fn step_has_result(core: Core, step: Step, to: Writable, world: World) {
   spec next = core.did(step, world)
   claim has_result(core, next, to)
     and if is_harmless(step) { next.stop is none and next.asked == core.asked }
-
-  unfold core.did(step, world)
-  cases step
 }
 
 proof fn result_is_viewed(before: Emitter, after: Emitter, to: Writable, trial: Trial) {
@@ -377,13 +353,9 @@ proof fn result_is_viewed(before: Emitter, after: Emitter, to: Writable, trial: 
 
   claim after.view(trial) == delivered(before.view(trial), next, to)
 
-  unfold before.view(trial)
   unfold after.view(trial)
   if next.stop is not none { return }
   values_are_kept(core, next, to, next.get(to), before.formulas(), -1)
-  prove views.values_of(before.formulas(), next) == views.values_of(before.formulas(), core)
-  prove is_on(next, before.guard) == is_on(core, before.guard)
-  prove held_in(to).value(next) == next.get(to)
 }
 
 pub spec fn op_of(measure: Measure) -> Op {
@@ -407,29 +379,9 @@ spec fn Emitter.has_room(self, index: Int, enemy: Register) -> Bool {
 
 pub spec fn ends_run(step: Step) -> Bool { step is :jump(..) | :fire(..) | :wait(_) | :halt }
 
-pub proof fn same_view(one: Emitter, other: Emitter, trial: Trial) {
-  require one.core(trial) == other.core(trial),
-    one.formulas() == other.formulas(),
-    one.guard == other.guard
-  claim one.view(trial) == other.view(trial)
-
-  unfold one.view(trial)
-  unfold other.view(trial)
-}
-
 pub proof fn popped_value_is_kept(before: Emitter, after: Emitter, formula: Formula, trial: Trial) {
   require after.keeps_registers(before), before.can_push(formula), after.takes(trial)
   claim formula.value(after.core(trial)) == formula.value(before.core(trial))
-
-  if formula is :sum(sum) {
-    prove formula.reads(sum.first.register)
-      and formula.reads(sum.second.register)
-      and formula.reads(sum.third.register)
-  }
-
-  if formula is :test(test) {
-    prove formula.reads(test.left) and formula.reads(test.right.register)
-  }
 }
 
 proof fn choice_assigns(core: Core, choice: Choice, world: World) {
@@ -442,6 +394,4 @@ proof fn choice_assigns(core: Core, choice: Choice, world: World) {
     choice.to,
     core.short_sum(choice.value),
   )
-
-  unfold core.did(:choose(choice), world)
 }

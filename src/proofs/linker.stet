@@ -122,13 +122,9 @@ proof fn linked_step_does_the_same(
   claim is_linked_core(core.did(draft, world), core.did(step, world), entries, run_end)
   claim if ends_run(draft) { core.did(draft, world).stop is not none }
 
-  unfold core.did(draft, world)
-  unfold core.did(step, world)
   if draft is :measure(it) {
     measuring_never_leaves(core, it, core.get(it.enemy), it.count, world)
   }
-
-  cases draft
 }
 
 proof fn measuring_never_leaves(
@@ -162,7 +158,6 @@ proof fn linked_steps_do_the_same(
   decreases draft.steps.size - from
 
   effects.first_step_runs(core, draft.steps, from, world)
-  effects.first_step_runs(core, translation.steps, from, world)
   linked_step_does_the_same(
     core,
     draft.steps[from],
@@ -173,7 +168,6 @@ proof fn linked_steps_do_the_same(
   )
   next = core.did(draft.steps[from], world)
   if next.stop is none {
-    prove draft.run_ends.get(from + 1) == draft.run_ends[from]
     linked_steps_do_the_same(draft, translation, from + 1, next, world)
   }
 }
@@ -252,16 +246,6 @@ proof fn skipped_jump_is_right(
   :jump(_, _, exit) = draft.steps[entry.step] else return
   trial = draft.trial(entry, core, log)
   effects.first_step_runs(core, draft.steps, entry.step, trial.world)
-  prove core.did(draft.steps[entry.step], trial.world) == core.left(exit, :running)
-  prove starts(trial, entry)
-    and agrees(trial, stopped_view(core.left(exit, :running)), bytes, 0, draft.run_ends[entry.step])
-  unfold agrees(
-    trial,
-    stopped_view(core.left(exit, :running)),
-    bytes,
-    0,
-    draft.run_ends[entry.step],
-  )
   count = exit.charge - entry.cost
   prove count >= 1 and trial.start.after(bytes, count, log) == state_at(target, core)
   untagged.runs_join(trial.start, bytes, count, core.balance + linked.cost - count, log)
@@ -311,7 +295,6 @@ proof fn linking_is_right(draft: Draft, translation: Translation, bytes: [u8]) {
 
   prove every index, linked in translation.entries { translation.is_right_from(linked, bytes) } by {
     entry = draft.entries[index]
-    prove draft.is_right_from(entry, bytes) and draft.is_linked_entry(entry, linked)
     prove every core: Core {
       every script: Script {
         if core.stop is none and core.balance >= 0 {

@@ -44,11 +44,6 @@ spec fn has_blocks(blocks: [Block], bytes: [u8], count: Int) -> Bool {
     }
 }
 
-proof fn listed_rises(blocks: [Block], earlier: Int, later: Int) {
-  require 0 <= earlier <= later <= blocks.size
-  claim listed_before(blocks, earlier) <= listed_before(blocks, later)
-}
-
 proof fn block_has_starts(bytes: [u8], first: Int, base: Int, here: Row, block: Block, end: Int) {
   require first >= 0, block.spans(here, start_of(bytes, first) - base, end)
   require every k in 0..width { here[k] == byte_at(bytes, base + k) }
@@ -56,16 +51,6 @@ proof fn block_has_starts(bytes: [u8], first: Int, base: Int, here: Row, block: 
   claim is_block(block, bytes, base, first) and base + end == start_of(bytes, first + block.count)
 
   prove every k in 0..block.count { base + block.starts[k] == start_of(bytes, first + k) }
-}
-
-proof fn block_is_added(blocks: [Block], block: Block, bytes: [u8], count: Int) {
-  require has_blocks(blocks, bytes, count), is_block(block, bytes, width * blocks.size, count)
-  require width * blocks.size < bytes.size
-  claim has_blocks(blocks + [block], bytes, count + block.count)
-
-  prove every number in 0..blocks.size + 1 {
-    listed_before(blocks + [block], number) == listed_before(blocks, number)
-  }
 }
 
 // Whether each number below `limit` has been given to one offset.
@@ -118,14 +103,6 @@ proof fn joins_are_counted(join_at: [u8], offset: Int) {
   claim joins_before(join_at, offset) == join_at[..offset].count(join => join != 0)
 }
 
-proof fn joins_rise(join_at: [u8], earlier: Int, later: Int) {
-  require 0 <= earlier <= later
-  claim joins_before(join_at, earlier) <= joins_before(join_at, later)
-  claim if joins_before(join_at, earlier) == joins_before(join_at, later) {
-    every offset in earlier..later { byte_at(join_at, offset) == 0 }
-  }
-}
-
 proof fn no_join_is_missed(bytes: [u8], join_at: [u8], count: Int) {
   require count >= 0
 
@@ -141,7 +118,6 @@ proof fn no_join_is_missed(bytes: [u8], join_at: [u8], count: Int) {
 
   if count == 0 { return }
   no_join_is_missed(bytes, join_at, count - 1)
-  joins_rise(join_at, start_of(bytes, count - 1) + 1, end)
 }
 
 proof fn joins_are_listed(

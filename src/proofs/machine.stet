@@ -29,13 +29,6 @@ spec fn Engine.has_ended_as(self, end: State, ended: Outcome, asked: Int) -> Boo
     and if ended is :halted | :faulted(_) { @here() == Place {} }
 }
 
-proof fn entries_are_reached(translation: Translation, bytes: [u8]) {
-  require translation.is_of(bytes)
-  claim every entry in translation.entries { reaches(bytes, entry.place.offset, entry.place.depth) }
-
-  unfold translation.is_of(bytes)
-}
-
 proof fn tick_is_checked(
   before: Engine,
   after: Engine,
@@ -66,7 +59,5 @@ proof fn tick_is_checked(
   untagged.runs_agree(state, checked, code, fuel, log)
   tagged.run_stays_on_a_path(checked, code, fuel, log)
   tagged.restart_is_on_a_path(code, log.size, :running)
-  tagged.longer_log_keeps_scans(checked, earlier, log)
   tagged.run_only_knows_scanned(checked, code, fuel, log)
-  tagged.ended_run_restarts(checked, code, fuel, log)
 }

@@ -139,10 +139,8 @@ proof fn measurement_can_join(
 
   last = steps.size - 1
   (before, joined) = (ran(trial, steps[..last]), steps.with_item_at(index, :measure(longer)))
-  prove ran(trial, steps) == before.did(steps[last], trial.world)
   prove ran(trial, joined) == ran(trial, joined[..last]).did(joined[last], trial.world)
   if index == last {
-    prove joined[..last] == steps[..last]
     first_measurements_are_kept(
       before,
       open,
@@ -153,27 +151,8 @@ proof fn measurement_can_join(
       open.count,
       trial.world,
     )
-    unfold before.did(:measure(open), trial.world)
-    unfold before.did(:measure(longer), trial.world)
   } else {
-    prove joined[..last] == steps[..last].with_item_at(index, :measure(longer))
     measurement_can_join(trial, steps[..last], index, open, longer, op, to)
     measurement_moves_up(before, steps[last], open, op, to, trial.world)
   }
-}
-
-proof fn choices_merge(core: Core, earlier: Choice, first: Move, second: Move, world: World) {
-  require first.to == earlier.to, earlier.value == as_sum(first.value)
-
-  spec later = Choice { guard: last_test_held, to: second.to, value: as_sum(second.value) }
-  claim core.did(:choose_two(earlier.guard, first, second), world)
-    == core.did(:choose(earlier), world).did(:choose(later), world)
-
-  unfold core.did(:choose_two(earlier.guard, first, second), world)
-  unfold core.did(:choose(earlier), world)
-  unfold core.did(:choose(earlier), world).did(:choose(later), world)
-}
-
-spec fn as_sum(term: Term) -> ShortSum {
-  ShortSum { scaled: Part { register: term.register }, constant: term.constant }
 }

@@ -78,29 +78,6 @@ proof fn entry_is_on_track(
     core.balance + entry.cost,
   )
   claim entry.step < translation.steps.size
-
-  prove translation.is_right_from(entry, bytes)
-  prove is_on_track(
-    translation,
-    bytes,
-    entry.step,
-    core,
-    log,
-    start,
-    fuel,
-    core.balance + entry.cost,
-  )
-
-  step_keeps_track(
-    translation,
-    bytes,
-    entry.step,
-    core,
-    log,
-    start,
-    fuel,
-    core.balance + entry.cost,
-  )
 }
 
 proof fn step_keeps_track(
@@ -136,7 +113,6 @@ proof fn step_keeps_track(
   }
 
   prove translation.ran(index, core, Script { log }.log).stop is not none
-  prove index < translation.steps.size
   prove every script: Script {
     after = core.did(translation.steps[index], World {
       log: script.log,

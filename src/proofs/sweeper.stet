@@ -102,8 +102,6 @@ proof fn group_sends_jump(code: Listing, earlier: [Row], seen: [Row], arrived: [
 
   prove every less: Row {
     if includes(arrived[target], less) { includes(grown, less) }
-  } by {
-    includes_chains(grown, arrived[target], less)
   }
 }
 
@@ -231,9 +229,6 @@ proof fn loaded_is_unmixed(row: Row, rule: Rule, slot: Int, next: Row) {
   require 0 <= slot < slot_count, is_rule_of(rule, :load, slot)
   require includes(next, shuffled(row, rule.onward)), not is_mixed(next[top])
   claim not is_mixed(row[slot])
-
-  prove rule.onward[top] == slot
-  prove row[slot] & ~next[top] == 0
 }
 
 spec fn is_covered(bytes: [u8], seen: [Row], point: Point?) -> Bool {
@@ -262,10 +257,7 @@ proof fn start_is_covered(bytes: [u8], code: Listing, seen: [Row]) {
   require is_closed(bytes, code, seen)
   claim is_covered(bytes, seen, safety.first_point())
 
-  prove covers(first_types, safety.first_shape())
-
   admitted_is_covered(row_at(seen, [0; width], 0), first_types, safety.first_shape())
-  prove first_types[nothing_lane] != 0 and seen.size > 0
 }
 
 proof fn move_is_covered(
@@ -283,8 +275,6 @@ proof fn move_is_covered(
 
   (op, operand) = (encoding.op_at(bytes, offset), encoding.operand_at(bytes, offset))
   (row, rule, next) = (seen[index], rule_at(code.codes, index), row_at(seen, [0; width], index + 1))
-  prove encoding.is_instruction_at(bytes, offset) and code.codes[index] == code_for(op, operand)
-  prove is_clean(row, rule) and includes(next, shuffled(row, rule.onward))
   rule_is_right(op, operand)
 
   // A mixed slot that's loaded is a fault at the next instruction.
@@ -296,12 +286,8 @@ proof fn move_is_covered(
   if op is :halt {
     start_is_covered(bytes, code, seen)
   } else if op is :jump or (jumps and encoding.can_jump(op)) {
+    // The row at the target admits what the jump sends there.
     prove covers(shuffled(row, rule.jumping), after)
-    prove every there in seen {
-      if admits(there, shuffled(row, rule.jumping)) { covers(there, after) }
-    } by {
-      admitted_is_covered(there, shuffled(row, rule.jumping), after)
-    }
   } else {
     admitted_is_covered(next, shuffled(row, rule.onward), safety.carried_on(after, op))
     prove next[nothing_lane] != 0 and index + 1 < seen.size and next == seen[index + 1]
@@ -337,11 +323,6 @@ proof fn clean_row_has_one_stack(row: Row, rule: Rule, one: Shape, other: Shape)
 
   lower = top + min(one.stack.size, other.stack.size)
   prove lower == first_constant or lane_of(one, lower) == lane_of(other, lower)
-  prove one.stack.size == other.stack.size
-  prove every position in 0..one.stack.size { one.stack[position] == other.stack[position] } by {
-    k = top + one.stack.size - 1 - position
-    prove lane_of(one, k) == lane_of(other, k)
-  }
 }
 
 proof fn covered_points_agree(bytes: [u8], code: Listing, seen: [Row], one: Point?, other: Point?) {
@@ -382,8 +363,6 @@ proof fn swept_is_safe(bytes: [u8], code: Listing, seen: [Row], arrived: [Row], 
       safety.agree(safety.walked(bytes, one.jumps), safety.walked(bytes, other.jumps))
     }
   } by {
-    path_is_covered(bytes, code, seen, one.jumps)
-    path_is_covered(bytes, code, seen, other.jumps)
     covered_points_agree(
       bytes,
       code,

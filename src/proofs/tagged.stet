@@ -13,9 +13,6 @@ pub spec fn Checked.is_on_a_path(self, bytes: [u8]) -> Bool {
 pub proof fn restart_is_on_a_path(bytes: [u8], asked: Int, status: Status) {
   require safety.is_acceptable(bytes), status is not :unsafe
   claim restarted(asked, status).is_on_a_path(bytes)
-
-  reach.start_is_reached(bytes)
-  prove restarted(asked, status).shape() == safety.first_shape()
 }
 
 pub proof fn step_stays_on_a_path(from: Checked, bytes: [u8], log: [Exchange]) {
@@ -32,14 +29,11 @@ pub proof fn step_stays_on_a_path(from: Checked, bytes: [u8], log: [Exchange]) {
   (op, operand) = (op_at(bytes, from.offset), operand_at(bytes, from.offset))
   reach.move_is_reached(bytes, point, true)
   reach.move_is_reached(bytes, point, false)
-  prove safety.stepped(from.shape(), op, operand) is not none
   step_has_its_shape(from, op, operand, end_of(bytes, from.offset), log)
   next = from.performed(op, operand, end_of(bytes, from.offset), log)
   if next == restarted(next.asked, next.status) {
     restart_is_on_a_path(bytes, next.asked, next.status)
   }
-
-  prove next.stack.size <= 32 and next.is_on_a_path(bytes)
 }
 
 proof fn step_has_its_shape(from: Checked, op: Op, operand: Int, end: Int, log: [Exchange]) {
@@ -123,13 +117,6 @@ pub proof fn run_only_knows_scanned(from: Checked, bytes: [u8], count: Int, log:
   step_only_knows_scanned(from.after(bytes, count - 1, log), bytes, log)
 }
 
-pub proof fn longer_log_keeps_scans(state: Checked, log: [Exchange], longer: [Exchange]) {
-  require state.only_knows_scanned(log), log.is_prefix_of(longer)
-  claim state.only_knows_scanned(longer)
-
-  prove every at in 0..log.size { longer[at] == log[at] }
-}
-
 pub proof fn ended_run_restarts(from: Checked, bytes: [u8], count: Int, log: [Exchange]) {
   require from.status is :running
 
@@ -142,5 +129,4 @@ pub proof fn ended_run_restarts(from: Checked, bytes: [u8], count: Int, log: [Ex
   ended_run_restarts(from, bytes, count - 1, log)
   before = from.after(bytes, count - 1, log)
   unfold before.stepped(bytes, log)
-  cases op_at(bytes, before.offset)
 }

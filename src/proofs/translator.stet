@@ -157,11 +157,6 @@ proof fn kept_store_agrees(
     stores_in(bytes, here + 1, slot)
   require agreement.suits(view, :store, slot - first_slot)
   claim agrees(trial, view.stored(slot).pushed(view.below_top(0)), bytes, here + 3, passed + 2)
-
-  copied = view.pushed(view.below_top(0))
-  agreement.instruction_agrees(trial, view, bytes, here, passed)
-  agreement.instruction_agrees(trial, copied, bytes, here + 1, passed + 1)
-  prove copied.stored(slot) == view.stored(slot).pushed(view.below_top(0))
 }
 
 // Whether a register is free for an instruction's result.
@@ -254,23 +249,6 @@ proof fn branch_keeps_up(
     if forked.out.view(trial).is_going() {
       emitter.settled_stack_is_in_registers(forked.out, trial)
     }
-
-    if after.out.view(trial).is_going() { emitter.settled_stack_is_in_registers(after.out, trial) }
-  }
-
-  prove every trial: Trial {
-    if after.out.takes(trial) and before.agrees(trial) { after.agrees(trial) }
-  } by {
-    if forked.out.core(trial).passes(jumps) {
-      agreement.leaving_agrees(
-        trial,
-        forked.out.view(trial),
-        after.bytes,
-        exit.entry,
-        after.passed,
-        after.next,
-      )
-    }
   }
 }
 
@@ -342,10 +320,6 @@ proof fn skipped_arm_agrees(
   emitter.settled_stack_is_in_registers(before, trial)
   emitter.settled_stack_is_in_registers(after, trial)
   agreement.skipping_agrees(trial, before.view(trial), bytes, here, passed, instructions)
-  prove before.view(trial).state.stack == views.all_of(before.core(trial)).stack[..before.depth]
-  prove after.view(trial).state.stack == views.all_of(after.core(trial)).stack[..after.depth]
-  prove after.view(trial)
-    == View { ..before.view(trial), balance: before.view(trial).balance + instructions }
 }
 
 proof fn one_arm_joins(
@@ -369,18 +343,7 @@ proof fn one_arm_joins(
     }
   } by {
     core = forked.out.core(trial)
-    prove done.has_tried_arm(forked, stays, instructions, after.next, trial)
-    if core.stop is not none {
-      agreement.stopped_trial_agrees(
-        trial,
-        forked.out.view(trial),
-        forked.bytes,
-        if core.passes(jumps) { after.next } else { forked.next },
-        forked.passed,
-        after.next,
-        after.passed,
-      )
-    } else if core.passes(jumps) {
+    if core.stop is none and core.passes(jumps) {
       skipped_arm_agrees(
         forked.out, after.out, instructions, trial, forked.bytes, after.next, forked.passed,
       )
@@ -429,31 +392,11 @@ proof fn two_arms_join(
     }
   } by {
     (core, bytes) = (forked.out.core(trial), forked.bytes)
-    if core.stop is not none {
-      agreement.stopped_trial_agrees(
-        trial,
-        forked.out.view(trial),
-        bytes,
-        if core.passes(jumps) { restarted.next } else { forked.next },
-        forked.passed,
-        after.next,
-        after.passed,
-      )
-    } else if core.passes(jumps) {
+    if core.stop is none and core.passes(jumps) {
       skipped_arm_agrees(
         forked.out, restarted.out, one, trial, bytes, restarted.next, forked.passed,
       )
-    } else if first.out.core(trial).stop is not none {
-      agreement.stopped_trial_agrees(
-        trial,
-        first.out.view(trial),
-        bytes,
-        after.next,
-        first.passed,
-        after.next,
-        after.passed,
-      )
-    } else {
+    } else if core.stop is none and first.out.core(trial).stop is none {
       skipped_arm_agrees(first.out, after.out, other, trial, bytes, after.next, first.passed)
     }
   }
@@ -492,19 +435,6 @@ spec fn Translator.is_between_runs(self) -> Bool {
     and every entry in @entries { entry.step < @run_ends.size }
 }
 
-proof fn run_begins(before: Translator, after: Translator) {
-  require before.is_between_runs(),
-    after == Translator { ..before, out: after.out },
-    not after.out.is_in_arm()
-  require after.out.steps == before.out.steps,
-    after.out.sealed == after.out.steps.size,
-    after.out.measure_offsets == before.out.measure_offsets
-  claim after.is_in_run()
-
-  prove every trial: Trial { after.out.core(trial) == before.out.core(trial) }
-  prove every entry in after.entries { before.is_right_from(entry) and after.is_right_from(entry) }
-}
-
 proof fn new_entry_agrees(translator: Translator, entry: Entry, trial: Trial) {
   spec out = translator.out
 
@@ -514,23 +444,11 @@ proof fn new_entry_agrees(translator: Translator, entry: Entry, trial: Trial) {
     entry.cost == translator.passed
 
   claim translator.agrees(trial)
-
-  prove translator.out.core(trial) == trial.core
-  emitter.settled_stack_is_in_registers(translator.out, trial)
-  unfold agrees(
-    trial,
-    translator.out.view(trial),
-    translator.bytes,
-    translator.next,
-    translator.passed,
-  )
 }
 
 proof fn run_goes_on(before: Translator, after: Translator) {
   require before.is_in_run(), after.keeps_up(before), not after.out.is_in_arm()
   claim after.is_in_run()
-
-  prove every entry in after.entries { before.is_right_from(entry) and after.is_right_from(entry) }
 }
 
 proof fn run_is_over(before: Translator, after: Translator) {
@@ -546,29 +464,7 @@ proof fn run_is_over(before: Translator, after: Translator) {
 
   prove every trial: Trial {
     if before.out.takes(trial) { before.out.view(trial).has_stopped() }
-  } by {
-    steps = before.out.steps
-    unfold trial.core.ran(steps[..steps.size - 1], trial.from, trial.world)
-      .did(steps[steps.size - 1], trial.world)
   }
-
-  prove every trial: Trial {
-    if before.out.takes(trial) and before.agrees(trial) {
-      agrees(trial, before.out.view(trial), before.bytes, 0, before.passed)
-    }
-  } by {
-    agreement.stopped_trial_agrees(
-      trial,
-      before.out.view(trial),
-      before.bytes,
-      before.next,
-      before.passed,
-      0,
-      before.passed,
-    )
-  }
-
-  prove every entry in after.entries { before.is_right_from(entry) and after.is_right_from(entry) }
 }
 
 proof fn draft_is_right(translator: Translator, draft: Draft) {
@@ -578,8 +474,4 @@ proof fn draft_is_right(translator: Translator, draft: Draft) {
   require draft.run_ends == translator.run_ends,
     draft.measure_offsets == translator.out.measure_offsets
   claim draft.is_of(translator.bytes)
-
-  prove every entry in draft.entries {
-    translator.is_right_from(entry) and draft.is_right_from(entry, translator.bytes)
-  }
 }

@@ -86,8 +86,6 @@ proof fn typed_is_safe(bytes: [u8], instructions: [Instruction], typing: [Types?
       safety.agree(walked(bytes, one.jumps), walked(bytes, other.jumps))
     }
   } by {
-    path_is_admitted(bytes, instructions, typing, one.jumps)
-    path_is_admitted(bytes, instructions, typing, other.jumps)
     encoding.starts_differ(
       bytes,
       index_after(instructions, one.jumps),
@@ -163,7 +161,6 @@ proof fn move_is_admitted(
   Instruction { op, operand, .. } = instructions[index]
   known = typing[index] else return
   encoding.operand_is_right(op)
-  prove is_checked_at(instructions, typing, index)
   step_keeps_truth(known.shape(), from.shape, op, operand, encoding.operand_at(bytes, from.offset))
 }
 
