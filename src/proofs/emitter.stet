@@ -38,7 +38,7 @@ pub spec fn Emitter.popped(self, above: Int) -> Formula {
 }
 
 spec fn is_settled_in(stack: [Formula; max_depth], position: Int) -> Bool {
-  0 <= position < max_depth and stack[position] == held_in(on_stack(position))
+  0 <= position < max_depth and stack[position] == held_in(u8(max_depth - 1 - position))
 }
 
 pub spec fn Emitter.is_settled(self) -> Bool {
