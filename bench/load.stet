@@ -1,4 +1,4 @@
-// The load of TICKET.md: a game that loads 10,000 players' programs, and ticks a turret for each.
+// A game that loads 10,000 players' programs, and ticks a turret for each.
 // It prints what happened, which has to be the same for every version, and logs the times.
 //
 //   stet build bench/load.stet -o tmp/load && tmp/load [LOADINGS TICKS]

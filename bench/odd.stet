@@ -1,4 +1,4 @@
-// Times inputs that are unlike the ticket's load, so that tuning for that doesn't slow them unseen.
+// Times inputs that are unlike those of load.stet, so that tuning for it doesn't slow them unseen.
 //
 //   stet build bench/odd.stet -o tmp/odd && tmp/odd
 

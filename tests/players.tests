@@ -1,6 +1,6 @@
 import ./checked
 
-test "players' programs are accepted, and are as TICKET.md describes them" {
+test "players' programs are accepted, and have the sizes that the benchmark is meant for" {
   var instructions = 0, bytes = 0, targets = 0
   for seed in 0..50 {
     code = build(program(seed)).bytes()
