@@ -40,6 +40,8 @@ fn hostile(write_body: fn(edit Builder)) -> List<u8> {
   program.bytes()
 }
 
+fn wait(edit program: Builder) { program.op(:wait) }
+
 fn jump_to_next(edit program: Builder) {
   name = "after {program.offset()}"
   program.jump(name)
@@ -53,23 +55,33 @@ fn time_hostile(job: Str, bytes: [u8]) {
   })
 }
 
-// As long as a program can be and still be translated, with a full stack that keeps being
-// reordered.
-fn hard_to_translate() -> Program {
+// Nearly as long as a program can be and still be translated. It repeats some code on a deep stack.
+fn hard_to_translate(write_body: fn(edit Builder)) -> Program {
   var program = Builder()
   program.push(1)
   program.store(0)
   for _ in 0..31 { program.load(0) }
-  while program.offset() < 8_180 {
-    program.op(:swap)
-    program.op(:over)
-    program.op(:add)
-    program.op(:duplicate)
-    program.store(0)
-  }
+  while program.offset() < 8_180 { write_body(edit program) }
 
   program.op(:halt)
   program.verify()
+}
+
+fn reorder_stack(edit program: Builder) {
+  program.op(:swap)
+  program.op(:over)
+  program.op(:add)
+  program.op(:duplicate)
+  program.store(0)
+}
+
+// A player places many turrets that have the same program, and the game gives each little fuel.
+fn time_first_ticks(job: Str, program: Program) {
+  var turrets = List.filled(2_000, Turret(program))
+  timed(job, 200ms, () => {
+    for edit running in turrets { _ = running.tick(field.Field {}, 10) }
+    "{turrets.size} turrets"
+  })
 }
 
 fn main() {
@@ -81,7 +93,7 @@ fn main() {
     "{programs.size} programs of {sources.sum(bytes => bytes.size)} bytes in all"
   })
 
-  time_hostile("the longest loop", hostile((edit program) => program.op(:wait)))
+  time_hostile("the longest loop", hostile(wait))
   time_hostile("the most joins", hostile(jump_to_next))
 
   in_sight = field.with_enemies([1, 2, 3])
@@ -95,8 +107,8 @@ fn main() {
     "100 ticks of {turrets.size} turrets, with {shots} shots"
   })
 
-  var slow_starter = Turret(hard_to_translate())
-  timed("the slowest first tick", 1s, () => "{slow_starter.tick(in_sight, 0)}")
+  time_first_ticks("first ticks, with much reordering", hard_to_translate(reorder_stack))
+  time_first_ticks("first ticks, with the most waits", hard_to_translate(wait))
 
   var counter = Builder()
   counter.push(0)
