@@ -62,3 +62,21 @@ pub fn tick(edit running: Turret, fuel: Size) -> Outcome {
 
   running.tick(Unsteady {}, fuel)
 }
+
+// A call of a port counts as allocating, so these give fixed answers.
+pub data Steady { found: Enemy?, seen: Sighting?, has_round: Bool }
+
+Steady is Sensors {
+  fn enemy_at(self, _position: Size) -> Enemy? { @found }
+
+  fn sight(self, _enemy: Enemy) -> Sighting? { @seen }
+
+  fn is_loaded(self) -> Bool { @has_round }
+}
+
+// A tick builds nothing, such as a translation or a cache, since its fuel wouldn't pay for that.
+pub fn tick_takes_no_memory(edit running: Turret, sensors: Steady, fuel: Size) -> Outcome {
+  claim never allocates
+
+  running.tick(sensors, fuel)
+}
