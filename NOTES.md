@@ -19,7 +19,7 @@
    reason.
 5. A turret does just what a slow, fully checked interpreter would do. That includes each question
    that it asks the game's sensors, and their order.
-6. No turret can hold up the game's tick, or fire at an enemy that's gone.
+6. No turret can hold up the game's tick, even its first, or fire at an enemy that's gone.
 7. Ten thousand programs of a few hundred instructions verify in seconds, and types are stored only
    at the start and at the targets of jumps.
 

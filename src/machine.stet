@@ -28,13 +28,18 @@ pub type Turret {
   // It has only ever measured or fired at an enemy that a scan gave it, and holds no other.
   claim questions.only_sights_scanned(@log, @log.size) and @checked.only_knows_scanned(@log)
 
+// This translates the program, which a hostile one can make take milliseconds. So do it on loading,
+// and copy the new turret for each one that the player places. Copies share the translation.
 pub fn Turret.new(take program: Program) -> Turret {
   claim never panics
+  claim terminates
   claim result.engine.bytes() == program.bytes.value and result.log.size == 0
   claim result.checked == tagged.restarted(0, :running)
 
   proof tagged.restart_is_on_a_path(program.bytes.value, 0, :running)
-  Turret { engine: Engine { program } }
+  var engine = Engine { program }
+  engine.translate()
+  Turret { engine }
 }
 
 // Runs the program until it fires, waits, halts or faults. Each instruction takes one unit of fuel.
@@ -64,13 +69,13 @@ spec fn Turret.has_ticked_to(self, end: Checked, ended: Outcome) -> Bool {
     and @checked == Checked { ..end, status: :running }
 }
 
-type Mode = new | translated | interpreted
+type Mode = translated | interpreted
 
 // `next` is where its next tick starts, or `place` if the program isn't translated.
 type Engine {
   program: Program,
-  mode: Mode = :new,
-  translation: Translation = Translation {},
+  mode: Mode = :interpreted,
+  translation: Frozen<Translation> = Frozen.of(Translation {}),
   start: Exit = Exit {},
   next: Exit = Exit {},
   place: Place = Place {},
@@ -88,13 +93,10 @@ inline fn Engine.tick(edit self, sensors: any Sensors, fuel: Size, edit log: Log
     log.size,
   )
 
-  if @mode is not :translated {
-    if @mode is :new { @translate() }
-    if @mode is :interpreted { return @interpret(sensors, fuel, edit log) }
-  }
+  if @mode is :interpreted { return @interpret(sensors, fuel, edit log) }
 
   ending = steps.run(
-    @translation,
+    @translation.value,
     edit @next,
     edit @values,
     sensors,
@@ -120,15 +122,14 @@ inline fn Engine.tick(edit self, sensors: any Sensors, fuel: Size, edit log: Log
   }
 }
 
-// Translating takes several times as long as verifying, so it waits until a turret first runs.
+// Translating takes several times as long as verifying, so it waits until a turret is made.
 fn Engine.translate(edit self) {
-  proved require @is_ready() and @mode is :new
+  proved require @is_ready() and @mode is :interpreted
   claim never panics
   claim terminates
-  claim @is_ready() and @mode is not :new and @here() == (old self).here()
+  claim @is_ready() and @here() == (old self).here()
 
-  @mode = :interpreted
-  @translation = translator.translate(@program) catch _ { return }
+  @translation = Frozen.of(translator.translate(@program) catch _ { return })
   @start = @translation.start_at(entry_at(@translation.entries, 0) else return)
   proof reach.start_is_reached(@bytes())
   proof reach.depth_is_unique(@bytes(), 0, 0, @translation.entry_of(@start).place.depth)
@@ -139,7 +140,7 @@ fn Engine.translate(edit self) {
 fn Engine.resume(edit self) {
   proved require @is_ready() and @mode is :interpreted and @has_steps()
   claim never panics
-  claim @is_ready() and @mode is not :new and @here() == (old self).here()
+  claim @is_ready() and @here() == (old self).here()
 
   entry = entry_at(@translation.entries, @place.offset) else return
 

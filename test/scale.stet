@@ -77,8 +77,9 @@ fn reorder_stack(edit program: Builder) {
 
 // A player places many turrets that have the same program, and the game gives each little fuel.
 fn time_first_ticks(job: Str, program: Program) {
-  var turrets = List.filled(2_000, Turret(program))
+  original = Turret(program)
   timed(job, 200ms, () => {
+    var turrets = List.filled(10_000, original)
     for edit running in turrets { _ = running.tick(field.Field {}, 10) }
     "{turrets.size} turrets"
   })

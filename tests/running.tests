@@ -107,6 +107,17 @@ test "a turret carries on after it waits or fires, and starts again after it hal
   expect running.tick(with_enemies([8, 7]), fuel) == :fired(Enemy { id: 8 })
 }
 
+test "a copy of a turret carries on from the same place, and then goes its own way" {
+  var first = lock_on(:fire), second = copy first
+  expect first.tick(with_enemies([7, 8]), fuel) == :waited
+  expect second.tick(with_enemies([8, 7]), fuel) == :waited
+
+  var third = copy first
+  expect first.tick(with_enemies([8]), fuel) is :faulted(_)
+  expect second.tick(with_enemies([7, 8]), fuel) == :fired(Enemy { id: 8 })
+  expect third.tick(with_enemies([7, 8]), fuel) == :fired(Enemy { id: 7 })
+}
+
 test "using an enemy that has vanished is a fault, and the program starts again" {
   var running = lock_on(each(:fire, :health, :distance, :speed))
   expect running.tick(with_enemies([7]), fuel) == :waited
