@@ -60,6 +60,9 @@ pub fn tick(edit running: Turret, fuel: Size) -> Outcome {
   claim before Radar.sight(_) { Radar.sight.calls.size == questions.sight.calls.size }
   claim before Radar.is_loaded() { Radar.is_loaded.calls.size == questions.is_loaded.calls.size }
 
+  // Whatever the log says, it only fires at an enemy that the sensors have just seen.
+  claim if result is :fired(enemy) { last Radar.sight(asked) returned some(_) and asked == enemy }
+
   running.tick(Unsteady {}, fuel)
 }
 
