@@ -54,7 +54,7 @@ pub fn is_loaded_is_asked_once(edit log: questions.Log) -> Bool {
   questions.is_loaded(Unsteady {}, edit log)
 }
 
-// No question is left out of the log, or asked twice.
+// Every question goes through one of those functions.
 pub fn tick(edit running: Turret, fuel: Size) -> Outcome {
   claim before Radar.enemy_at(_) { Radar.enemy_at.calls.size == questions.enemy_at.calls.size }
   claim before Radar.sight(_) { Radar.sight.calls.size == questions.sight.calls.size }

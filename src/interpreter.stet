@@ -44,24 +44,24 @@ pub fn run(
   claim never panics
   claim terminates
   claim reaches(bytes, place.offset, place.depth) and values[zero] == (old values)[zero]
-  claim (old log).is_prefix_of(log)
-  spec start = state_in(old values, (old place).offset, (old place).depth, (old log).size)
-  claim has_ended_as(start.ticked(bytes, fuel, log), result, place, values, log.size)
+  claim (old log.all).is_prefix_of(log.all)
+  spec start = state_in(old values, (old place).offset, (old place).depth, (old log.all).size)
+  claim has_ended_as(start.ticked(bytes, fuel, log.all), result, place, values, log.all.size)
 
   var next: Size = place.offset, stack = Stack(values, place.depth)
   for done in 0..fuel {
     invariant reaches(bytes, next, stack.size()) and stack.is_on(values)
-    invariant values[zero] == (old values)[zero] and (old log).is_prefix_of(log)
+    invariant values[zero] == (old values)[zero] and (old log.all).is_prefix_of(log.all)
     invariant every script: Script {
-      if log.is_prefix_of(script.log) {
-        start.after(bytes, done, script.log) == state_in(values, next, stack.size(), log.size)
+      if log.all.is_prefix_of(script.log) {
+        start.after(bytes, done, script.log) == state_in(values, next, stack.size(), log.all.size)
       }
     }
 
     ended = step(bytes, edit next, edit stack, edit values, sensors, edit log) else continue
     if ended is :fired(_) | :waited { place = Place { offset: u16(next), depth: stack.depth() } }
 
-    proof untagged.ended_run_stays(start, bytes, done + 1, fuel, log)
+    proof untagged.ended_run_stays(start, bytes, done + 1, fuel, log.all)
     return ended
   }
 
@@ -79,18 +79,18 @@ inline fn step(
 ) -> Outcome? {
   proved require reaches(bytes, next, stack.size()) and stack.is_on(values)
   claim never panics
-  claim (old log).is_prefix_of(log) and values[zero] == (old values)[zero]
+  claim (old log.all).is_prefix_of(log.all) and values[zero] == (old values)[zero]
   claim if result is none | some(:fired(_) | :waited) {
     reaches(bytes, next, stack.size()) and stack.is_on(values)
   }
 
-  spec start = state_in(old values, old next, (old stack).size(), (old log).size)
+  spec start = state_in(old values, old next, (old stack).size(), (old log.all).size)
   claim every script: Script {
-    if log.is_prefix_of(script.log) {
+    if log.all.is_prefix_of(script.log) {
       is_left_as(
         start.stepped(bytes, script.log),
         result,
-        state_in(values, next, stack.size(), log.size),
+        state_in(values, next, stack.size(), log.all.size),
       )
     }
   }

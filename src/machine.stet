@@ -19,21 +19,22 @@ import ./untagged { State }
 // their answers, and the other is where the checked interpreter has got to on those answers.
 pub type Turret {
   engine: Engine,
-  log: Log = proof_only([]),
+  log: Log = Log(),
   checked: ProofOnly<Checked> = proof_only(tagged.restarted(0, :running)),
 }
   claim @engine.is_ready()
   // Each of its untagged values is the one that the checked interpreter has a tag on.
-  claim @engine.state(@log.size).stands_for(@checked) and @checked.is_on_a_path(@engine.bytes())
+  claim @engine.state(@log.all.size).stands_for(@checked) and @checked.is_on_a_path(@engine.bytes())
   // It has only ever measured or fired at an enemy that a scan gave it, and holds no other.
-  claim questions.only_sights_scanned(@log, @log.size) and @checked.only_knows_scanned(@log)
+  claim questions.only_sights_scanned(@log.all, @log.all.size)
+    and @checked.only_knows_scanned(@log.all)
 
 // This translates the program, which a hostile one can make take milliseconds. So do it on loading,
 // and copy the new turret for each one that the player places. Copies share the translation.
 pub fn Turret.new(take program: Program) -> Turret {
   claim never panics
   claim terminates
-  claim result.engine.bytes() == program.bytes.value and result.log.size == 0
+  claim result.engine.bytes() == program.bytes.value and result.log.all.size == 0
   claim result.checked == tagged.restarted(0, :running)
 
   proof tagged.restart_is_on_a_path(program.bytes.value, 0, :running)
@@ -46,26 +47,28 @@ pub fn Turret.new(take program: Program) -> Turret {
 pub fn Turret.tick(edit self, sensors: any Sensors, fuel: Size) -> Outcome {
   claim never panics
   claim terminates
-  claim @engine.bytes() == (old @engine).bytes() and (old @log).is_prefix_of(@log)
+  claim @engine.bytes() == (old @engine).bytes() and (old @log.all).is_prefix_of(@log.all)
 
   // It does just what the checked interpreter does with this much fuel, and asks the same
   // questions.
-  claim @has_ticked_to((old @checked).ticked(@engine.bytes(), fuel, @log), result)
+  claim @has_ticked_to((old @checked).ticked(@engine.bytes(), fuel, @log.all), result)
 
   // It asks no more questions than it has fuel, and only fires if the last one found its target.
-  claim @log.size <= (old @log).size + fuel
-  claim if result is :fired(enemy) { @log.last() is some(:sight(seen, some(_))) and seen == enemy }
+  claim @log.all.size <= (old @log.all).size + fuel
+  claim if result is :fired(enemy) {
+    @log.all.last() is some(:sight(seen, some(_))) and seen == enemy
+  }
 
   ended = @engine.tick(sensors, fuel, edit @log)
-  proof tick_is_checked(old @engine, @engine, @checked, old @log, @log, fuel, ended)
+  proof tick_is_checked(old @engine, @engine, @checked, old @log.all, @log.all, fuel, ended)
   @checked =
-    proof_only(Checked { ..@checked.ticked(@engine.bytes(), fuel, @log), status: :running })
+    proof_only(Checked { ..@checked.ticked(@engine.bytes(), fuel, @log.all), status: :running })
   ended
 }
 
 spec fn Turret.has_ticked_to(self, end: Checked, ended: Outcome) -> Bool {
   end.status.gives(ended)
-    and end.asked == @log.size
+    and end.asked == @log.all.size
     and @checked == Checked { ..end, status: :running }
 }
 
@@ -86,11 +89,11 @@ inline fn Engine.tick(edit self, sensors: any Sensors, fuel: Size, edit log: Log
   proved require @is_ready()
   claim never panics
   claim terminates
-  claim @is_ready() and @bytes() == (old self).bytes() and (old log).is_prefix_of(log)
+  claim @is_ready() and @bytes() == (old self).bytes() and (old log.all).is_prefix_of(log.all)
   claim @has_ended_as(
-    (old self).state((old log).size).ticked(@bytes(), fuel, log),
+    (old self).state((old log.all).size).ticked(@bytes(), fuel, log.all),
     result,
-    log.size,
+    log.all.size,
   )
 
   if @mode is :interpreted { return @interpret(sensors, fuel, edit log) }
@@ -158,11 +161,11 @@ fn Engine.interpret(edit self, sensors: any Sensors, fuel: Size, edit log: Log) 
   proved require @is_ready() and @mode is :interpreted
   claim never panics
   claim terminates
-  claim @is_ready() and (old log).is_prefix_of(log)
+  claim @is_ready() and (old log.all).is_prefix_of(log.all)
   claim @has_ended_as(
-    (old self).state((old log).size).ticked(@bytes(), fuel, log),
+    (old self).state((old log.all).size).ticked(@bytes(), fuel, log.all),
     result,
-    log.size,
+    log.all.size,
   )
 
   proof reach.start_is_reached(@bytes())

@@ -5,7 +5,10 @@ import ../turret { Enemy, Sensors, Sighting }
 
 pub spec type Exchange = enemy_at(Int, Enemy?) | sight(Enemy, Sighting?) | is_loaded(Bool)
 
-pub type Log = ProofOnly<List<Exchange>>
+// Only this module can add to it, so other code can't note an answer that it didn't ask for.
+pub type Log { pub readonly all: ProofOnly<List<Exchange>> }
+
+pub fn Log.new() -> Log { Log { all: proof_only([]) } }
 
 // A log that may go on into the future. A claim about every script covers all that the sensors
 // could say next.
@@ -28,34 +31,34 @@ pub spec fn only_sights_scanned(log: [Exchange], count: Int) -> Bool {
 // Returns the enemy at a position. There's none to ask about if that can't be a position in a list.
 pub inline fn scan(sensors: any Sensors, position: Int, edit log: Log) -> Enemy? {
   claim if 0 <= position <= 1 << 56 {
-    log == old log + [:enemy_at(position, result)]
+    log.all == old log.all + [:enemy_at(position, result)]
   } else {
-    log == old log and result is none
+    log.all == old log.all and result is none
   }
 
   enemy_at(sensors, try Size.of(position), edit log)
 }
 
 pub inline fn enemy_at(sensors: any Sensors, position: Size, edit log: Log) -> Enemy? {
-  claim log == old log + [:enemy_at(position, result)]
+  claim log.all == old log.all + [:enemy_at(position, result)]
 
   found = sensors.enemy_at(position)
-  log = proof_only(log + [:enemy_at(position, found)])
+  log.all = proof_only(log.all + [:enemy_at(position, found)])
   found
 }
 
 pub inline fn sight(sensors: any Sensors, enemy: Enemy, edit log: Log) -> Sighting? {
-  claim log == old log + [:sight(enemy, result)]
+  claim log.all == old log.all + [:sight(enemy, result)]
 
   seen = sensors.sight(enemy)
-  log = proof_only(log + [:sight(enemy, seen)])
+  log.all = proof_only(log.all + [:sight(enemy, seen)])
   seen
 }
 
 pub inline fn is_loaded(sensors: any Sensors, edit log: Log) -> Bool {
-  claim log == old log + [:is_loaded(result)]
+  claim log.all == old log.all + [:is_loaded(result)]
 
   answer = sensors.is_loaded()
-  log = proof_only(log + [:is_loaded(answer)])
+  log.all = proof_only(log.all + [:is_loaded(answer)])
   answer
 }

@@ -29,21 +29,22 @@ pub fn run(
   proved require translation.is_of(bytes) and translation.is_start(next) and values[zero] == 0
   claim never panics
   claim terminates
-  claim (old log).is_prefix_of(log) and values[zero] == 0
-  spec start = state_at(translation.entry_of(old next), core_of(old values, old log, 0))
+  claim (old log.all).is_prefix_of(log.all) and values[zero] == 0
+  spec start = state_at(translation.entry_of(old next), core_of(old values, old log.all, 0))
   claim if fails fault {
-    start.ticked(bytes, fuel, log) == untagged.over(log.size, :faulted(fault.offset, fault.cause))
+    start.ticked(bytes, fuel, log.all)
+      == untagged.over(log.all.size, :faulted(fault.offset, fault.cause))
   }
 
   claim if succeeds and result is :ended(_) { translation.is_start(next) }
 
   claim if succeeds and result is :ended(ended) {
     has_ended_as(
-      start.ticked(bytes, fuel, log),
+      start.ticked(bytes, fuel, log.all),
       ended,
       translation.entry_of(next).place,
       values,
-      log.size,
+      log.all.size,
     )
   }
 
@@ -52,9 +53,10 @@ pub fn run(
     next.entry < translation.entries.size
       and 0 <= balance + entry.cost <= fuel
       and every script: Script {
-        if log.is_prefix_of(script.log) {
-          start.ticked(bytes, fuel, script.log) == state_at(entry, core_of(values, log, 0))
-            .ticked(bytes, balance + entry.cost, script.log)
+        if log.all.is_prefix_of(script.log) {
+          start.ticked(bytes, fuel, script.log)
+            == state_at(entry, core_of(values, log.all, 0))
+              .ticked(bytes, balance + entry.cost, script.log)
         }
       }
   }
@@ -70,13 +72,15 @@ pub fn run(
     translation,
     bytes,
     translation.entry_of(next),
-    core_of(values, log, balance),
-    log,
+    core_of(values, log.all, balance),
+    log.all,
     start,
     fuel,
   )
   loop {
-    invariant (old log).is_prefix_of(log) and values[zero] == 0 and translation.is_start(next)
+    invariant (old log.all).is_prefix_of(log.all)
+      and values[zero] == 0
+      and translation.is_start(next)
     invariant 0 <= index <= steps.size
       and 0 <= at_entry <= fuel
       and 0 <= balance <= at_entry + 32_768 + 255 * index
@@ -86,49 +90,49 @@ pub fn run(
       translation,
       bytes,
       index,
-      core_of(values, log, balance),
-      log,
+      core_of(values, log.all, balance),
+      log.all,
       start,
       fuel,
       at_entry,
     )
     decreases (at_entry, steps.size - index)
 
-    spec core = core_of(values, log, balance)
-    proof step_keeps_track(translation, bytes, index, core, log, start, fuel, at_entry)
+    spec core = core_of(values, log.all, balance)
+    proof step_keeps_track(translation, bytes, index, core, log.all, start, fuel, at_entry)
 
     step = steps[index]
     index += 1
     exit = match step {
       :assign(to, first, second, third, constant) => {
         values[to] = first.of(values) +% second.of(values) +% third.of(values) +% Int(constant)
-        proof did(core, step, core_of(values, log, balance), log)
+        proof did(core, step, core_of(values, log.all, balance), log.all)
         continue
       }
       :compare(comparison) => {
         comparison.run(edit values)
-        proof did(core, step, core_of(values, log, balance), log)
+        proof did(core, step, core_of(values, log.all, balance), log.all)
         continue
       }
       :choose(choice) => {
         choice.run(edit values, edit balance)
-        proof did(core, step, core_of(values, log, balance), log)
+        proof did(core, step, core_of(values, log.all, balance), log.all)
         continue
       }
       :multiply(operation) => {
         operation.multiply(edit values)
-        proof did(core, step, core_of(values, log, balance), log)
+        proof did(core, step, core_of(values, log.all, balance), log.all)
         continue
       }
       :divide(operation) => {
         operation.divide(edit values, quotient)
-        proof did(core, step, core_of(values, log, balance), log)
+        proof did(core, step, core_of(values, log.all, balance), log.all)
         continue
       }
       :branch(test, exit) => if test.holds(values) {
         exit
       } else {
-        proof did(core, step, core_of(values, log, balance), log)
+        proof did(core, step, core_of(values, log.all, balance), log.all)
         continue
       }
       :measure(measuring) => {
@@ -145,29 +149,29 @@ pub fn run(
         holds = guard.run(edit values, edit balance)
         values[first.to] = chosen(holds, first.value.of(values), values[first.to])
         values[second.to] = chosen(holds, second.value.of(values), values[second.to])
-        proof did(core, step, core_of(values, log, balance), log)
+        proof did(core, step, core_of(values, log.all, balance), log.all)
         continue
       }
       :remainder(operation) => {
         operation.divide(edit values, remainder)
-        proof did(core, step, core_of(values, log, balance), log)
+        proof did(core, step, core_of(values, log.all, balance), log.all)
         continue
       }
       :is_present(to, enemy) => {
         values[to] =
           Int(questions.sight(sensors, Enemy { id: values[enemy] }, edit log) is not none)
-        proof did(core, step, core_of(values, log, balance), log)
+        proof did(core, step, core_of(values, log.all, balance), log.all)
         continue
       }
       :is_loaded(to) => {
         values[to] = Int(questions.is_loaded(sensors, edit log))
-        proof did(core, step, core_of(values, log, balance), log)
+        proof did(core, step, core_of(values, log.all, balance), log.all)
         continue
       }
       :scan(to, position, exit) => {
         if questions.scan(sensors, position.of(values), edit log) is some(enemy) {
           values[to] = enemy.id
-          proof did(core, step, core_of(values, log, balance), log)
+          proof did(core, step, core_of(values, log.all, balance), log.all)
           continue
         }
 
@@ -180,25 +184,25 @@ pub fn run(
       :fire(at, offset, exit) => {
         enemy = Enemy { id: values[at] }
         if questions.sight(sensors, enemy, edit log) is none { fail vanished(offset) }
-        proof did(core, step, core_of(values, log, balance).left(exit, :fired(enemy)), log)
+        proof did(core, step, core_of(values, log.all, balance).left(exit, :fired(enemy)), log.all)
         next = exit
         return :ended(:fired(enemy))
       }
       :wait(exit) => {
-        proof did(core, step, core_of(values, log, balance).left(exit, :waited), log)
+        proof did(core, step, core_of(values, log.all, balance).left(exit, :waited), log.all)
         next = exit
         return :ended(:waited)
       }
       :halt => return :ended(:halted)
     }
 
-    proof did(core, step, core_of(values, log, balance).left(exit, :running), log)
+    proof did(core, step, core_of(values, log.all, balance).left(exit, :running), log.all)
     proof exit_keeps_track(
       translation,
       bytes,
-      core_of(values, log, balance),
+      core_of(values, log.all, balance),
       exit,
-      log,
+      log.all,
       start,
       fuel,
       at_entry,
@@ -226,20 +230,21 @@ inline fn Measuring.run(
   edit log: Log,
   balance: ProofOnly<Int>,
 ) fails Fault {
-  spec core = core_of(old values, old log, balance)
+  spec core = core_of(old values, old log.all, balance)
   proved require values[zero] == 0
-    and is_listed(core_of(values, log, balance), :measure(self), log, measure_offsets)
+    and is_listed(core_of(values, log.all, balance), :measure(self), log.all, measure_offsets)
   claim never panics
-  claim (old log).is_prefix_of(log) and values[zero] == 0
+  claim (old log.all).is_prefix_of(log.all) and values[zero] == 0
   claim if fails fault {
-    core.did(:measure(self), World { log, measure_offsets }) == faulted_core(log, fault)
+    core.did(:measure(self), World { log: log.all, measure_offsets })
+      == faulted_core(log.all, fault)
   }
 
   claim if succeeds {
     every script: Script {
-      if log.is_prefix_of(script.log) {
+      if log.all.is_prefix_of(script.log) {
         core.did(:measure(self), World { log: script.log, measure_offsets })
-          == core_of(values, log, balance)
+          == core_of(values, log.all, balance)
       }
     }
   }
@@ -249,14 +254,14 @@ inline fn Measuring.run(
   for done in 0..Int(@count) {
     invariant 0 <= done <= 8 and measures == u32(@measures) >> (2 * done)
     invariant every script: Script {
-      if log.is_prefix_of(script.log) {
+      if log.all.is_prefix_of(script.log) {
         core.measured(self, enemy.id, done, World { log: script.log, measure_offsets })
-          == core_of(values, log, balance)
+          == core_of(values, log.all, balance)
       }
     }
 
     seen = questions.sight(sensors, enemy, edit log) else {
-      spec script = Script { log }
+      spec script = Script { log: log.all }
       spec world = World { log: script.log, measure_offsets }
       proof effects.stopped_measuring_stays(core, self, enemy.id, done + 1, @count, world)
       prove core.did(:measure(self), world) == core.measured(self, enemy.id, done + 1, world)
