@@ -12,6 +12,7 @@ import ./src/ops
 import ./src/outcome
 import ./src/refusal
 import ./src/safety
+import ./src/verifier
 
 pub const max_depth = ops.max_depth
 pub const slot_count = ops.slot_count
@@ -35,7 +36,8 @@ pub type Cause = outcome.Cause
 pub fn verify(bytes: [u8]) -> Program fails Refusal {
   claim never panics
   claim terminates
-  claim if succeeds { safety.is_acceptable(bytes) }
+  claim if succeeds { safety.is_acceptable(bytes) and result.has_bytes(bytes) }
+  claim if verifier.accepts(bytes) { succeeds }
   claim if fails refused and not encoding.is_well_formed(bytes) {
     decoder.is_malformed_as(bytes, refused)
   }

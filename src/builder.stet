@@ -1,5 +1,6 @@
 // Writes a program's bytes from calls, with named labels in place of offsets.
 
+import ./encoding { two_bytes_at }
 import ./ops { Op, max_code_size }
 import ./loader { Program }
 import ./refusal { Refusal }
@@ -30,6 +31,9 @@ pub type Builder { code: List<u8>, names: List<u8>, labels: List<Mention>, jumps
   }
   claim every jump in @jumps {
     jump.offset + 2 <= @code.size and jump.start <= jump.end <= @names.size
+  }
+  claim every later, jump in @jumps {
+    every earlier in 0..later { @jumps[earlier].offset + 2 <= jump.offset }
   }
 
 // It starts with room for a program of a few hundred instructions.
@@ -80,18 +84,26 @@ pub fn Builder.scan(edit self, if_none: Str) { @put_jump(:scan, if_none) }
 // Returns the program's bytes, to save or send. They haven't been verified.
 pub fn Builder.bytes(self) -> List<u8> fails LabelError | Refusal {
   claim never panics
+  claim if succeeds { @is_written_as(result) }
 
   if @code.size > max_code_size { fail Refusal { offset: max_code_size, reason: :too_long } }
 
   var offsets = Map<[u8], Size>()
   offsets.reserve(@labels.size)
   for done, label in @labels {
+    invariant every name, offset in offsets { @has_label(name, offset) }
+
     offsets[@name_of(label)] = label.offset
     if offsets.size == done { fail LabelError.repeated(@name_of(label).utf8_lossy()) }
   }
 
   var bytes = copy @code
-  for jump in @jumps {
+  for done, jump in @jumps {
+    invariant @only_fills_in_jumps(bytes)
+    invariant every filled in @jumps[..done] {
+      @has_label(@name_of(filled), two_bytes_at(bytes, filled.offset))
+    }
+
     target = offsets.get(@name_of(jump)) else fail LabelError.missing(@name_of(jump).utf8_lossy())
     bytes.store_le16(jump.offset, u16(target))
   }
@@ -99,10 +111,27 @@ pub fn Builder.bytes(self) -> List<u8> fails LabelError | Refusal {
   bytes
 }
 
+// Whether the bytes are what the calls wrote, with each jump leading to the label that it names.
+spec fn Builder.is_written_as(self, bytes: [u8]) -> Bool {
+  @only_fills_in_jumps(bytes)
+    and every jump in @jumps { @has_label(@name_of(jump), two_bytes_at(bytes, jump.offset)) }
+}
+
+spec fn Builder.only_fills_in_jumps(self, bytes: [u8]) -> Bool {
+  bytes.size == @code.size and every at, byte in @code {
+    bytes[at] == byte or any jump in @jumps { jump.offset <= at < jump.offset + 2 }
+  }
+}
+
+spec fn Builder.has_label(self, name: [u8], offset: Int) -> Bool {
+  any label in @labels { @name_of(label) == name and label.offset == offset }
+}
+
 // A program that's built by calls gets the same checks as one that arrives as bytes.
 pub fn Builder.verify(self) -> Program fails LabelError | Refusal {
   claim never panics
   claim terminates
+  claim if succeeds { @is_written_as(result.bytes.value) }
 
   loader.load(@bytes())
 }

@@ -12,13 +12,15 @@ pub type Program { internal readonly bytes: Frozen<List<u8>> }
   // No path through it goes wrong, however long it runs.
   claim is_acceptable(@bytes.value)
 
+pub spec fn Program.has_bytes(self, bytes: [u8]) -> Bool { @bytes.value == bytes }
+
 // Whatever the sweeper doesn't accept goes to the plain verifier, so each refusal comes from there.
 pub fn load(bytes: [u8]) -> Program fails Refusal {
   claim never panics
   claim terminates
   claim if verifier.accepts(bytes) { succeeds }
   tested claim if succeeds { verifier.accepts(bytes) }
-  claim if succeeds { result.bytes.value == bytes }
+  claim if succeeds { result.has_bytes(bytes) }
   claim if fails refusal and not encoding.is_well_formed(bytes) {
     decoder.is_malformed_as(bytes, refusal)
   }
