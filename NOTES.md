@@ -28,4 +28,5 @@
 - Code that no path reaches has to be well formed, but its types aren't checked.
 - A refusal names one fault, even if the program has several. Malformed bytes come first, then bad
   jumps, and then the rest.
+- A scan of a position below 0 or above 2^56 finds nothing, and doesn't ask the sensors.
 - A turret may fire when it isn't loaded. Whether that shot happens is up to the game.

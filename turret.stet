@@ -55,6 +55,7 @@ pub data Sighting { health: Int, distance: Int, speed: Int }
 // The game's side: what one turret can see during one tick.
 pub trait Sensors {
   // Returns an enemy that's in range, counting from 0 in any order, or none past the last one.
+  // The player's program chooses the position, so it may be as high as 2^56.
   enemy_at(self, position: Size) -> Enemy?
 
   // Returns none if the enemy has vanished, because it died or left this turret's range.

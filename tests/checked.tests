@@ -113,7 +113,7 @@ pub fn Machine.step(edit self, lines: Map<Int, Line>, sensors: any Sensors) -> O
     "jump_unless" => if not @pop_truth() { @offset = line.operand }
     "scan" => {
       position = @pop_number()
-      found = if 0 <= position < 1 << 56 { sensors.enemy_at(position) } else { none }
+      found = if 0 <= position <= 1 << 56 { sensors.enemy_at(position) } else { none }
       if found is some(enemy) { @push([:enemy(enemy)]) } else { @offset = line.operand }
     }
     "same_enemy" => @push([:truth(@pop_enemy() == @pop_enemy())])

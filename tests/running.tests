@@ -1,4 +1,5 @@
-import turret { BareOp, Builder, Enemy, Fault, Outcome, Turret }
+import turret { BareOp, Builder, Enemy, Fault, Outcome, Sensors, Sighting, Turret }
+import ./checked
 import ./field { Field, with_enemies }
 
 const fuel = 1_000
@@ -172,4 +173,33 @@ test "a division that's jumped over doesn't fault, however large its numbers are
   program.op(:halt)
   var running = Turret(program.verify())
   expect running.tick(Field {}, fuel) == :halted
+}
+
+// Has an enemy at every position, whose id is that position.
+data Horde {}
+
+Horde is Sensors {
+  fn enemy_at(self, position: Size) -> Enemy? { Enemy { id: position } }
+
+  fn sight(self, _enemy: Enemy) -> Sighting? { Sighting { health: 1, distance: 1, speed: 1 } }
+
+  fn is_loaded(self) -> Bool { true }
+}
+
+test "a scan asks about any position up to 2^56, and no further" {
+  extra = i32(each(-1, 0, 1))
+  var program = Builder()
+  for _ in 0..2 { program.push(1 << 28) }
+  program.op(:multiply)
+  program.push(extra)
+  program.op(:add)
+  program.scan("none")
+  program.op(:fire)
+  program.label("none")
+  program.op(:halt)
+
+  expected: Outcome = if extra > 0 { :halted } else { :fired(Enemy { id: (1 << 56) + Int(extra) }) }
+  var running = Turret(program.verify()), slow = checked.Machine {}
+  expect running.tick(Horde {}, fuel) == expected
+  expect slow.tick(checked.parse(program.bytes()), Horde {}, fuel) == expected
 }
