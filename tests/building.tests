@@ -1,0 +1,73 @@
+// Makes calls of a builder, and reads its bytes back with the checked interpreter's parser.
+
+import turret { BareOp, Builder, LabelError }
+import ./checked { Line }
+
+// The builder keeps names end to end, so these are ones that it might run together.
+const names: List<Text> = ["", "a", "aa", "é"]
+
+type Name = Int where 0 <= it < 4
+type Slot = u8 where it < 32
+type Jump = jump | jump_if | jump_unless | scan
+type Call = op(BareOp) | push(i32) | load(Slot) | store(Slot) | label(Name) | go(Jump, Name)
+
+fn make(call: Call, edit program: Builder) {
+  match call {
+    :op(op) => program.op(op)
+    :push(number) => program.push(number)
+    :load(slot) => program.load(slot)
+    :store(slot) => program.store(slot)
+    :label(name) => program.label(names[name])
+    :go(:jump, name) => program.jump(names[name])
+    :go(:jump_if, name) => program.jump_if(names[name])
+    :go(:jump_unless, name) => program.jump_unless(names[name])
+    :go(:scan, name) => program.scan(names[name])
+  }
+}
+
+fn line_for(call: Call, offset_of: fn(Name) -> Int) -> Line? {
+  match call {
+    :op(op) => Line { name: op.name, operand: 0, size: 1 }
+    :push(number) => Line { name: "push", operand: number, size: 5 }
+    :load(slot) => Line { name: "load", operand: slot, size: 2 }
+    :store(slot) => Line { name: "store", operand: slot, size: 2 }
+    :label(_) => none
+    :go(way, name) => Line { name: way.name, operand: offset_of(name), size: 3 }
+  }
+}
+
+fn label_offset(calls: [Call], name: Name) -> Int {
+  at = calls.find(:label(name)) else panic("the test has placed every label")
+  calls[..at].filter_map(call => line_for(call, _ => 0)).sum(line => line.size)
+}
+
+test "any calls give their instructions, once each label has just one place" (drawn: List<Call>) {
+  var calls = List<Call>(), program = Builder()
+  for call in drawn {
+    if call is :label(_) { calls.push_unique(call) } else { calls.push(call) }
+  }
+
+  for call in calls { make(call, edit program) }
+  for call in drawn {
+    if call is :go(_, name) and not calls.has(:label(name)) {
+      text = names[name]
+      expect program.bytes() fails LabelError.missing(text)
+      calls.push(:label(name))
+      program.label(text)
+    }
+  }
+
+  // A label at the very end needs an instruction to stand for.
+  calls.push(:op(:halt))
+  program.op(:halt)
+  expect checked.parse(program.bytes()).values()
+    == calls.filter_map(call => line_for(call, name => label_offset(calls, name)))
+
+  for call in calls {
+    :label(name) = call else continue
+    var twice = copy program
+    text = names[name]
+    twice.label(text)
+    expect twice.bytes() fails LabelError.repeated(text)
+  }
+}
