@@ -1,11 +1,13 @@
 // Times the package on as many programs as SPEC.md speaks of, and on the worst that we could write.
 // It fails if anything takes far longer than it should.
 
+import random
 import turret { Builder, Program, Turret }
 import ../tests/field
 import ../tests/generator
 
 const program_count = 10_000
+const hostile_size = 65_000
 
 data TooSlow { job: Text, took: Duration }
 
@@ -27,7 +29,7 @@ fn hostile(write_body: fn(edit Builder)) -> List<u8> {
   }
 
   program.label("top")
-  while program.offset() < 65_000 { write_body(edit program) }
+  while program.offset() < hostile_size { write_body(edit program) }
   for slot in u8(0)..32 {
     program.push(0)
     program.store(slot)
@@ -46,6 +48,26 @@ fn jump_to_next(edit program: Builder) {
   name = "after {program.offset()}"
   program.jump(name)
   program.label(name)
+}
+
+// Fills the whole loop with jumps to scattered joins, which then all wait to be followed at once.
+fn fan_out(edit program: Builder) {
+  bytes_per_exit = 5
+  count = (hostile_size - program.offset()).ceil_div(bytes_per_exit)
+  var exits = List.filled_by(count, exit => "exit {exit}"), rng = random.new(1)
+  for exit in exits {
+    program.op(:is_loaded)
+    program.jump_if(exit)
+  }
+
+  program.jump("past the exits")
+  rng.shuffle(edit exits)
+  for exit in exits {
+    program.label(exit)
+    program.op(:halt)
+  }
+
+  program.label("past the exits")
 }
 
 fn time_hostile(job: Str, bytes: [u8]) {
@@ -85,6 +107,28 @@ fn time_first_ticks(job: Str, program: Program) {
   })
 }
 
+// The runner works out a short arm even when it's skipped, and that takes no fuel.
+fn always_skipping() -> Program {
+  var program = Builder()
+  program.push(5)
+  program.push(7)
+  program.label("top")
+  for end in ["one", "two", "three", "four"] {
+    program.op(:push_true)
+    program.jump_if(end)
+    for _ in 0..5 {
+      program.op(:over)
+      program.op(:multiply)
+      program.op(:swap)
+    }
+
+    program.label(end)
+  }
+
+  program.jump("top")
+  program.verify()
+}
+
 fn main() {
   // These have about 400 instructions each.
   sources = List.filled_by(program_count, seed => generator.program(seed, 800))
@@ -96,6 +140,7 @@ fn main() {
 
   time_hostile("the longest loop", hostile(wait))
   time_hostile("the most joins", hostile(jump_to_next))
+  time_hostile("the most joins waiting", hostile(fan_out))
 
   in_sight = field.with_enemies([1, 2, 3])
   var turrets = programs.map(program => Turret(program))
@@ -108,8 +153,14 @@ fn main() {
     "100 ticks of {turrets.size} turrets, with {shots} shots"
   })
 
+  waiting = hard_to_translate(wait)
+  timed("the slowest translation", 1s, () => {
+    var made = Turret(waiting)
+    "{made.tick(in_sight, 0)}"
+  })
+
   time_first_ticks("first ticks, with much reordering", hard_to_translate(reorder_stack))
-  time_first_ticks("first ticks, with the most waits", hard_to_translate(wait))
+  time_first_ticks("first ticks, with the most waits", waiting)
 
   var counter = Builder()
   counter.push(0)
@@ -119,4 +170,7 @@ fn main() {
   counter.jump("top")
   var spinning = Turret(counter.verify())
   timed("an endless loop", 10s, () => "{spinning.tick(in_sight, 100_000_000)}")
+
+  var skipping = Turret(always_skipping())
+  timed("a loop of skipped arms", 1s, () => "{skipping.tick(in_sight, 1_000_000)}")
 }
