@@ -8,6 +8,10 @@
   from the top on the next tick. Division by zero does the same.
 - It doesn't say whether a game's sensors have to give the same answer throughout a tick. They can
   use ports, to add noise or keep a log, so we assume not, and never skip or reorder a question.
+- It sets no limit on what loading one hostile program may cost. Verifying can take tens of
+  milliseconds, and each `Turret(program)` a few, so the game has to do both outside its tick, and
+  copy the turret. Translating in `verify` would make every turret cheap, but loading about five
+  times slower. A lower limit on a program's size would cut both costs.
 
 ## Rules that must always hold
 1. A program that's accepted never underflows or overflows its stack, reads a slot that it hasn't

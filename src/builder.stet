@@ -5,7 +5,8 @@ import ./ops { Op, max_code_size }
 import ./loader { Program }
 import ./refusal { Refusal }
 
-// An op that has no operand. Each of the others has a method of its own.
+// An op that has no operand. Each of the others has a method of its own, and passing one to
+// `Builder.op` panics. So if a player chose the op, test it first with `BareOp.of`.
 pub type BareOp = Op where it.operand is :nothing
 
 pub type LabelError = missing(Text) | repeated(Text)
