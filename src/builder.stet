@@ -101,6 +101,8 @@ pub fn Builder.bytes(self) -> List<u8> fails LabelError | Refusal {
   var bytes = copy @code
   for done, jump in @jumps {
     invariant @only_fills_in_jumps(bytes)
+
+    // No two jumps overlap, so filling in one never spoils an earlier one.
     invariant every filled in @jumps[..done] {
       @has_label(@name_of(filled), two_bytes_at(bytes, filled.offset))
     }

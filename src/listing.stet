@@ -357,8 +357,6 @@ inline fn list_joins(
     invariant found == joins_found(bytes, join_at, listed)
     invariant every index in 0..listed { joins[index] == byte_at(join_at, start_of(bytes, index)) }
 
-    prove is_block(block, bytes, number * width, listed)
-
     row = shuffled(lanes.load(join_at, number * width), block.starts)
     prove every k in 0..block.count { row[k] == byte_at(join_at, start_of(bytes, listed + k)) }
 

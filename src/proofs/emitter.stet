@@ -255,7 +255,6 @@ proof fn assignment_is_viewed(
   claim if view.is_going() and to != wide { after.core(trial).get(to) == value }
 
   (core, next) = (before.core(trial), after.core(trial))
-  unfold after.view(trial)
   if core.stop is not none { return }
   values_are_kept(
     core,
