@@ -1,6 +1,6 @@
 // Makes calls of a builder, and reads its bytes back with the checked interpreter's parser.
 
-import turret { BareOp, Builder, LabelError }
+import turret { BareOp, Builder, LabelError, Op }
 import ./checked { Line }
 
 // The builder keeps names end to end, so these are ones that it might run together.
@@ -69,5 +69,30 @@ test "any calls give their instructions, once each label has just one place" (dr
     text = names[name]
     twice.label(text)
     expect twice.bytes() fails LabelError.repeated(text)
+  }
+}
+
+fn needs_operand(op: Op) -> Bool {
+  op is :load | :store | :push | :jump | :jump_if | :jump_unless | :scan
+}
+
+// What a game would show the player, from `bytes` and then from `verify`.
+fn complaints(program: Builder) -> List<Text> {
+  var texts = List<Text>()
+  _ = program.bytes() catch problem { texts.push("{problem}") }
+  _ = program.verify() catch problem { texts.push("{problem}") }
+  texts
+}
+
+test "a player can pick any instruction from a menu" {
+  op = each(Op.all)
+  var program = Builder()
+  program.op(op)
+  program.op(:halt)
+  if needs_operand(op) {
+    text = "at byte 0: {op.name} needs an operand"
+    expect complaints(program) == [text, text]
+  } else {
+    expect program.bytes() == [u8(Int(op)), 31]
   }
 }
