@@ -1,9 +1,10 @@
-// Has `stet prove` try a tick with sensors that use a port, and so may give any answer at any time.
-// By itself it only tries sensors that give the same answer to the same question.
+// Claims about the package as a game calls it.
 
 import ./src/questions
-import ./turret { Enemy, Outcome, Sensors, Sighting, Turret }
+import ./turret { Builder, Enemy, Op, Outcome, Program, Sensors, Sighting, Turret }
 
+// Has `stet prove` try a tick with sensors that use a port, and so may give any answer at any time.
+// By itself it only tries sensors that give the same answer to the same question.
 pub port Radar {
   enemy_at(position: Size) -> Enemy?
   sight(enemy: Enemy) -> Sighting?
@@ -82,4 +83,41 @@ pub fn tick_takes_no_memory(edit running: Turret, sensors: Steady, fuel: Size) -
   claim never allocates
 
   running.tick(sensors, fuel)
+}
+
+// One call of a builder. These types hold whatever a player might choose, so a method that accepted
+// less would leave a guard in `make`, and `build` couldn't be proved.
+pub type Call =
+  | op(Op)
+  | push(i32)
+  | load(u8)
+  | store(u8)
+  | label(Text)
+  | jump(Text)
+  | jump_if(Text)
+  | jump_unless(Text)
+  | scan(Text)
+
+fn make(call: Call, edit code: Builder) {
+  match call {
+    :op(op) => code.op(op)
+    :push(number) => code.push(number)
+    :load(slot) => code.load(slot)
+    :store(slot) => code.store(slot)
+    :label(name) => code.label(name)
+    :jump(name) => code.jump(name)
+    :jump_if(name) => code.jump_if(name)
+    :jump_unless(name) => code.jump_unless(name)
+    :scan(name) => code.scan(name)
+  }
+}
+
+// All that a game does with a stranger's calls.
+pub fn build(calls: [Call]) -> (Size, List<u8>, Program) {
+  claim never panics
+  claim terminates
+
+  var code = Builder()
+  for call in calls { make(call, edit code) }
+  (code.offset(), code.bytes(), code.verify())
 }

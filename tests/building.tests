@@ -1,6 +1,6 @@
 // Makes calls of a builder, and reads its bytes back with the checked interpreter's parser.
 
-import turret { BareOp, Builder, LabelError, Op }
+import turret { Builder, LabelError, Op }
 import ./checked { Line }
 
 // The builder keeps names end to end, so these are ones that it might run together.
@@ -9,7 +9,11 @@ const names: List<Text> = ["", "a", "aa", "é"]
 type Name = Int where 0 <= it < 4
 type Slot = u8 where it < 32
 type Jump = jump | jump_if | jump_unless | scan
-type Call = op(BareOp) | push(i32) | load(Slot) | store(Slot) | label(Name) | go(Jump, Name)
+type Call = op(Op) | push(i32) | load(Slot) | store(Slot) | label(Name) | go(Jump, Name)
+
+fn needs_operand(op: Op) -> Bool {
+  op is :load | :store | :push | :jump | :jump_if | :jump_unless | :scan
+}
 
 fn make(call: Call, edit program: Builder) {
   match call {
@@ -27,6 +31,7 @@ fn make(call: Call, edit program: Builder) {
 
 fn line_for(call: Call, offset_of: fn(Name) -> Int) -> Line? {
   match call {
+    :op(op) if needs_operand(op) => none
     :op(op) => Line { name: op.name, operand: 0, size: 1 }
     :push(number) => Line { name: "push", operand: number, size: 5 }
     :load(slot) => Line { name: "load", operand: slot, size: 2 }
@@ -36,14 +41,19 @@ fn line_for(call: Call, offset_of: fn(Name) -> Int) -> Line? {
   }
 }
 
+fn size_of(calls: [Call]) -> Int {
+  calls.filter_map(call => line_for(call, _ => 0)).sum(line => line.size)
+}
+
 fn label_offset(calls: [Call], name: Name) -> Int {
   at = calls.find(:label(name)) else panic("the test has placed every label")
-  calls[..at].filter_map(call => line_for(call, _ => 0)).sum(line => line.size)
+  size_of(calls[..at])
 }
 
 test "any calls give their instructions, once each label has just one place" (drawn: List<Call>) {
   var calls = List<Call>(), program = Builder()
   for call in drawn {
+    if call is :op(op) and needs_operand(op) { continue }  // The next test has these.
     if call is :label(_) { calls.push_unique(call) } else { calls.push(call) }
   }
 
@@ -72,16 +82,25 @@ test "any calls give their instructions, once each label has just one place" (dr
   }
 }
 
-fn needs_operand(op: Op) -> Bool {
-  op is :load | :store | :push | :jump | :jump_if | :jump_unless | :scan
-}
-
 // What a game would show the player, from `bytes` and then from `verify`.
 fn complaints(program: Builder) -> List<Text> {
   var texts = List<Text>()
   _ = program.bytes() catch problem { texts.push("{problem}") }
   _ = program.verify() catch problem { texts.push("{problem}") }
   texts
+}
+
+test "the first call that lacks an operand is named, whatever the others are" (calls: List<Call>) {
+  var program = Builder(), first: Text? = none
+  for done, call in calls {
+    if first is none and call is :op(op) and needs_operand(op) {
+      first = "at byte {size_of(calls[..done])}: {op.name} needs an operand"
+    }
+
+    make(call, edit program)
+    expect program.offset() == size_of(calls[..done + 1])
+    if first is some(text) { expect complaints(program) == [text, text] }
+  }
 }
 
 test "a player can pick any instruction from a menu" {
