@@ -5,8 +5,7 @@ import ./ops { Op, max_code_size }
 import ./loader { Program }
 import ./refusal { Refusal }
 
-// An op that has no operand. Each of the others has a method of its own, and passing one to
-// `Builder.op` panics. So if a player chose the op, test it first with `BareOp.of`.
+// An op that has no operand.
 pub type BareOp = Op where it.operand is :nothing
 
 pub type LabelError = missing(Text) | repeated(Text)
@@ -24,9 +23,19 @@ LabelError is Shown {
 // it filled in.
 type Mention { start: Size, end: Size, offset: Size }
 
+// An op that wasn't written, because it came without its operand. Keeping a whole Refusal in its
+// place made every call about a third slower, as the builder no longer stayed in registers.
+type Omission { op: Op, offset: Size }
+
 // No call fails until `bytes` or `verify`, so a mistake in a player's program is handled in one
 // place. The names are kept end to end, which saves allocating each.
-pub type Builder { code: List<u8>, names: List<u8>, labels: List<Mention>, jumps: List<Mention> }
+pub type Builder {
+  code: List<u8>,
+  names: List<u8>,
+  labels: List<Mention>,
+  jumps: List<Mention>,
+  first_omission: Omission? = none,
+}
   claim every label in @labels {
     label.offset <= @code.size and label.start <= label.end <= @names.size
   }
@@ -59,7 +68,15 @@ fn with_room<T: Owned>(items: Size) -> List<T> {
 // what the player wrote.
 pub fn Builder.offset(self) -> Size { @code.size }
 
-pub fn Builder.op(edit self, op: BareOp) { @put_opcode(op) }
+// Takes any op, so a player can choose it. One that needs an operand has a method of its own, and
+// here it writes nothing. From then on `bytes` and `verify` fail, and name the first such call.
+pub fn Builder.op(edit self, op: Op) {
+  if op.operand is :nothing {
+    @put_opcode(op)
+  } else if @first_omission is none {
+    @first_omission = Omission { op, offset: @offset() }
+  }
+}
 
 pub fn Builder.push(edit self, number: i32) {
   @put_opcode(:push)
@@ -86,6 +103,10 @@ pub fn Builder.scan(edit self, if_none: Str) { @put_jump(:scan, if_none) }
 pub fn Builder.bytes(self) -> List<u8> fails LabelError | Refusal {
   claim never panics
   claim if succeeds { @is_written_as(result) }
+
+  if @first_omission is some(omitted) {
+    fail Refusal { offset: omitted.offset, reason: :needs_operand(omitted.op) }
+  }
 
   if @code.size > max_code_size { fail Refusal { offset: max_code_size, reason: :too_long } }
 

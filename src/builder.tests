@@ -58,3 +58,18 @@ test "a program that's too long for its jumps is refused" {
   program.op(:halt)
   expect program.bytes() fails Refusal { offset: 65_535, reason: :too_long }
 }
+
+test "an op that needs an operand writes nothing, and is refused each time" {
+  var program = Builder()
+  program.push(7)
+  expect program.offset() == 5
+  program.op(:store)
+  expect program.offset() == 5
+  program.op(:halt)
+  expect program.offset() == 6
+
+  for _ in 0..2 {
+    expect program.bytes() fails Refusal { offset: 5, reason: :needs_operand(:store) }
+    expect program.verify() fails Refusal { offset: 5, reason: :needs_operand(:store) }
+  }
+}

@@ -1,6 +1,6 @@
 // Where and why a program was refused.
 
-import ./ops { Kind, max_code_size, max_depth, slot_count }
+import ./ops { Kind, Op, max_code_size, max_depth, slot_count }
 
 // `offset` is the position in the program's bytes of the instruction that's at fault. If two
 // paths disagree, that's the instruction where they meet.
@@ -20,6 +20,7 @@ pub type Reason =
   | depths_differ(Int, Int)
   | types_differ(Kind, Kind)
   | runs_off_end
+  | needs_operand(Op)  // Only a builder gives this, for a call of `op`.
 
 Refusal is Shown {
   fn text(self) -> Text { "at byte {@offset}: {@reason}" }
@@ -43,6 +44,7 @@ Reason is Shown {
       :types_differ(one, other) =>
         "paths meet here with {one.noun} and {other.noun} in the same place on the stack"
       :runs_off_end => "the program can run past its end, so it needs a halt or a jump here"
+      :needs_operand(op) => "{op.name} needs an operand"
     }
   }
 }

@@ -1,7 +1,8 @@
 // Makes calls of a builder, and reads its bytes back with the checked interpreter's parser.
 
-import turret { Builder, LabelError, Op }
+import turret { Builder, LabelError, Op, Turret }
 import ./checked { Line }
+import ./field { Field }
 
 // The builder keeps names end to end, so these are ones that it might run together.
 const names: List<Text> = ["", "a", "aa", "é"]
@@ -114,4 +115,17 @@ test "a player can pick any instruction from a menu" {
   } else {
     expect program.bytes() == [u8(Int(op)), 31]
   }
+}
+
+test "a later mistake doesn't spoil a program that was already accepted" {
+  var program = Builder()
+  program.op(:halt)
+  accepted = program.verify()
+
+  program.op(:load)
+  text = "at byte 1: load needs an operand"
+  expect complaints(program) == [text, text]
+
+  var running = Turret(accepted)
+  expect running.tick(Field {}, 10) == :halted
 }

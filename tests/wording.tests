@@ -1,7 +1,7 @@
 // What a player reads when a program is refused, or when a turret stops. Each comes from real
 // bytes.
 
-import turret { Builder, Turret }
+import turret { Builder, Op, Turret }
 import ./field { with_enemies }
 
 fn verdict(bytes: [u8]) -> Text {
@@ -71,4 +71,37 @@ test "a mistake with a label" {
 
   for _ in 0..2 { program.label("end") }
   expect complaint(program) == "there's more than one label called \"end\""
+}
+
+test "an op that needs an operand" {
+  var program = Builder()
+  program.push(7)
+  program.op(:store)
+  program.op(:halt)
+  expect complaint(program) == "at byte 5: store needs an operand"
+}
+
+test "the first missing operand is the one that's named" {
+  var program = Builder()
+  for op in [Op.wait, :scan, :push, :wait, :load, :halt] { program.op(op) }
+  expect complaint(program) == "at byte 1: scan needs an operand"
+}
+
+test "a missing operand is named before a mistake with a label" {
+  var program = Builder()
+  for _ in 0..2 { program.label("a") }
+  program.jump("nowhere")
+  expect complaint(program) == "there's more than one label called \"a\""
+
+  program.op(:jump)
+  expect complaint(program) == "at byte 3: jump needs an operand"
+}
+
+test "a missing operand is named before the program's length, even past the limit" {
+  var program = Builder()
+  for _ in 0..70_000 { program.op(:wait) }
+  expect complaint(program) == "at byte 65535: a program can have at most 65535 bytes"
+
+  program.op(:push)
+  expect complaint(program) == "at byte 70000: push needs an operand"
 }
