@@ -162,10 +162,7 @@ pub fn Builder.verify(self) -> Program fails LabelError | Refusal {
 
 fn Builder.put_opcode(edit self, op: Op) { @code.push(u8(Int(op))) }
 
-fn Builder.put_slot_op(edit self, op: Op, slot: u8) {
-  @put_opcode(op)
-  @code.push(slot)
-}
+fn Builder.put_slot_op(edit self, op: Op, slot: u8) { @code.extend([u8(Int(op)), slot]) }
 
 fn Builder.put_jump(edit self, op: Op, label: Str) {
   @put_opcode(op)
