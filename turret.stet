@@ -25,7 +25,6 @@ pub type Refusal = refusal.Refusal
 pub type Reason = refusal.Reason
 pub type Program = loader.Program
 pub type Builder = builder.Builder
-pub type BareOp = builder.BareOp
 pub type LabelError = builder.LabelError
 pub type Turret = machine.Turret
 pub type Outcome = outcome.Outcome

@@ -5,9 +5,6 @@ import ./ops { Op, max_code_size }
 import ./loader { Program }
 import ./refusal { Refusal }
 
-// An op that has no operand.
-pub type BareOp = Op where it.operand is :nothing
-
 pub type LabelError = missing(Text) | repeated(Text)
 
 LabelError is Shown {

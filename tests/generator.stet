@@ -2,7 +2,7 @@
 // branches and loops, values that stay on the stack across them, and slots whose types change.
 
 import random
-import turret { BareOp, Builder, Kind }
+import turret { Builder, Kind, Op }
 
 // These slots are set at the start, and keep their types.
 const number_slots: [u8] = [0, 1, 2, 17]
@@ -135,7 +135,7 @@ fn Writer.value(edit self, kind: Kind, height: Int) {
   }
 }
 
-const operations: List<BareOp> = [
+const operations: List<Op> = [
   :add,
   :subtract,
   :multiply,
@@ -171,7 +171,7 @@ fn Writer.leaf(edit self, kind: Kind) {
   }
 }
 
-fn Writer.ops(edit self, ops: [BareOp]) {
+fn Writer.ops(edit self, ops: [Op]) {
   for op in ops { @program.op(op) }
 }
 

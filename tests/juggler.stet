@@ -2,7 +2,7 @@
 // other generators write tidy expressions, which seldom swap, copy or overwrite a value in use.
 
 import random
-import turret { BareOp, Builder, Kind, Op }
+import turret { Builder, Kind, Op }
 
 // These are at the edges of what a step can hold.
 const numbers: [i32] = [
@@ -128,8 +128,7 @@ fn Juggler.instruction(edit self) {
   }
 }
 
-const operations: List<BareOp> =
-  Op.all.filter_map(op => if op.pops.is_empty() { none } else { BareOp.of(op) })
+const operations: List<Op> = Op.all.filter(op => op.operand is :nothing and not op.pops.is_empty())
 
 fn Juggler.operation(edit self) {
   op = @rng.choice(operations.filter(op => @stack.ends_with(op.pops))) else return
@@ -141,7 +140,7 @@ fn Juggler.operation(edit self) {
   @stack.extend(op.pushes)
 }
 
-fn Juggler.copy_with(edit self, op: BareOp, position: Int) {
+fn Juggler.copy_with(edit self, op: Op, position: Int) {
   @program.op(op)
   @stack.push(@stack[position])
 }

@@ -2,11 +2,11 @@
 // which it uses in turn. A tactic scans the enemies in range, scores each, and fires at the best.
 
 import random
-import turret { BareOp, Builder }
+import turret { Builder, Op }
 
 // One call of a Builder.
 pub type Call =
-  | op(BareOp)
+  | op(Op)
   | push(i32)
   | load(u8)
   | store(u8)
@@ -109,7 +109,7 @@ fn Player.tactic(edit self) {
 
 // Pushes a weighted sum of the enemy's health, distance and speed, in some order.
 fn Player.scoring(edit self) {
-  for index, sense in @rng.sample<BareOp>([:health, :distance, :speed], 3) {
+  for index, sense in @rng.sample<Op>([:health, :distance, :speed], 3) {
     reading: [Call; 2] = [:load(@slots.enemy), :op(sense)]
     match @rng.below(10) {
       0 | 1 => @write([:push(@between(5, 250)), reading[0], reading[1], :op(:subtract)])
@@ -168,7 +168,7 @@ fn Player.condition(edit self) {
 }
 
 fn Player.threshold(edit self) {
-  (sense, limit): (BareOp, i32) = match @rng.below(3) {
+  (sense, limit): (Op, i32) = match @rng.below(3) {
     0 => (:health, @between(20, 180))
     1 => (:distance, @between(10, 90))
     else => (:speed, @between(2, 5))
@@ -187,7 +187,7 @@ fn Player.write(edit self, calls: [Call]) { @calls.extend(calls) }
 
 fn Player.between(edit self, low: i32, high: i32) -> i32 { i32(@rng.between(low, high)) }
 
-fn Player.either(edit self, one: BareOp, other: BareOp) -> BareOp {
+fn Player.either(edit self, one: Op, other: Op) -> Op {
   if @rng.chance(0.5) { one } else { other }
 }
 

@@ -1,4 +1,4 @@
-import turret { BareOp, Builder, Enemy, Fault, Outcome, Sensors, Sighting, Turret }
+import turret { Builder, Enemy, Fault, Op, Outcome, Sensors, Sighting, Turret }
 import ./checked
 import ./field { Field, with_enemies }
 
@@ -18,7 +18,7 @@ fn leaves_true(write: fn(edit Builder)) -> Bool {
   outcome is :waited
 }
 
-fn computes(a: i32, op: BareOp, b: i32, answer: i32) -> Bool {
+fn computes(a: i32, op: Op, b: i32, answer: i32) -> Bool {
   leaves_true((edit program) => {
     program.push(a)
     program.push(b)
@@ -45,7 +45,7 @@ fn push_lowest_number(edit program: Builder) {
 }
 
 test "the lowest number divided by -1 wraps, and has no remainder" {
-  op: BareOp = each(:divide, :multiply, :remainder)
+  op: Op = each(:divide, :multiply, :remainder)
   expect leaves_true((edit program) => {
     push_lowest_number(edit program)
     program.push(-1)
@@ -65,7 +65,7 @@ test "a full stack keeps all 32 values" {
 }
 
 test "each sensor reads the enemy that was scanned" {
-  (op, reading): (BareOp, i32) = each((:health, 108), (:distance, 208), (:speed, 308))
+  (op, reading): (Op, i32) = each((:health, 108), (:distance, 208), (:speed, 308))
   expect leaves_true((edit program) => {
     program.push(1)
     program.scan("none")
@@ -85,7 +85,7 @@ test "a scan jumps if there's no enemy at that position" {
 }
 
 // Locks on to the first enemy, and then does something with it on the next tick.
-fn lock_on(then: BareOp) -> Turret {
+fn lock_on(then: Op) -> Turret {
   var program = Builder()
   program.push(0)
   program.scan("none")
