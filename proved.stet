@@ -1,5 +1,6 @@
 // Claims about the package as a game calls it.
 
+import ./src/encoding
 import ./src/questions
 import ./turret { Builder, Enemy, Op, Outcome, Program, Sensors, Sighting, Turret }
 
@@ -120,4 +121,42 @@ pub fn build(calls: [Call]) -> (Size, List<u8>, Program) {
   var code = Builder()
   for call in calls { make(call, edit code) }
   (code.offset(), code.bytes(), code.verify())
+}
+
+spec fn op_of(call: Call) -> Op? {
+  match call {
+    :op(op) => op
+    :push(_) => :push
+    :load(_) => :load
+    :store(_) => :store
+    :label(_) => none
+    :jump(_) => :jump
+    :jump_if(_) => :jump_if
+    :jump_unless(_) => :jump_unless
+    :scan(_) => :scan
+  }
+}
+
+// What a builder handed over, and its offsets before and after one of its calls.
+pub data Built { bytes: List<u8>, program: Program, start: Size, end: Size }
+
+// Whatever calls come before and after it, a call's instruction is in the program, at full length.
+pub fn no_instruction_is_lost(take code: Builder, call: Call, later: [Call]) -> Built {
+  claim if succeeds { result.program.has_bytes(result.bytes) }
+  claim if succeeds and op_of(call) is some(op) {
+    result.end == result.start + encoding.length_of(Int(op))
+      and result.end <= result.bytes.size
+      and result.bytes[result.start] == Int(op)
+  }
+
+  start = code.offset()
+  make(call, edit code)
+  end = code.offset()
+  for next in later {
+    invariant if op_of(call) is some(op) { code.promises(op, start, end) }
+
+    make(next, edit code)
+  }
+
+  Built { bytes: code.bytes(), program: code.verify(), start, end }
 }

@@ -1,6 +1,6 @@
 // Writes a program's bytes from calls, with named labels in place of offsets.
 
-import ./encoding { two_bytes_at }
+import ./encoding { length_of, two_bytes_at }
 import ./ops { Op, max_code_size }
 import ./loader { Program }
 import ./refusal { Refusal }
@@ -146,6 +146,16 @@ spec fn Builder.only_fills_in_jumps(self, bytes: [u8]) -> Bool {
 
 spec fn Builder.has_label(self, name: [u8], offset: Int) -> Bool {
   any label in @labels { @name_of(label) == name and label.offset == offset }
+}
+
+// Whether any program that the builder hands over will have this instruction from `start` to `end`.
+pub spec fn Builder.promises(self, op: Op, start: Size, end: Size) -> Bool {
+  if @first_omission is not none { return true }
+
+  end == start + length_of(Int(op))
+    and end <= @code.size
+    and @code[start] == Int(op)
+    and every jump in @jumps { start < jump.offset or jump.offset + 2 <= start }
 }
 
 // A program that's built by calls gets the same checks as one that arrives as bytes.
