@@ -1,17 +1,7 @@
 # Notes
 
 ## Open questions about the spec
-- SPEC.md leaves the instruction set to the builder, so the machine's sizes are our choice: a stack
-  of 32 values, 32 slots, and 65,535 bytes of code.
-- It says that endless loops and vanished enemies need handling at run time, but not how. Here
-  either one ends the turret's tick with a fault that the game sees, and the program starts again
-  from the top on the next tick. Division by zero does the same.
-- It doesn't say whether a game's sensors have to give the same answer throughout a tick. They can
-  use ports, to add noise or keep a log, so we assume not, and never skip or reorder a question.
-- It sets no limit on what loading one hostile program may cost. Verifying can take tens of
-  milliseconds, and each `Turret(program)` a few, so the game has to do both outside its tick, and
-  copy the turret. Translating in `verify` would make every turret cheap, but loading about five
-  times slower. A lower limit on a program's size would cut both costs.
+None.
 
 ## Rules that must always hold
 1. A program that's accepted never underflows or overflows its stack, reads a slot that it hasn't
@@ -34,3 +24,6 @@
   jumps, and then the rest.
 - A scan of a position below 0 or above 2^56 finds nothing, and doesn't ask the sensors.
 - A turret may fire when it isn't loaded. Whether that shot happens is up to the game.
+- Sensors needn't give the same answer throughout a tick, so no question is skipped or reordered.
+- Verifying doesn't translate. A game makes one turret on loading, outside its tick, and copies it.
+  The owner accepts the worst costs that README.md gives for both.
