@@ -16,6 +16,8 @@ None.
 6. No turret can hold up the game's tick, even its first, or fire at an enemy that's gone.
 7. Ten thousand programs of a few hundred instructions verify in seconds, and types are stored only
    at the start and at the targets of jumps.
+8. No series of calls to the builder can crash the game.
+9. A builder never hands over a program that lacks an instruction it was given.
 
 ## Other rules
 - Both ways out of a conditional jump count as paths, even if its condition is a constant.
