@@ -18,6 +18,9 @@ None.
    at the start and at the targets of jumps.
 8. No series of calls to the builder can crash the game.
 9. A builder never hands over a program that lacks an instruction it was given.
+10. A listing, read back, gives exactly the bytes that were listed.
+11. No text can crash the game or keep it busy. Any text of up to a megabyte is answered within a
+    second, however its routines use each other.
 
 ## Other rules
 - Both ways out of a conditional jump count as paths, even if its condition is a constant.
@@ -29,3 +32,12 @@ None.
 - Sensors needn't give the same answer throughout a tick, so no question is skipped or reordered.
 - Verifying doesn't translate. A game makes one turret on loading, outside its tick, and copies it.
   The owner accepts the worst costs that README.md gives for both.
+- In a text, a number or a slot may have leading zeros, and `-0` is 0.
+- Only a space, a tab or a carriage return separates words. Any other character outside a comment,
+  such as a form feed or a byte order mark, is part of a word.
+- If a line has several words at fault, the error quotes the first, whole and as it was written.
+- A slot from 32 to 255 gets the same reason in a text as in bytes. Any other word that isn't a slot
+  gets a new reason, which quotes it.
+- A label with nothing after it in the whole program is no error. A jump to it has bytes, and the
+  verifier refuses them.
+- A routine that would be over 65,535 bytes is no error unless the top level leads to it.
