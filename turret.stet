@@ -5,6 +5,7 @@ pub module
 import ./src/builder
 
 import ./src/decoder
+import ./src/disassembler
 import ./src/encoding
 import ./src/loader
 import ./src/machine
@@ -43,6 +44,10 @@ pub fn verify(bytes: [u8]) -> Program fails Refusal {
 
   loader.load(bytes)
 }
+
+// Writes bytes as a text that gives the same bytes. They needn't be safe, but if they're malformed
+// or have a bad jump, this fails as `verify` would.
+pub fn list(bytes: [u8]) -> Text fails Refusal { disassembler.list(bytes) }
 
 // A handle, whose id the game chooses. A program can keep one for any number of ticks, so never
 // give a new enemy the id of one that's gone. A program can't make one, or see its id.

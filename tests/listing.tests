@@ -1,0 +1,57 @@
+// Lists bytes as text.
+
+import random
+import turret
+import ./checked
+import ./generator
+
+test "each instruction has a line, and a jump's target has a label" {
+  expect turret.list([6, 0, 0, 0, 0, 22, 13, 0, 5, 0, 4, 0, 29, 31])
+    == "  push 0\n  scan at_13\n  store 0\n  load 0\n  fire\nat_13:\n  halt\n"
+}
+
+test "a target has one label, however many jumps lead to it" {
+  expect turret.list([20, 3, 0, 21, 3, 0]) == "  jump_if at_3\nat_3:\n  jump_unless at_3\n"
+}
+
+test "numbers are listed with their signs" {
+  expect turret.list([6, 0, 0, 0, 128, 6, 255, 255, 255, 127])
+    == "  push -2147483648\n  push 2147483647\n"
+}
+
+test "unsafe and empty programs can be listed" {
+  expect turret.list([29, 19, 0, 0]) == "at_0:\n  fire\n  jump at_0\n"
+  expect turret.list([]) == ""
+}
+
+test "a jump into an instruction can't be listed" {
+  shown = turret.list([19, 1, 0]) catch refusal { "{refusal}" }
+  expect shown == "at byte 0: this jumps to byte 1, which is inside an instruction"
+}
+
+test "too many bytes can't be listed" {
+  expect turret.list(List.filled(65_536, u8(31))) fails turret.Refusal {
+    offset: 65_535,
+    reason: :too_long,
+  }
+}
+
+// The checked interpreter's parser says which bytes are well formed.
+fn check_listing(bytes: [u8]) {
+  lines = checked.parse(bytes) catch _ {
+    _ = turret.verify(bytes) catch refusal { expect turret.list(bytes) fails refusal }
+    return
+  }
+
+  text = turret.list(bytes)
+  targets = Set.of(lines.values().filter(line => line.size == 3).map(line => line.operand))
+  expect text.count("\n") == lines.size + targets.size
+}
+
+test "a damaged program is listed, or else gets the verifier's refusal" (seed: Int) {
+  bytes = generator.program(seed, 100)
+  check_listing(bytes)
+
+  var rng = random.new(seed)
+  for _ in 0..10 { check_listing(generator.damaged(bytes, edit rng)) }
+}
