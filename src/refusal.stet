@@ -39,7 +39,7 @@ Reason is Shown {
       :stack_underflow => "this needs more values than the stack has"
       :stack_overflow => "this would put more than {max_depth} values on the stack"
       :wrong_type(needed, found) => "this needs {needed.noun}, but gets {found.noun}"
-      :unset_slot(slot) => "slot {slot} isn't set, to the same type, on every path to here"
+      :unset_slot(slot) => unset_slot_text("{slot}")
       :depths_differ(one, other) => "paths meet here with stacks of depth {one} and {other}"
       :types_differ(one, other) =>
         "paths meet here with {one.noun} and {other.noun} in the same place on the stack"
@@ -47,4 +47,9 @@ Reason is Shown {
       :needs_operand(op) => "{op.name} needs an operand"
     }
   }
+}
+
+// `slot` is its number, or its name in a player's text.
+pub fn unset_slot_text(slot: Str) -> Text {
+  "slot {slot} isn't set, to the same type, on every path to here"
 }

@@ -1,0 +1,71 @@
+// Where and why a player's text was refused.
+
+import ./builder { LabelError }
+import ./ops { slot_count }
+import ./refusal { Reason }
+
+// Lines count from 1. `do_lines` has the `do` lines that led to this one, innermost first.
+pub data Place { line: Size, do_lines: List<Size> = [] }
+
+pub data TextError { place: Place, reason: TextReason }
+
+// Each Text is a word as the player wrote it.
+pub type TextReason =
+  | unknown_instruction(Text)
+  | extra_word(Text)
+  | not_a_number(Text)
+  | not_a_slot(Text)
+  | not_a_name(Text)
+  | needs_name(Text)
+  | nested_routine(Text)
+  | stray_end
+  | unended_routine(Text)
+  | label(LabelError)
+  | missing_routine(Text)
+  | repeated_routine(Text)
+  | no_slot_left(Text)
+  | leads_back(done: Text, inside: Text)
+  | unset_named_slot(Text)
+  | refused(Reason)  // One that bytes or calls can get too.
+
+pub fn error_at(line: Size, take reason: TextReason) -> TextError {
+  TextError { place: Place { line }, reason }
+}
+
+Place is Shown {
+  fn text(self) -> Text {
+    if @do_lines.is_empty() { return "line {@line}" }
+
+    origins = @do_lines.map(line => "from line {line}").join(", ")
+    "line {@line} ({origins})"
+  }
+}
+
+TextError is Shown {
+  fn text(self) -> Text { "at {@place}: {@reason}" }
+}
+
+TextReason is Shown {
+  fn text(self) -> Text {
+    match self {
+      :unknown_instruction(word) => "\"{word}\" isn't an instruction"
+      :extra_word(word) => "this line should end before \"{word}\""
+      :not_a_number(word) => "\"{word}\" isn't a number from {i32.min_value()} to {i32.max_value()}"
+      :not_a_slot(word) =>
+        "\"{word}\" isn't a slot, which is a name or a number from 0 to {slot_count - 1}"
+      :not_a_name(word) =>
+        "\"{word}\" isn't a name, which is letters, digits and underscores, with no digit first"
+      :needs_name(word) => "\"{word}\" needs a name"
+      :nested_routine(name) => "routine \"{name}\" can't be defined inside another"
+      :stray_end => "this \"end\" has no routine"
+      :unended_routine(name) => "routine \"{name}\" has no end"
+      :label(error) => "{error}"
+      :missing_routine(name) => "there's no routine called \"{name}\""
+      :repeated_routine(name) => "there's more than one routine called \"{name}\""
+      :no_slot_left(name) => "there's no slot left for \"{name}\""
+      :leads_back(done, inside) => "doing \"{done}\" leads back to \"{inside}\""
+      :unset_named_slot(name) => refusal.unset_slot_text(name)
+      :refused(reason) => "{reason}"
+    }
+  }
+}
