@@ -2,8 +2,8 @@
 
 pub module
 
+import ./src/assembler
 import ./src/builder
-
 import ./src/decoder
 import ./src/disassembler
 import ./src/encoding
@@ -13,6 +13,7 @@ import ./src/ops
 import ./src/outcome
 import ./src/refusal
 import ./src/safety
+import ./src/text_error
 import ./src/verifier
 
 pub const max_depth = ops.max_depth
@@ -27,6 +28,10 @@ pub type Reason = refusal.Reason
 pub type Program = loader.Program
 pub type Builder = builder.Builder
 pub type LabelError = builder.LabelError
+pub type Assembly = assembler.Assembly
+pub type Place = text_error.Place
+pub type TextError = text_error.TextError
+pub type TextReason = text_error.TextReason
 pub type Turret = machine.Turret
 pub type Outcome = outcome.Outcome
 pub type Fault = outcome.Fault
@@ -44,6 +49,9 @@ pub fn verify(bytes: [u8]) -> Program fails Refusal {
 
   loader.load(bytes)
 }
+
+// Reads a stranger's text, in the form that README.md gives.
+pub fn assemble(text: Str) -> Assembly fails TextError { assembler.assemble(text) }
 
 // Writes bytes as a text that gives the same bytes. They needn't be safe, but if they're malformed
 // or have a bad jump, this fails as `verify` would.

@@ -1,0 +1,101 @@
+// Texts that players might write, and what a game gets for them. Here " / " stands for a line feed.
+
+import turret { Assembly, Place, TextError }
+
+fn assembled(text: Str) -> Assembly { turret.assemble(text.replace(" / ", "\n")) }
+
+fn complaint(text: Str) -> Text {
+  _ = assembled(text) catch error { return "{error}" }
+  "none"
+}
+
+const first_in_range = "# first in range / push 0 / scan idle  # or nothing / store target / load target / fire / idle: / halt"
+
+test "a text with comments, a label and a named slot" {
+  text = first_in_range.replace(" / ", each("\n", "\r\n"))
+  expect assembled(text).bytes() == [6, 0, 0, 0, 0, 22, 13, 0, 5, 0, 4, 0, 29, 31]
+}
+
+fn two_pauses(line_9: Str) -> Text {
+  "do pause / do pause / out: / halt / routine pause / is_loaded / jump_if out / wait / {line_9} / end"
+}
+
+test "each copy of a routine jumps to its own label" {
+  expect assembled(two_pauses("out:")).bytes() == [28, 20, 5, 0, 30, 28, 20, 10, 0, 30, 31]
+  expect complaint(two_pauses("")) == `at line 7: there's no label called "out"`
+}
+
+fn mixed_slots(line_6: Str) -> Text {
+  "routine unused / load b / end / push -1 / store a / {line_6} / store 0 / load 0 / store b / halt"
+}
+
+test "slot names are shared with unused routines, and avoid numbered slots" {
+  expect assembled(mixed_slots("load a")).bytes()
+    == [6, 255, 255, 255, 255, 5, 2, 4, 2, 5, 0, 4, 0, 5, 1, 31]
+}
+
+test "a later line can take the last slot by its number" {
+  text = List.filled_by(32, index => "load s{index + 1}").join(" / ")
+  expect assembled(text).bytes().size == 64
+  expect complaint("{text} / load 7") == `at line 32: there's no slot left for "s32"`
+}
+
+test "a bad line is named before an earlier missing label" {
+  line = each(
+    "Halt",
+    "halt 1",
+    "push 2147483648",
+    "push +1",
+    "load 32",
+    "jump 0",
+    "top: halt",
+    "end",
+    "routine r",
+  )
+  expect assembled("jump nowhere / {line}") fails TextError {
+    place: Place { line: 2, do_lines: [] },
+    ..,
+  }
+}
+
+test complaint {
+  "jump nowhere / store"            => "at line 2: store needs an operand"
+  "jump nowhere / push -2147483648" => `at line 1: there's no label called "nowhere"`
+}
+
+test "unused routines can't lead back to themselves, but a repeated label is named first" {
+  text = "halt / routine a / do b / end / routine b / do c / end / routine c / do b / end"
+  expect complaint(text) == `at line 6: doing "c" leads back to "b"`
+  expect complaint("{text} / x: / x:") == `at line 12: there's more than one label called "x"`
+}
+
+// Each of r1 to r60 does the one before it twice.
+fn doubling(top: Str, r0: Str) -> Text {
+  var text = "{top} / routine r0 / {r0} / end"
+  for n in 1..=60 {
+    text.add(" / routine r{n} / do r{n - 1} / do r{n - 1} / end")
+  }
+
+  text
+}
+
+test "routines that double" {
+  expect complaint(doubling("wait / do r60 / halt", "wait"))
+    == "at line 2: a program can have at most 65535 bytes"
+  expect assembled(doubling("wait / do r15 / halt", "wait")).bytes()
+    == List.filled(32_769, u8(30)) + [31]
+  expect assembled(doubling("wait / do r60 / halt", "")).bytes() == [30, 31]
+}
+
+test "a text can have 65,535 bytes, and no more" {
+  full = "jump last / " + List.filled_by(14, n => "do r{n + 2}").join(" / ") + " / last:"
+  bytes = assembled(doubling(full, "wait")).bytes()
+  expect bytes.size == 65_535 and bytes[..3] == [19, 255, 255]
+  expect complaint(doubling("{full} / {each("halt", "do r0")} / do r60", "wait"))
+    == "at line 17: a program can have at most 65535 bytes"
+}
+
+test "a routine that leads back is named before the program's length" {
+  expect complaint(doubling("do r60 / routine a / do a / end", "wait"))
+    == `at line 3: doing "a" leads back to "a"`
+}
