@@ -1,17 +1,39 @@
-// Turns a player's text into bytes.
+// Turns a player's text into bytes, and traces those back to its lines.
 
 import ./layout { Layout }
+import ./loader { Program }
 import ./parser
+import ./refusal { Reason }
 import ./resolver
-import ./text_error { TextError }
+import ./text_error { Place, TextError, TextReason }
 
 // A text that has bytes, though they may not be safe.
-pub type Assembly { layout: Layout }
+pub type Assembly { layout: Layout, named_slots: Map<Text, u8> }
 
 pub fn assemble(text: Str) -> Assembly fails TextError {
   script = resolver.resolve(parser.parse(text))
-  Assembly { layout: Layout(script.bodies) }
+  Assembly { layout: Layout(script.bodies), named_slots: script.named_slots }
 }
 
 // Returns the program's bytes, to save or send. They haven't been verified.
 pub fn Assembly.bytes(self) -> List<u8> { @layout.bytes() }
+
+// A program that's written as text gets the same checks as one that arrives as bytes.
+pub fn Assembly.verify(self) -> Program fails TextError {
+  loader.load(@bytes()) catch refused {
+    // Only an empty program's refusal has no instruction.
+    place = @place(refused.offset) else Place { line: 1 }
+    fail TextError { place, reason: @with_slot_name(refused.reason) }
+  }
+}
+
+// Where a byte was written, such as a fault's. Returns none for an offset outside the bytes.
+pub fn Assembly.place(self, offset: Int) -> Place? { @layout.place(offset) }
+
+fn Assembly.with_slot_name(self, reason: Reason) -> TextReason {
+  for name, slot in @named_slots {
+    if reason == :unset_slot(slot) { return :unset_named_slot(name) }
+  }
+
+  :refused(reason)
+}

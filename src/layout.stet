@@ -8,7 +8,7 @@
 import ./ops { Offset, Op, max_code_size }
 import ./parser { top_level }
 import ./resolver { Body }
-import ./text_error { TextError, error_at }
+import ./text_error { Place, TextError, error_at }
 
 // A routine comes after those that it does, and one that's too long for a program isn't here.
 pub type Layout { routines: List<Span>, top: Span }
@@ -111,4 +111,24 @@ fn put(op: Op, operand: i32, at: Size, edit bytes: [u8]) {
   for index, byte in u32.wrap(operand).le_bytes()[..op.operand.size] {
     bytes[at + 1 + index] = byte
   }
+}
+
+// Goes down from the top level, through each `do` that holds the offset. A table of every
+// instruction's place could need billions of lines.
+pub fn Layout.place(self, offset: Int) -> Place? {
+  if not 0 <= offset < @top.size { return none }
+
+  var piece = @top.piece_at(offset), rest = offset, do_lines = List<Size>()
+  while piece.content is :do(link) {
+    do_lines.push(piece.line)
+    rest -= piece.start
+    piece = @routines[link.routine].piece_at(rest)
+  }
+
+  do_lines.reverse()
+  Place { line: piece.line, do_lines }
+}
+
+fn Span.piece_at(self, offset: Int) -> Piece {
+  @pieces[@pieces.partition_point(piece => piece.start <= offset) - 1]
 }

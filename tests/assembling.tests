@@ -1,12 +1,17 @@
 // Texts that players might write, and what a game gets for them. Here " / " stands for a line feed.
 
-import turret { Assembly, Place, TextError }
+import turret { Assembly, Place, TextError, Turret }
+import ./field { Field }
 
 fn assembled(text: Str) -> Assembly { turret.assemble(text.replace(" / ", "\n")) }
 
 fn complaint(text: Str) -> Text {
-  _ = assembled(text) catch error { return "{error}" }
-  "none"
+  _ = assembled(text).verify() catch error { return "{error}" }
+  "accepted"
+}
+
+fn shown_place(text: Str, offset: Int) -> Text? {
+  assembled(text).place(offset).map(place => "{place}")
 }
 
 const first_in_range = "# first in range / push 0 / scan idle  # or nothing / store target / load target / fire / idle: / halt"
@@ -14,6 +19,10 @@ const first_in_range = "# first in range / push 0 / scan idle  # or nothing / st
 test "a text with comments, a label and a named slot" {
   text = first_in_range.replace(" / ", each("\n", "\r\n"))
   expect assembled(text).bytes() == [6, 0, 0, 0, 0, 22, 13, 0, 5, 0, 4, 0, 29, 31]
+  expect complaint(text) == "accepted"
+  expect shown_place(text, each(5..=7)) == "line 3"
+  expect shown_place(text, 13) == "line 8"
+  expect shown_place(text, each(14, -1, Int.min_value(), Int.max_value())) is none
 }
 
 fn two_pauses(line_9: Str) -> Text {
@@ -22,6 +31,7 @@ fn two_pauses(line_9: Str) -> Text {
 
 test "each copy of a routine jumps to its own label" {
   expect assembled(two_pauses("out:")).bytes() == [28, 20, 5, 0, 30, 28, 20, 10, 0, 30, 31]
+  expect shown_place(two_pauses("out:"), 9) == "line 8 (from line 2)"
   expect complaint(two_pauses("")) == `at line 7: there's no label called "out"`
 }
 
@@ -85,6 +95,8 @@ test "routines that double" {
   expect assembled(doubling("wait / do r15 / halt", "wait")).bytes()
     == List.filled(32_769, u8(30)) + [31]
   expect assembled(doubling("wait / do r60 / halt", "")).bytes() == [30, 31]
+  expect complaint(doubling("wait / do r15 / halt", "wait")) == "accepted"
+  expect complaint(doubling("wait / do r60 / halt", "")) == "accepted"
 }
 
 test "a text can have 65,535 bytes, and no more" {
@@ -98,4 +110,44 @@ test "a text can have 65,535 bytes, and no more" {
 test "a routine that leads back is named before the program's length" {
   expect complaint(doubling("do r60 / routine a / do a / end", "wait"))
     == `at line 3: doing "a" leads back to "a"`
+}
+
+test "a refusal calls a slot what the text does" {
+  expect assembled(mixed_slots("load b")).bytes()
+    == [6, 255, 255, 255, 255, 5, 2, 4, 1, 5, 0, 4, 0, 5, 1, 31]
+  expect complaint(mixed_slots("load b"))
+    == "at line 6: slot b isn't set, to the same type, on every path to here"
+  expect complaint(mixed_slots("load 0"))
+    == "at line 6: slot 0 isn't set, to the same type, on every path to here"
+}
+
+fn scoring(line_1: Str) -> Text {
+  "{line_1} / do score / halt / routine score / push 0 / do ratio / end"
+    + " / routine ratio / divide / end"
+}
+
+test "a fault is traced through the do lines that led to it" {
+  assembly = assembled(scoring("push 6"))
+  var running = Turret(assembly.verify())
+  expect running.tick(Field {}, 10)
+    == :faulted(turret.Fault { offset: 10, cause: :divided_by_zero })
+  expect assembly.place(10) == Place { line: 9, do_lines: [6, 2] }
+  expect shown_place(scoring("push 6"), 10) == "line 9 (from line 6, from line 2)"
+}
+
+test "a refusal is traced in the same way" {
+  expect complaint(scoring("push_true"))
+    == "at line 9 (from line 6, from line 2): this needs a number, but gets a truth value"
+}
+
+test "a text that writes nothing is refused at line 1" {
+  text = each("", " / a: / do r / routine r / end")
+  expect assembled(text).bytes() == [] and assembled(text).place(0) is none
+  expect complaint(text)
+    == "at line 1: the program can run past its end, so it needs a halt or a jump here"
+}
+
+test "a jump to a label at the very end has bytes, which are refused" {
+  expect complaint("wait / jump out / out:")
+    == "at line 2: this jumps to byte 4, which is outside the program"
 }
