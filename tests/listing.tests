@@ -1,7 +1,7 @@
-// Lists bytes as text.
+// Lists bytes as text, and reads that back.
 
 import random
-import turret
+import turret { Op }
 import ./checked
 import ./generator
 
@@ -22,6 +22,7 @@ test "numbers are listed with their signs" {
 test "unsafe and empty programs can be listed" {
   expect turret.list([29, 19, 0, 0]) == "at_0:\n  fire\n  jump at_0\n"
   expect turret.list([]) == ""
+  expect reads_back([29, 19, 0, 0]) and reads_back([])
 }
 
 test "a jump into an instruction can't be listed" {
@@ -46,12 +47,53 @@ fn check_listing(bytes: [u8]) {
   text = turret.list(bytes)
   targets = Set.of(lines.values().filter(line => line.size == 3).map(line => line.operand))
   expect text.count("\n") == lines.size + targets.size
+  expect turret.assemble(text).bytes() == bytes
 }
 
-test "a damaged program is listed, or else gets the verifier's refusal" (seed: Int) {
+test "a damaged program reads back, or else gets the verifier's refusal" (seed: Int) {
   bytes = generator.program(seed, 100)
   check_listing(bytes)
 
   var rng = random.new(seed)
   for _ in 0..10 { check_listing(generator.damaged(bytes, edit rng)) }
+}
+
+fn reads_back(bytes: [u8]) -> Bool { turret.assemble(turret.list(bytes)).bytes() == bytes }
+
+// Makes each number into an operand that suits its op. Any well-formed program can come of this.
+fn well_formed(instructions: [(Op, i32)]) -> List<u8> {
+  var starts = List<u16>(), size = 0
+  for (op, _) in instructions {
+    starts.push(u16(size))
+    size += 1 + Int(op.operand.size)
+  }
+
+  var bytes = List<u8>()
+  for (op, number) in instructions {
+    bytes.push(u8(Int(op)))
+    match op.operand {
+      :nothing => {}
+      :slot => bytes.push(u8(Int(number).floor_mod(32)))
+      :target => bytes.put_le16(starts[Int(number).floor_mod(starts.size)])
+      :literal => bytes.put_le32(u32.wrap(number))
+    }
+  }
+
+  bytes
+}
+
+test "any well-formed bytes read back, however unsafe" (instructions: List<(Op, i32)>) {
+  expect reads_back(well_formed(instructions))
+}
+
+test "every op reads back, with every slot and the extreme numbers" {
+  op = each(Op.all)
+  numbers = List.filled_by(32, slot => i32(slot)) + [-1, i32.min_value(), i32.max_value()]
+  expect reads_back(well_formed(numbers.map(number => (op, number))))
+}
+
+test "the longest program reads back, with jumps to both ends" {
+  var bytes = List.filled(65_535, u8(30))
+  for at, byte in [u8(19), 254, 255, 19, 0, 0] { bytes[at] = byte }
+  expect reads_back(bytes)
 }
