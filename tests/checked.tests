@@ -5,7 +5,7 @@ import turret { Enemy, Fault, Kind, Outcome, Sensors }
 import ./field
 
 // In order of their opcodes.
-const names: List<Text> = [
+pub const names: List<Text> = [
   "drop", "duplicate", "swap", "over", "load", "store", "push", "push_true", "push_false", "add",
   "subtract", "multiply", "divide", "remainder", "less", "equal", "invert", "both", "either",
   "jump", "jump_if", "jump_unless", "scan", "same_enemy", "is_present", "health", "distance",
