@@ -20,7 +20,7 @@ pub type Reason =
   | depths_differ(Int, Int)
   | types_differ(Kind, Kind)
   | runs_off_end
-  | needs_operand(Op)  // Only a builder gives this, for a call of `op`.
+  | needs_operand(Op)  // Only for a call of a builder's `op`, or a line of text.
 
 Refusal is Shown {
   fn text(self) -> Text { "at byte {@offset}: {@reason}" }

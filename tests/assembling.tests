@@ -1,6 +1,6 @@
 // Texts that players might write, and what a game gets for them. Here " / " stands for a line feed.
 
-import turret { Assembly, Place, TextError, Turret }
+import turret { Assembly, Enemy, Place, TextError, Turret }
 import ./field { Field }
 
 fn assembled(text: Str) -> Assembly { turret.assemble(text.replace(" / ", "\n")) }
@@ -150,4 +150,57 @@ test "a text that writes nothing is refused at line 1" {
 test "a jump to a label at the very end has bytes, which are refused" {
   expect complaint("wait / jump out / out:")
     == "at line 2: this jumps to byte 4, which is outside the program"
+}
+
+const readme_example = """
+    push 0
+    scan idle           # Nobody is in range.
+    store target
+    push 1
+    scan shoot          # There's no second enemy.
+    store rival
+    load rival
+    do score
+    load target
+    do score
+    less
+    jump_unless shoot
+    load rival
+    store target
+  shoot:
+    load target
+    fire
+  idle:
+    halt
+
+  routine score         # Turns an enemy into a number. The lowest is shot.
+    duplicate
+    health
+    swap
+    distance
+    add
+  end
+  """
+
+fn first_tick(text: Str, sensors: Field) -> Text {
+  assembly = turret.assemble(text) catch error { return "{error}" }
+  program = assembly.verify() catch error { return "{error}" }
+  var defender = Turret(program)
+  match defender.tick(sensors, fuel: 1_000) {
+    :fired(Enemy { id }) => "fired at {id}"
+    :faulted(fault) =>
+      "at {assembly.place(fault.offset) else panic("a fault has a place")}: {fault.cause.words}"
+    :waited | :halted => "no shot"
+  }
+}
+
+test "the example in README.md fires at the lower score" {
+  expect first_tick(readme_example, Field {}) == "no shot"
+  expect first_tick(readme_example, field.with_enemies([5])) == "fired at 5"
+  expect first_tick(readme_example, field.with_enemies([5, 9, 1])) == "fired at 5"
+  expect first_tick(readme_example, field.with_enemies([9, 5, 1])) == "fired at 5"
+}
+
+test "a game can show a fault as README.md does" {
+  expect first_tick("push 1\npush 0\ndivide\nhalt", Field {}) == "at line 3: this divides by zero"
 }
