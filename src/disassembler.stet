@@ -1,9 +1,15 @@
 // Lists a program's bytes as text.
 
 import ./decoder
+import ./encoding
 import ./refusal { Refusal }
 
 pub fn list(bytes: [u8]) -> Text fails Refusal {
+  claim never panics
+  claim terminates
+  claim if succeeds { encoding.is_well_formed(bytes) }
+  claim if fails refusal { decoder.is_malformed_as(bytes, refusal) }
+
   code = decoder.decode(bytes)
   var is_target = List.filled(code.instructions.size, false)
   for target in code.targets { is_target[target] = true }
