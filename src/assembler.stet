@@ -6,6 +6,7 @@ import ./parser
 import ./refusal { Reason }
 import ./resolver
 import ./text_error { Place, TextError, TextReason }
+import ./verifier
 
 // A text that has bytes, though they may not be safe.
 pub type Assembly { layout: Layout, named_slots: Map<Text, u8> }
@@ -16,10 +17,20 @@ pub fn assemble(text: Str) -> Assembly fails TextError {
 }
 
 // Returns the program's bytes, to save or send. They haven't been verified.
-pub fn Assembly.bytes(self) -> List<u8> { @layout.bytes() }
+pub fn Assembly.bytes(self) -> List<u8> {
+  claim never panics
+  claim terminates
+
+  @layout.bytes()
+}
 
 // A program that's written as text gets the same checks as one that arrives as bytes.
 pub fn Assembly.verify(self) -> Program fails TextError {
+  claim never panics
+  claim terminates
+  claim if succeeds { result.has_bytes(@bytes()) }
+  claim if verifier.accepts(@bytes()) { succeeds }
+
   loader.load(@bytes()) catch refused {
     // Only an empty program's refusal has no instruction.
     place = @place(refused.offset) else Place { line: 1 }
@@ -28,7 +39,13 @@ pub fn Assembly.verify(self) -> Program fails TextError {
 }
 
 // Where a byte was written, such as a fault's. Returns none for an offset outside the bytes.
-pub fn Assembly.place(self, offset: Int) -> Place? { @layout.place(offset) }
+pub fn Assembly.place(self, offset: Int) -> Place? {
+  claim never panics
+  claim terminates
+  claim (result is not none) == (0 <= offset < @bytes().size)
+
+  @layout.place(offset)
+}
 
 fn Assembly.with_slot_name(self, reason: Reason) -> TextReason {
   for name, slot in @named_slots {

@@ -5,6 +5,8 @@
 // chain of routines that each only do the next is crossed in one step. Writing then takes time in
 // proportion to the bytes.
 
+part proofs/layout
+
 import ./ops { Offset, Op, max_code_size }
 import ./parser { top_level }
 import ./resolver { Body }
@@ -12,6 +14,7 @@ import ./text_error { Place, TextError, error_at }
 
 // A routine comes after those that it does, and one that's too long for a program isn't here.
 pub type Layout { routines: List<Span>, top: Span }
+  claim are_sound(@routines) and @top.is_sound(@routines, @routines.size)
 
 // What one body writes. Its offsets count from its own start.
 type Span { size: Offset, pieces: List<Piece> }
@@ -28,6 +31,8 @@ type Link { routine: Size, source: Size }
 pub fn Layout.new(bodies: [Body]) -> Layout fails TextError {
   var routines = List<Span>(), links: List<Link?> = List.filled(bodies.size, none)
   for number in resolver.innermost_first(bodies) {
+    invariant are_sound(routines) and are_in(links, routines)
+
     if number == top_level { continue }
 
     // Being too long is only an error at the top level.
@@ -47,9 +52,15 @@ fn Span.link_at(self, position: Size) -> Link {
 
 // `links` is indexed by a body's number, and has none for a routine that's too long.
 fn measure(body: Body, links: [Link?], routines: [Span]) -> Span fails TextError {
+  proved require are_in(links, routines)
+  claim if succeeds { result.is_sound(routines, routines.size) }
+
   starts = find_starts(body, links, routines)
   var pieces = List<Piece>()
   for index, item in body.items {
+    invariant tile(pieces, starts[index], routines)
+    invariant every piece in pieces { piece.fits(starts[body.items.size], routines, routines.size) }
+
     if starts[index] == starts[index + 1] { continue }
 
     content: Content = match item.action {
@@ -66,8 +77,15 @@ fn measure(body: Body, links: [Link?], routines: [Span]) -> Span fails TextError
 
 // Returns the offset of each item, and then that of the body's end.
 fn find_starts(body: Body, links: [Link?], routines: [Span]) -> List<Offset> fails TextError {
+  proved require are_in(links, routines)
+  claim if succeeds {
+    result.size == body.items.size + 1 and are_starts(result, body, links, routines)
+  }
+
   var starts: List<Offset> = [0]
   for index, item in body.items {
+    invariant starts.size == index + 1 and are_starts(starts, body, links, routines)
+
     size = match item.action {
       :instruction(op, _) | :jump(op, _) => 1 + Int(op.operand.size)
       :do(done) => routines[(links[done] else fail too_long_at(item.line)).routine].size
@@ -82,10 +100,20 @@ fn find_starts(body: Body, links: [Link?], routines: [Span]) -> List<Offset> fai
 fn too_long_at(line: Size) -> TextError { error_at(line, :refused(:too_long)) }
 
 pub fn Layout.bytes(self) -> List<u8> {
+  claim never panics
+  claim terminates
+  claim result.size == @top.size
+
   var bytes = List.filled(@top.size, u8(0)), pending = List<Copying>()
-  @top.write(0, edit bytes, edit pending)
+  @write(@top, 0, edit bytes, edit pending)
   while pending.pop() is some(next) {
-    @routines[next.source].write(next.start, edit bytes, edit pending)
+    invariant bytes.size == @top.size
+      and every copying in pending { copying.fits(bytes.size, @routines) }
+
+    // So the loop runs at most twice for each byte.
+    decreases work_in(pending, @routines)
+
+    @write(@routines[next.source], next.start, edit bytes, edit pending)
   }
 
   bytes
@@ -95,8 +123,21 @@ pub fn Layout.bytes(self) -> List<u8> {
 type Copying { source: Size, start: Offset }
 
 // Writes a span's own instructions, and adds the routines that it does to `pending`.
-fn Span.write(self, start: Offset, edit bytes: [u8], edit pending: List<Copying>) {
-  for piece in @pieces {
+fn Layout.write(self, span: Span, start: Offset, edit bytes: [u8], edit pending: List<Copying>) {
+  proved require span.is_sound(@routines, @routines.size)
+  proved require start + span.size <= bytes.size <= max_code_size
+  proved require every copying in pending { copying.fits(bytes.size, @routines) }
+  claim never panics
+  claim every copying in pending { copying.fits(bytes.size, @routines) }
+  claim if span.size > 0 and not span.only_does_another() {
+    work_in(pending, @routines) <= work_in(old pending, @routines) + 2 * span.size - 2
+  }
+
+  for index, piece in span.pieces {
+    invariant every copying in pending { copying.fits(bytes.size, @routines) }
+    invariant work_in(pending, @routines)
+      <= work_in(old pending, @routines) + span.work_before(index)
+
     at = start + piece.start
     match piece.content {
       :instruction(op, operand) => put(op, operand, at, edit bytes)
@@ -116,10 +157,17 @@ fn put(op: Op, operand: i32, at: Size, edit bytes: [u8]) {
 // Goes down from the top level, through each `do` that holds the offset. A table of every
 // instruction's place could need billions of lines.
 pub fn Layout.place(self, offset: Int) -> Place? {
+  claim never panics
+  claim terminates
+  claim (result is not none) == (0 <= offset < @top.size)
+
   if not 0 <= offset < @top.size { return none }
 
   var piece = @top.piece_at(offset), rest = offset, do_lines = List<Size>()
   while piece.content is :do(link) {
+    invariant piece.fits(max_code_size, @routines, @routines.size) and piece.holds(rest, @routines)
+    decreases if piece.content is :do(inner) { inner.routine + 1 } else { 0 }
+
     do_lines.push(piece.line)
     rest -= piece.start
     piece = @routines[link.routine].piece_at(rest)
