@@ -51,7 +51,11 @@ pub fn verify(bytes: [u8]) -> Program fails Refusal {
 }
 
 // Reads a stranger's text, in the form that README.md gives.
-pub fn assemble(text: Str) -> Assembly fails TextError { assembler.assemble(text) }
+pub fn assemble(text: Str) -> Assembly fails TextError {
+  claim terminates
+
+  assembler.assemble(text)
+}
 
 // Writes bytes as a text that gives the same bytes. They needn't be safe, but if they're malformed
 // or have a bad jump, this fails as `verify` would.

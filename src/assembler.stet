@@ -13,7 +13,8 @@ pub type Assembly { layout: Layout, named_slots: Map<Text, u8> }
 
 pub fn assemble(text: Str) -> Assembly fails TextError {
   script = resolver.resolve(parser.parse(text))
-  Assembly { layout: Layout(script.bodies), named_slots: script.named_slots }
+  order = resolver.innermost_first(script.bodies)
+  Assembly { layout: Layout(script.bodies, order), named_slots: script.named_slots }
 }
 
 // Returns the program's bytes, to save or send. They haven't been verified.

@@ -28,10 +28,16 @@ type Content = instruction(Op, operand: i32) | jump(Op, target: Offset) | do(Lin
 // chain if that only does another.
 type Link { routine: Size, source: Size }
 
-pub fn Layout.new(bodies: [Body]) -> Layout fails TextError {
+// `order` has each body's number after those of the routines that it does.
+pub fn Layout.new(bodies: [Body], order: [u32]) -> Layout fails TextError {
+  proved require resolver.are_linked(bodies)
+  proved require every number in order { number < bodies.size }
+  claim never panics
+  claim terminates
+
   var routines = List<Span>(), links: List<Link?> = List.filled(bodies.size, none)
-  for number in resolver.innermost_first(bodies) {
-    invariant are_sound(routines) and are_in(links, routines)
+  for number in order {
+    invariant are_sound(routines) and are_in(links, routines) and links.size == bodies.size
 
     if number == top_level { continue }
 
@@ -52,7 +58,8 @@ fn Span.link_at(self, position: Size) -> Link {
 
 // `links` is indexed by a body's number, and has none for a routine that's too long.
 fn measure(body: Body, links: [Link?], routines: [Span]) -> Span fails TextError {
-  proved require are_in(links, routines)
+  proved require are_in(links, routines) and body.fits(body.items.size, links.size)
+  claim never panics
   claim if succeeds { result.is_sound(routines, routines.size) }
 
   starts = find_starts(body, links, routines)
@@ -77,7 +84,8 @@ fn measure(body: Body, links: [Link?], routines: [Span]) -> Span fails TextError
 
 // Returns the offset of each item, and then that of the body's end.
 fn find_starts(body: Body, links: [Link?], routines: [Span]) -> List<Offset> fails TextError {
-  proved require are_in(links, routines)
+  proved require are_in(links, routines) and body.fits(body.items.size, links.size)
+  claim never panics
   claim if succeeds {
     result.size == body.items.size + 1 and are_starts(result, body, links, routines)
   }

@@ -22,8 +22,14 @@ const name_characters = ascii_set_where(c => c is 'a'..='z' | 'A'..='Z' | '0'..=
 
 // Returns the lines that aren't empty. A `routine` and its `end` are in that routine's body.
 pub fn parse(text: Str) -> List<Statement> fails TextError {
+  claim never panics
+  claim terminates
+  claim if succeeds { are_in_range(result) }
+
   var statements = List<Statement>(), routine_count = 0, open_routine: (Size, Str)? = none
   for index, written in text.split('\n').list() {
+    invariant are_in_range(statements) and routine_count == routines_in(statements)
+
     line = index + 1
     found = parse_line(written) catch reason { fail error_at(line, reason) }
     form = found else continue
@@ -43,6 +49,20 @@ pub fn parse(text: Str) -> List<Statement> fails TextError {
 
   if open_routine is some((line, name)) { fail error_at(line, :unended_routine(name)) }
   statements
+}
+
+// Whether each slot's number exists, and each statement's body has begun by then.
+pub spec fn are_in_range(statements: [Statement]) -> Bool {
+  every index, statement in statements {
+    statement.body <= routines_in(statements[..index + 1])
+      and if statement.form is :instruction(op, slot) and op.operand is :slot {
+        0 <= slot < slot_count
+      }
+  }
+}
+
+pub spec fn routines_in(statements: [Statement]) -> Int {
+  statements.count(statement => statement.form is :routine(_))
 }
 
 fn parse_line(line: Str) -> Form? fails TextReason {

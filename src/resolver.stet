@@ -2,7 +2,7 @@
 
 import graph { Graph }
 import ./ops { Op, slot_count }
-import ./parser { Statement }
+import ./parser { Statement, routines_in }
 import ./text_error { TextError, TextReason, error_at }
 
 // `bodies` has the top level and then each routine. `named_slots` has the slot that each name took.
@@ -18,8 +18,21 @@ pub type Action = instruction(Op, operand: i32) | jump(Op, target: Size) | do(bo
 
 // Every definition is found before any line is judged, so the error is that of the earliest line.
 pub fn resolve(statements: [Statement]) -> Script fails TextError {
+  proved require parser.are_in_range(statements)
+  claim never panics
+  claim terminates
+  claim if succeeds { are_linked(result.bodies) }
+
   var names = Names(statements), bodies: List<Body> = [Body { name: "" }]
-  for statement in statements {
+  for done, statement in statements {
+    invariant names.fit(statements) and bodies.size == 1 + routines_in(statements[..done])
+    invariant every number, body in bodies {
+      body.items.size == items_in(statements[..done], number)
+        and body.fits(items_in(statements, number), 1 + routines_in(statements))
+    }
+
+    invariant every earlier in statements[..done] { earlier.body < bodies.size }
+
     if statement.form is :routine(name) { bodies.push(Body { name }) }
     found = names.action_of(statement) catch reason { fail error_at(statement.line, reason) }
     action = found else continue
@@ -27,6 +40,27 @@ pub fn resolve(statements: [Statement]) -> Script fails TextError {
   }
 
   Script { bodies, named_slots: names.named_slots }
+}
+
+// Whether there's a top level, and each jump and each `do` has somewhere to lead.
+pub spec fn are_linked(bodies: [Body]) -> Bool {
+  bodies.size > 0 and every body in bodies { body.fits(body.items.size, bodies.size) }
+}
+
+pub spec fn Body.fits(self, item_count: Int, body_count: Int) -> Bool {
+  every item in @items {
+    match item.action {
+      :instruction(_, _) => true
+      :jump(_, target) => target <= item_count
+      :do(done) => done < body_count
+    }
+  }
+}
+
+spec fn items_in(statements: [Statement], body: Int) -> Int {
+  statements.count(
+    statement => statement.body == body and statement.form is not :label(_) | :routine(_) | :end
+  )
 }
 
 // The first line that defines a name, and the number that the name stands for.
@@ -40,9 +74,23 @@ type Names {
   is_slot_taken: [Bool; slot_count] = [false; slot_count],
 }
 
+spec fn Names.fit(self, statements: [Statement]) -> Bool {
+  (every key, label in @labels { label.number <= items_in(statements, key.0) })
+    and every _, routine in @routines { routine.number <= routines_in(statements) }
+}
+
 fn Names.new(statements: [Statement]) -> Names {
+  proved require parser.are_in_range(statements)
+  claim never panics
+  claim result.fit(statements)
+
   var names = Names {}, item_counts = Map<Size, Size>()
-  for statement in statements {
+  for done, statement in statements {
+    invariant names.fit(statements)
+    invariant every number: Size {
+      (item_counts.get(number) else 0) == items_in(statements[..done], number)
+    }
+
     Statement { line, body, form } = statement
     edit item_count = item_counts.get_or_insert(body, 0)
     match form {
@@ -94,6 +142,13 @@ fn Names.slot(edit self, name: Str) -> u8 fails TextReason {
 
 // Returns the bodies' numbers, with each after the routines that it does.
 pub fn innermost_first(bodies: [Body]) -> List<u32> fails TextError {
+  // A Graph panics at an edge that leads nowhere.
+  proved require are_linked(bodies)
+  claim terminates
+  claim if succeeds {
+    every number in result { number < bodies.size }
+  }
+
   uses_graph = Graph.of(bodies, (edges, body) => {
     for item in body.items {
       if item.action is :do(done) { edges.add(done) }
