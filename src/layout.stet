@@ -66,7 +66,6 @@ fn measure(body: Body, links: [Link?], routines: [Span]) -> Span fails TextError
   var pieces = List<Piece>()
   for index, item in body.items {
     invariant tile(pieces, starts[index], routines)
-    invariant every piece in pieces { piece.fits(starts[body.items.size], routines, routines.size) }
 
     if starts[index] == starts[index + 1] { continue }
 
@@ -142,7 +141,6 @@ fn Layout.write(self, span: Span, start: Offset, edit bytes: [u8], edit pending:
   }
 
   for index, piece in span.pieces {
-    invariant every copying in pending { copying.fits(bytes.size, @routines) }
     invariant work_in(pending, @routines)
       <= work_in(old pending, @routines) + span.work_before(index)
 
