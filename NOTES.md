@@ -1,7 +1,9 @@
 # Notes
 
 ## Open questions about the spec
-None.
+- Should a text over some size be refused? No limit was given, so there's none. A text takes up to
+  about 35 times its size in memory, so one of gigabytes could break rule 11 by using it all up.
+  Until that's decided, a game should limit what it lets a player upload.
 
 ## Rules that must always hold
 1. A program that's accepted never underflows or overflows its stack, reads a slot that it hasn't
