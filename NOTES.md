@@ -1,9 +1,9 @@
 # Notes
 
 ## Open questions about the spec
-- Should a text over some size be refused? No limit was given, so there's none. A text takes up to
-  about 35 times its size in memory, so one of gigabytes could break rule 11 by using it all up.
-  Until that's decided, a game should limit what it lets a player upload.
+- May a game put a number in a slot that the program goes on to use as an enemy or a truth value?
+  The ticket doesn't list that among its refusals, but it would break rule 1, and let a player fire
+  at any id without a scan. So just those changes are refused, with a reason of their own.
 
 ## Rules that must always hold
 1. A program that's accepted never underflows or overflows its stack, reads a slot that it hasn't
@@ -23,6 +23,7 @@
 10. A listing, read back, gives exactly the bytes that were listed.
 11. No text can crash the game or keep it busy. Any text of up to a megabyte is answered within a
     second, however its routines use each other.
+12. A change touches nothing but that slot of that turret, and a refused one touches nothing at all.
 
 ## Other rules
 - Both ways out of a conditional jump count as paths, even if its condition is a constant.
@@ -34,6 +35,10 @@
 - Sensors needn't give the same answer throughout a tick, so no question is skipped or reordered.
 - Verifying doesn't translate. A game makes one turret on loading, outside its tick, and copies it.
   The owner accepts the worst costs that README.md gives for both.
+- A change is refused for a slot outside 0 to 31, then for a turret that remembers nothing, and then
+  if some path from where it stopped would use the number as an enemy or a truth value. What the
+  slot holds now doesn't matter, and copying or dropping a value doesn't count as using it.
+- A text of over 1,048,576 bytes is refused at line 1, ahead of every other error.
 - In a text, a number or a slot may have leading zeros, and `-0` is 0.
 - Only a space, a tab or a carriage return separates words. Any other character outside a comment,
   such as a form feed or a byte order mark, is part of a word.
