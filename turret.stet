@@ -11,6 +11,7 @@ import ./src/loader
 import ./src/machine
 import ./src/ops
 import ./src/outcome
+import ./src/parser
 import ./src/refusal
 import ./src/safety
 import ./src/text_error
@@ -19,6 +20,7 @@ import ./src/verifier
 pub const max_depth = ops.max_depth
 pub const slot_count = ops.slot_count
 pub const max_code_size = ops.max_code_size
+pub const max_text_size = parser.max_text_size
 
 pub type Op = ops.Op
 pub type Operand = ops.Operand

@@ -3,6 +3,8 @@
 import ./ops { Op, slot_count }
 import ./text_error { TextError, TextReason, error_at }
 
+pub const max_text_size = 1_048_576
+
 // A *body* is the top level or a routine. Routines are numbered from 1, in order of definition.
 pub const top_level = 0
 
@@ -25,6 +27,8 @@ pub fn parse(text: Str) -> List<Statement> fails TextError {
   claim never panics
   claim terminates
   claim if succeeds { are_in_range(result) }
+
+  if text.size > max_text_size { fail error_at(1, :text_too_long) }
 
   var statements = List<Statement>(), routine_count = 0, open_routine: (Size, Str)? = none
   for index, written in text.split('\n').list() {

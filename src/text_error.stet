@@ -2,6 +2,7 @@
 
 import ./builder { LabelError }
 import ./ops { slot_count }
+import ./parser { max_text_size }
 import ./refusal { Reason }
 
 // Lines count from 1. `do_lines` has the `do` lines that led to this one, innermost first.
@@ -11,6 +12,7 @@ pub data TextError { place: Place, reason: TextReason }
 
 // Each Text is a word as the player wrote it.
 pub type TextReason =
+  | text_too_long
   | unknown_instruction(Text)
   | extra_word(Text)
   | not_a_number(Text)
@@ -48,6 +50,7 @@ TextError is Shown {
 TextReason is Shown {
   fn text(self) -> Text {
     match self {
+      :text_too_long => "a text can have at most {max_text_size} bytes"
       :unknown_instruction(word) => "\"{word}\" isn't an instruction"
       :extra_word(word) => "this line should end before \"{word}\""
       :not_a_number(word) => "\"{word}\" isn't a number from {i32.min_value()} to {i32.max_value()}"

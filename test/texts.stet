@@ -28,11 +28,11 @@ fn time(job: Str, text: Str, expected_start: Str) {
   if took > 1s { fail TooSlow { job, took } }
 }
 
-// Adds numbered parts between a head and a tail, until the text has a megabyte. The tail is given
-// the next number.
+// Adds as many numbered parts between a head and a tail as fit in a megabyte. The tail is given the
+// next number.
 fn filled(head: Str, part: fn(Int) -> Text, tail: fn(Int) -> Text) -> Text {
   var text: Text = head, count = 0
-  while text.size < megabyte {
+  while text.size + part(count).size + tail(count + 1).size <= megabyte {
     text.add(part(count))
     count += 1
   }
@@ -90,7 +90,8 @@ fn time_lines() {
   time("the most labels", "a:\n".repeat(megabyte / 3), "at line 2: there's more than one")
   time("the most words", "do ".repeat(megabyte / 3), "at line 1: this line should end")
   time("the longest word", "é".repeat(megabyte / 2), "at line 1: \"éé")
-  time("the longest number", "push {"0".repeat(megabyte)}1\nhalt", "6 bytes from line 1")
+  time("the longest number", "push {"0".repeat(megabyte - 11)}1\nhalt", "6 bytes from line 1")
+  time("far too many lines", "a:\n".repeat(30 * megabyte), "at line 1: a text can have at most")
 }
 
 fn main() {

@@ -107,6 +107,19 @@ test "a text can have 65,535 bytes, and no more" {
     == "at line 17: a program can have at most 65535 bytes"
 }
 
+test "a text can be 1,048,576 bytes long" {
+  expect complaint("halt" + " ".repeat(1_048_572)) == "accepted"
+}
+
+test "a longer text is refused ahead of every other error, by its bytes and not its letters" {
+  text = each(
+    "halt" + " ".repeat(1_048_573),
+    "Halt" + " ".repeat(1_048_573),
+    "halt #" + "é".repeat(524_286),
+  )
+  expect complaint(text) == "at line 1: a text can have at most 1048576 bytes"
+}
+
 test "a routine that leads back is named before the program's length" {
   expect complaint(doubling("do r60 / routine a / do a / end", "wait"))
     == `at line 3: doing "a" leads back to "a"`

@@ -97,3 +97,10 @@ test "the longest program reads back, with jumps to both ends" {
   for at, byte in [u8(19), 254, 255, 19, 0, 0] { bytes[at] = byte }
   expect reads_back(bytes)
 }
+
+// A listing has to stay within the limit on a text's size, or it wouldn't read back.
+test "no op takes more than 13 bytes of text for each of its own, even with a label" {
+  op = each(Op.all)
+  bytes = well_formed(List.filled_by(4_000, n => (op, i32.min_value() + i32(n))))
+  expect turret.list(bytes).size <= 13 * bytes.size and 13 * 65_535 <= turret.max_text_size
+}

@@ -121,8 +121,10 @@ fn Output.write(edit self, lines: [Line], scope: Size?, do_lines: [Size]) {
   for (at, label) in jumps { @bytes.store_le16(at, u16(labels[label])) }
 }
 
-// The generated texts are never too long, so tests/assembling.tests covers that.
+// The generated texts never write too many bytes, so tests/assembling.tests covers that.
 fn plain(text: Str) -> Output {
+  if text.size > 1_048_576 { fail Mistake { kind: 0, line: 1 } }
+
   lines = read_lines(text)
   if lines.first_where(line => has_bad_name(lines, line)) is some(bad) {
     fail Mistake { kind: 3, line: bad.number }
@@ -139,6 +141,7 @@ fn plain(text: Str) -> Output {
 
 fn kind_of(reason: TextReason) -> Int {
   match reason {
+    :text_too_long => 0
     :unended_routine(_) => 2
     :label(_) | :missing_routine(_) | :repeated_routine(_) | :no_slot_left(_) => 3
     :leads_back(_, _) => 4
@@ -147,8 +150,8 @@ fn kind_of(reason: TextReason) -> Int {
   }
 }
 
-// Returns the kind of the text's mistake, or 0 if it has none.
-fn compare(text: Str) -> Int {
+// Returns the kind of the text's mistake, if it has one.
+fn compare(text: Str) -> Int? {
   assembly = turret.assemble(text) catch error {
     mistake = Mistake { kind: kind_of(error.reason), line: error.place.line }
     expect plain(text) fails mistake
@@ -163,11 +166,11 @@ fn compare(text: Str) -> Int {
   _ = turret.verify(bytes) catch refusal {
     expected = places.get(refusal.offset) else Place { line: 1 }
     expect assembly.verify() fails turret.TextError { place: expected, .. }
-    return 0
+    return none
   }
 
   expect assembly.verify() succeeds
-  0
+  none
 }
 
 // Labels, slots and routines all draw on these.
@@ -227,5 +230,9 @@ test "a text has the same bytes, places and mistake as it does in the plain asse
 
 test "the two agree on many texts with each kind of mistake, and with none" {
   kinds = List.filled_by(1_000, seed => compare(generated(seed)))
-  for kind in 0..=4 { expect kinds.count(found => found == kind) >= 3 }
+  for kind in [none, 1, 2, 3, 4] { expect kinds.count(found => found == kind) >= 3 }
+}
+
+test "the two agree on how long a text can be" {
+  expect compare("halt".pad_end(1_048_576)) is none and compare("halt".pad_end(1_048_577)) == 0
 }
