@@ -48,6 +48,13 @@ pub fn Assembly.place(self, offset: Int) -> Place? {
   @layout.place(offset)
 }
 
+// The slot that a name took. Returns none for any word that isn't one of the text's slot names.
+pub fn Assembly.slot(self, name: Str) -> u8? {
+  claim never panics
+
+  @named_slots.get(name)
+}
+
 fn Assembly.with_slot_name(self, reason: Reason) -> TextReason {
   for name, slot in @named_slots {
     if reason == :unset_slot(slot) { return :unset_named_slot(name) }

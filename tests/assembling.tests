@@ -44,6 +44,13 @@ test "slot names are shared with unused routines, and avoid numbered slots" {
     == [6, 255, 255, 255, 255, 5, 2, 4, 2, 5, 0, 4, 0, 5, 1, 31]
 }
 
+test "a text that has bytes gives the slot of each slot name, and of no other word" {
+  assembly = assembled("routine r / load b / end / x: / store a / store 0")
+  expect assembly.verify() fails TextError { .. }
+  expect assembly.slot("b") == 1 and assembly.slot("a") == 2
+  expect assembly.slot(each("A", "r", "x", "0", "", " a")) is none
+}
+
 test "a later line can take the last slot by its number" {
   text = List.filled_by(32, index => "load s{index + 1}").join(" / ")
   expect assembled(text).bytes().size == 64

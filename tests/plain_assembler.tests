@@ -163,6 +163,12 @@ fn compare(text: Str) -> Int? {
   expect assembly.bytes() == bytes
   for offset in -1..=bytes.size { expect assembly.place(offset) == places.get(offset) }
 
+  lines = read_lines(text)
+  for word in names + stray_words + ["2", "s0", "s29"] {
+    expected = if is_name(word) { slot_of(lines, word) } else { none }
+    expect assembly.slot(word).map(slot => Int(slot)) == expected
+  }
+
   _ = turret.verify(bytes) catch refusal {
     expected = places.get(refusal.offset) else Place { line: 1 }
     expect assembly.verify() fails turret.TextError { place: expected, .. }
