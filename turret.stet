@@ -38,6 +38,7 @@ pub type Turret = machine.Turret
 pub type Outcome = outcome.Outcome
 pub type Fault = outcome.Fault
 pub type Cause = outcome.Cause
+pub type ChangeRefusal = outcome.ChangeRefusal
 
 // Checks a stranger's bytes, once. A turret can then run the program without checking any types.
 pub fn verify(bytes: [u8]) -> Program fails Refusal {

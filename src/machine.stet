@@ -5,10 +5,12 @@ part proofs/machine
 import ../turret { Sensors }
 import ./interpreter { Place, has_ended_as }
 import ./loader { Program }
-import ./outcome { Outcome }
+import ./ops { slot_count }
+import ./outcome { ChangeRefusal, Outcome }
+import ./pauses { Pause, pause_at }
 import ./questions { Exchange, Log, Script }
 import ./reach { reaches }
-import ./registers { Registers, state_in, zero }
+import ./registers { Registers, in_slot, state_in, zero }
 import ./steps { Ending, Exit }
 import ./tagged { Checked }
 import ./translation { Translation, entry_at }
@@ -19,6 +21,7 @@ import ./untagged { State }
 // their answers, and the other is where the checked interpreter has got to on those answers.
 pub type Turret {
   engine: Engine,
+  pauses: Frozen<List<Pause>>,
   log: Log = Log(),
   checked: ProofOnly<Checked> = proof_only(tagged.restarted(0, :running)),
 }
@@ -29,8 +32,9 @@ pub type Turret {
   claim questions.only_sights_scanned(@log.all, @log.all.size)
     and @checked.only_knows_scanned(@log.all)
 
-// This translates the program, which a hostile one can make take milliseconds. So do it on loading,
-// and copy the new turret for each one that the player places. Copies share the translation.
+// This translates the program and finds its pauses, which a hostile one can make take milliseconds.
+// So do it on loading, and copy the new turret for each one that the player places. Copies share
+// that work.
 pub fn Turret.new(take program: Program) -> Turret {
   claim never panics
   claim terminates
@@ -40,7 +44,7 @@ pub fn Turret.new(take program: Program) -> Turret {
   proof tagged.restart_is_on_a_path(program.bytes.value, 0, :running)
   var engine = Engine { program }
   engine.translate()
-  Turret { engine }
+  Turret { pauses: Frozen.of(pauses.find(engine.program)), engine }
 }
 
 // Runs the program until it fires, waits, halts or faults. Each instruction takes one unit of fuel.
@@ -66,6 +70,18 @@ pub fn Turret.tick(edit self, sensors: any Sensors, fuel: Size) -> Outcome {
   ended
 }
 
+// Puts a number in a slot, where the next tick finds it. Nothing checks a type as the program runs,
+// so this refuses if the program could go on to take that number for an enemy or a truth value.
+pub fn Turret.set_slot(edit self, slot: Int, number: Int) fails ChangeRefusal {
+  if not 0 <= slot < slot_count { fail :no_such_slot(slot) }
+
+  // A turret that isn't at a pause is at its program's start.
+  pause = pause_at(@pauses.value, @engine.here().offset) else fail :remembers_nothing
+  if pause.reserves(slot) { fail :needs_another_type(slot) }
+
+  @engine.values[in_slot(slot)] = number
+}
+
 spec fn Turret.has_ticked_to(self, end: Checked, ended: Outcome) -> Bool {
   end.status.gives(ended)
     and end.asked == @log.all.size
@@ -83,6 +99,11 @@ type Engine {
   next: Exit = Exit {},
   place: Place = Place {},
   values: Registers = registers.new(),
+}
+
+// Where its next tick starts.
+fn Engine.here(self) -> Place {
+  if @mode is :translated { @translation.entries[@next.entry].place } else { @place }
 }
 
 inline fn Engine.tick(edit self, sensors: any Sensors, fuel: Size, edit log: Log) -> Outcome {

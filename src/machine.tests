@@ -18,8 +18,7 @@ fn untagged(value: Value) -> Int {
 }
 
 fn Engine.stack(self) -> List<Int> {
-  place = if @mode is :translated { @translation.entries[@next.entry].place } else { @place }
-  List.filled_by(place.depth, position => @values[registers.on_stack(position)])
+  List.filled_by(@here().depth, position => @values[registers.on_stack(position)])
 }
 
 // Enemies come and go between ticks, and the fuel sometimes runs out.

@@ -105,3 +105,18 @@ test "a missing operand is named before the program's length, even past the limi
   program.op(:push)
   expect complaint(program) == "at byte 70000: push needs an operand"
 }
+
+// The program keeps a truth value in slot 5 while it waits, and then inverts it.
+fn change(ticks: Int, slot: Int) -> Text {
+  var running = Turret(turret.verify([7, 5, 5, 30, 4, 5, 16, 31]))
+  for _ in 0..ticks { _ = running.tick(with_enemies([]), 10) }
+  running.set_slot(slot, 1) catch refusal { return "{refusal}" }
+  "changed"
+}
+
+test change {
+  1, 4  => "changed"
+  1, -1 => "there's no slot -1, as they go from 0 to 31"
+  0, 5  => "the turret remembers nothing, as its next tick starts the program afresh"
+  1, 5  => "the program may use slot 5 as an enemy or a truth value, so it can't take a number now"
+}

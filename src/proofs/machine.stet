@@ -4,10 +4,6 @@ part of machine
 
 spec fn Engine.bytes(self) -> [u8] { @program.bytes.value }
 
-spec fn Engine.here(self) -> Place {
-  if @mode is :translated { @translation.entry_of(@next).place } else { @place }
-}
-
 spec fn Engine.state(self, asked: Int) -> State {
   state_in(@values, @here().offset, @here().depth, asked)
 }
