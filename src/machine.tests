@@ -3,8 +3,9 @@ import ../tests/checked { Machine, Value }
 import ../tests/field { Field, with_enemies }
 import ../tests/generator
 import ../tests/juggler
+import ../tests/paths
 import ../tests/players
-import ../turret { Enemy, Sighting }
+import ../turret { Enemy, Kind, Sighting }
 import ./plain_machine
 import ./translator { max_translated_size }
 import ./verifier
@@ -21,6 +22,15 @@ fn Engine.stack(self) -> List<Int> {
   List.filled_by(@here().depth, position => @values[registers.on_stack(position)])
 }
 
+fn expect_same_values(fast: Turret, slow: Machine) {
+  expect fast.engine.stack() == slow.stack.map(value => untagged(value))
+  for slot, held in slow.slots {
+    if held is some(value) {
+      expect fast.engine.values[registers.in_slot(slot)] == untagged(value)
+    }
+  }
+}
+
 // Enemies come and go between ticks, and the fuel sometimes runs out.
 fn expect_same_ticks(bytes: [u8], program: Program, edit rng: random.Rng) {
   lines = checked.parse(bytes)
@@ -33,12 +43,7 @@ fn expect_same_ticks(bytes: [u8], program: Program, edit rng: random.Rng) {
 
     // If the translator gave up, nothing would go wrong, but ticks would be slow.
     expect (fast.engine.mode is :translated) == (bytes.size <= max_translated_size)
-    expect fast.engine.stack() == slow.stack.map(value => untagged(value))
-    for slot, held in slow.slots {
-      if held is some(value) {
-        expect fast.engine.values[registers.in_slot(slot)] == untagged(value)
-      }
-    }
+    expect_same_values(fast, slow)
   }
 }
 
@@ -135,4 +140,73 @@ test "a turret asks its sensors just what the plain version does, in the same or
   expect_same_questions(players.build(players.program(seed)).bytes(), edit rng)
   expect_same_questions(generator.program(seed, 400), edit rng)
   expect_same_questions(juggler.program(seed, 300), edit rng)
+}
+
+// What a change should do. It's refused for its type just if some path would then go wrong.
+fn changed(slow: Machine, last: Outcome?, slot: Int, number: Int, lines: Lines) -> Machine {
+  if slot < 0 or slot > 31 { fail ChangeRefusal.no_such_slot(slot) }
+  if last is none | some(:halted | :faulted(_)) { fail ChangeRefusal.remembers_nothing }
+
+  var after = copy slow
+  after.slots[slot] = :number(number)
+  if paths.can_go_wrong(after, lines) { fail ChangeRefusal.needs_another_type(slot) }
+  after
+}
+
+type Lines = Map<Int, checked.Line>
+
+// What a slot held, if anything, and whether it took a number.
+data Attempt { held: Kind?, is_taken: Bool }
+
+// Tries two changes before each tick, and returns those that were made at a pause.
+fn expect_same_changes(bytes: [u8], edit rng: random.Rng) -> Set<Attempt> {
+  lines = checked.parse(bytes)
+  var fast = Turret(loader.load(bytes)), slow = Machine {}, last: Outcome? = none
+  var fast_noise = Mixer {}, slow_noise = Mixer {}, attempts = Set<Attempt>()
+  for _ in 0..8 {
+    for _ in 0..2 {
+      slot = if rng.chance(0.8) { rng.below(7) } else { rng.between(-1, 33) }
+      number = if rng.chance(0.5) { rng.between(-2, 4) } else { Int.wrap(rng.next()) }
+      held = (slow.slots.get(slot) else none).map(value => value.kind())
+      slow = changed(slow, last, slot, number, lines) catch refusal {
+        expect fast.set_slot(slot, number) fails refusal
+        if refusal is :needs_another_type(_) { attempts.add(Attempt { held, is_taken: false }) }
+        continue
+      }
+
+      fast.set_slot(slot, number)
+      attempts.add(Attempt { held, is_taken: true })
+    }
+
+    expect_same_values(fast, slow)
+    fuel = if rng.chance(0.3) { rng.below(40) } else { 300 }
+    last = with Noise = edit fast_noise { fast.tick(Noisy {}, fuel) }
+    expected = with Noise = edit slow_noise { slow.tick(lines, Noisy {}, fuel) }
+    expect (last, fast_noise) == (expected, slow_noise)
+  }
+
+  attempts
+}
+
+test "a turret takes just the safe changes, and then does what the checked one does" (seed: Int) {
+  var rng = random.new(seed)
+  _ = expect_same_changes(juggler.program(seed, 80), edit rng)
+
+  original = generator.program(seed, 90)
+  for bytes in [original, generator.damaged(original, edit rng)] {
+    if verifier.accepts(bytes) { _ = expect_same_changes(bytes, edit rng) }
+  }
+}
+
+test "those programs take a number over each type, and refuse it over the two others" {
+  var rng = random.new(1), attempts = Set<Attempt>()
+  padding = List.filled(each(0, max_translated_size), u8(31))
+  for seed in 0..40 {
+    attempts.add_all(expect_same_changes(juggler.program(seed, 80) + padding, edit rng))
+  }
+
+  for held in [none, Kind.number, Kind.truth, Kind.enemy] {
+    expect attempts.has(Attempt { held, is_taken: true })
+    expect attempts.has(Attempt { held, is_taken: false }) == (held is some(:truth | :enemy))
+  }
 }

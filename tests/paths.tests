@@ -57,6 +57,22 @@ fn find_trouble(lines: Map<Int, checked.Line>) -> Int? {
   none
 }
 
+// Whether some path goes wrong from where a machine has got to.
+pub fn can_go_wrong(start: Machine, lines: Map<Int, checked.Line>) -> Bool {
+  var seen = Set<Machine>(), waiting: List<Machine> = [with_samples(start, true)]
+  while waiting.pop() is some(state) {
+    if seen.has(state) { continue }
+    seen.add(state)
+    for choice in [true, false] {
+      var machine = with_samples(state, choice)
+      outcome = machine.step(lines, Rigged { has_enemy: choice }) catch _ { return true }
+      if outcome != :halted { waiting.push(with_samples(machine, true)) }
+    }
+  }
+
+  false
+}
+
 fn is_safe(bytes: [u8]) -> Bool {
   lines = checked.parse(bytes) catch _ { return false }
   find_trouble(lines) is none
