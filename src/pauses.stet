@@ -5,9 +5,9 @@
 // use. An instruction is looked at again when one that it leads to reserves more, and none can do
 // that more than 64 times.
 
-import ./decoder { Instruction }
+import ./flow { Flow, nowhere }
 import ./loader { Program }
-import ./ops { Op, slot_count }
+import ./ops { Op, size_of, slot_count }
 
 // Where a turret carries on after a `fire` or a `wait`. Slot 0 has the lowest bit.
 pub type Pause { offset: u16, reserved_slots: u32 }
@@ -16,15 +16,14 @@ pub fn Pause.reserves(self, slot: Int) -> Bool { has_bit(@reserved_slots, slot) 
 
 // Returns the pauses in order of their offsets.
 pub fn find(program: Program) -> List<Pause> {
-  code = decoder.decode(program.bytes.value) catch _ { panic("an accepted program is well formed") }
-  instructions = code.instructions[..]
-  reserved = reserve(instructions)
+  bytes = program.bytes.value[..]
+  ways = Flow(bytes)
+  reserved = reserve(bytes, ways)
 
   var pauses = List<Pause>()
-  for index in 1..instructions.size {
-    if instructions[index - 1].op is :fire | :wait {
-      offset = instructions[index].offset
-      pauses.push(Pause { offset, reserved_slots: reserved[index].slots })
+  for start in ways.starts {
+    if Op.all[bytes[start]] is :fire | :wait {
+      pauses.push(Pause { offset: start + 1, reserved_slots: reserved[start + 1].slots })
     }
   }
 
@@ -39,38 +38,34 @@ pub fn pause_at(pauses: [Pause], offset: Int) -> Pause? {
 // The top of the stack has the lowest bit, and so does slot 0.
 type Reserved { stack: u32 = 0, slots: u32 = 0 }
 
-// Returns what's reserved before each instruction, and then at the program's end.
-fn reserve(instructions: [Instruction]) -> List<Reserved> {
-  jumps = Jumps(instructions)
-  var reserved = List.filled(instructions.size + 1, Reserved {})
-  var pending = Pending(instructions.size)
-  while pending.next() is some(index) {
-    found = reserved[index].merged(reserved_before(instructions[index], index, reserved))
-    if found == reserved[index] { continue }
+// Returns what's reserved at each offset where an instruction starts or ends.
+fn reserve(bytes: [u8], ways: Flow) -> List<Reserved> {
+  var reserved = List.filled(bytes.size + 1, Reserved {})
+  var pending = Pending { offsets: ways.starts, has: List.filled(bytes.size, true) }
+  while pending.next() is some(offset) {
+    found = reserved[offset].merged(reserved_before(bytes, offset, reserved))
+    if found == reserved[offset] { continue }
 
-    reserved[index] = found
-    if index > 0 { pending.add(index - 1) }
-    var jump = jumps.last_to[index]
-    while jump is some(from) {
-      pending.add(from)
-      jump = jumps.earlier[from]
-    }
+    reserved[offset] = found
+    pending.add_all_before(offset, ways)
   }
 
   reserved
 }
 
-inline fn reserved_before(instruction: Instruction, index: Int, reserved: [Reserved]) -> Reserved {
-  Instruction { op, operand, .. } = instruction
-  var found = if op is :jump | :halt { Reserved {} } else { reserved[index + 1] }
+inline fn reserved_before(bytes: [u8], offset: Int, reserved: [Reserved]) -> Reserved {
+  op = Op.all[bytes[offset]]
+  end = offset + size_of(bytes[offset])
+  var found = if op is :jump | :halt { Reserved {} } else { reserved[end] }
   if op is :scan { _ = found.pop() }
-  if op.operand is :target { found = found.merged(reserved[operand]) }
-  found.undo(op, operand)
+  if op.operand is :target { found = found.merged(reserved[bytes.load_le16(offset + 1)]) }
+  found.undo(op, bytes[end - 1])
   found
 }
 
-// Goes from after an instruction to before it. For `scan`, that's from its jump.
-inline fn Reserved.undo(edit self, op: Op, operand: i32) {
+// Goes from after an instruction to before it. For `scan`, that's from its jump. Only `load` and
+// `store` look at `slot`.
+inline fn Reserved.undo(edit self, op: Op, slot: u8) {
   match op {
     :drop => @push(false)
     :duplicate => {
@@ -87,10 +82,10 @@ inline fn Reserved.undo(edit self, op: Op, operand: i32) {
       @push(top)
       @push(second)
     }
-    :load => if @pop() { @slots = with_bit(@slots, operand, true) }
+    :load => if @pop() { @slots = with_bit(@slots, slot, true) }
     :store => {
-      @push(has_bit(@slots, operand))
-      @slots = with_bit(@slots, operand, false)
+      @push(has_bit(@slots, slot))
+      @slots = with_bit(@slots, slot, false)
     }
     else => {
       for _ in op.pushes { _ = @pop() }
@@ -115,34 +110,26 @@ fn with_bit(bits: u32, position: Int, is_set: Bool) -> u32 {
   (bits & ~(u32(1) << position)) | (u32(Int(is_set)) << position)
 }
 
-// The jumps to each instruction, as a chain from the last to the first. `earlier` has, for each
-// jump, the one before it with the same target.
-type Jumps { last_to: List<u16?>, earlier: List<u16?> }
-
-fn Jumps.new(instructions: [Instruction]) -> Jumps {
-  var last_to: List<u16?> = List.filled(instructions.size, none), earlier = copy last_to
-  for index, instruction in instructions {
-    if instruction.op.operand is :target {
-      earlier[index] = replace(edit last_to[instruction.operand], u16(index))
-    }
-  }
-
-  Jumps { last_to, earlier }
-}
-
 // The instructions that are still to be looked at. At first that's all of them, from the last back.
-type Pending { indexes: List<u16>, has: List<Bool> }
+type Pending { offsets: List<u16>, has: List<Bool> }
 
-fn Pending.new(count: Size) -> Pending {
-  Pending { indexes: List.filled_by(count, index => u16(index)), has: List.filled(count, true) }
+// Adds each instruction that may lead to this one.
+inline fn Pending.add_all_before(edit self, offset: u16, ways: Flow) {
+  if ways.links[offset].previous != nowhere { @add(ways.links[offset].previous) }
+
+  var jump = ways.links[offset].last_jump
+  while jump != nowhere {
+    @add(jump)
+    jump = ways.links[jump].earlier_jump
+  }
 }
 
-inline fn Pending.add(edit self, index: u16) {
-  if not replace(edit @has[index], true) { @indexes.push(index) }
+inline fn Pending.add(edit self, offset: u16) {
+  if not replace(edit @has[offset], true) { @offsets.push(offset) }
 }
 
 inline fn Pending.next(edit self) -> u16? {
-  index = try @indexes.pop()
-  @has[index] = false
-  index
+  offset = try @offsets.pop()
+  @has[offset] = false
+  offset
 }

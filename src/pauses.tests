@@ -47,5 +47,5 @@ test "a value is followed through every slot, one lap of a loop at a time" {
 test "a pause is found just at its own offset" {
   pauses = find(loader.load([30, 7, 0, 30, 31, 30]))
   expect List.filled_by(8, offset => offset).filter(offset => pause_at(pauses, offset) is not none)
-    == [1, 4]
+    == [1, 4, 6]
 }
