@@ -129,6 +129,68 @@ fn always_skipping() -> Program {
   program.verify()
 }
 
+// A loop that's nearly as long as a program can be, with an enemy in every slot and all but one
+// place on the stack. It has a way back to its top for each, which copies it to the next. Only the
+// last is fired at, so each lap back through the body finds one more that can't take a number.
+fn passing_enemies_along(write_body: fn(edit Builder)) -> Program {
+  var program = Builder()
+  program.push(0)
+  program.scan("idle")
+  for slot in u8(0)..32 {
+    program.op(:duplicate)
+    program.store(slot)
+  }
+
+  for _ in 0..30 { program.op(:duplicate) }
+  program.label("top")
+  program.op(:wait)
+  while program.offset() < hostile_size - 2_000 { write_body(edit program) }
+  for place in 0..62 {
+    program.op(:is_loaded)
+    program.jump_unless("past {place}")
+    pass_along(edit program, place)
+    program.jump("top")
+    program.label("past {place}")
+  }
+
+  program.load(0)
+  program.op(:fire)
+  program.op(:halt)
+  program.label("idle")
+  program.op(:halt)
+  program.verify()
+}
+
+// Copies the enemy from the next place into this one. The slots come first, and then the stack from
+// its top down.
+fn pass_along(edit program: Builder, place: Int) {
+  if place < 32 {
+    if place < 31 { program.load(u8(place + 1)) } else { program.op(:duplicate) }
+    program.store(u8(place))
+  } else {
+    for _ in 31..place { program.op(:drop) }
+    for _ in 31..place { program.op(:duplicate) }
+  }
+}
+
+// A game makes the turret once, but a player can move a slider as often as they like.
+fn time_changes(job: Str, program: Program) {
+  var turrets = List<Turret>()
+  timed("making a turret with {job}", 2s, () => {
+    turrets.push(Turret(program))
+    "{turrets[0].tick(field.with_enemies([1]), 1_000)}"
+  })
+
+  timed("changing it", 1s, () => {
+    var refused = 0
+    for number in 0..1_000_000 {
+      turrets[0].set_slot(number % 32, number) catch _ { refused += 1 }
+    }
+
+    "1000000 changes, with {refused} refused"
+  })
+}
+
 fn main() {
   // These have about 400 instructions each.
   sources = List.filled_by(program_count, seed => generator.program(seed, 800))
@@ -161,6 +223,9 @@ fn main() {
 
   time_first_ticks("first ticks, with much reordering", hard_to_translate(reorder_stack))
   time_first_ticks("first ticks, with the most waits", waiting)
+
+  time_changes("the most pauses", passing_enemies_along(wait))
+  time_changes("the most jumps", passing_enemies_along(jump_to_next))
 
   var counter = Builder()
   counter.push(0)
