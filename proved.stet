@@ -22,14 +22,22 @@ Unsteady is Sensors {
   fn is_loaded(self) -> Bool { Radar.is_loaded() }
 }
 
+pub type Turn = tick(fuel: Size) | set_slot(slot: Int, number: Int)
+
 // All that a game does with a stranger's bytes.
-pub fn play(bytes: [u8], fuels: [Size]) -> Outcome? {
+pub fn play(bytes: [u8], turns: [Turn]) -> Outcome? {
   claim never panics
   claim terminates
 
   program = turret.verify(bytes) catch _ { return none }
   var running = Turret(program), last: Outcome? = none
-  for fuel in fuels { last = running.tick(Unsteady {}, fuel) }
+  for turn in turns {
+    match turn {
+      :tick(fuel) => last = running.tick(Unsteady {}, fuel)
+      :set_slot(slot, number) => running.set_slot(slot, number) catch _ {}
+    }
+  }
+
   last
 }
 

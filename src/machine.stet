@@ -27,7 +27,8 @@ pub type Turret {
 }
   claim @engine.is_ready()
   // Each of its untagged values is the one that the checked interpreter has a tag on.
-  claim @engine.state(@log.all.size).stands_for(@checked) and @checked.is_on_a_path(@engine.bytes())
+  claim @engine.state(@log.all.size).stands_for(@checked) and @checked.is_safe_in(@engine.bytes())
+  claim every pause in @pauses.value { pause.is_of(@engine.bytes()) }
   // It has only ever measured or fired at an enemy that a scan gave it, and holds no other.
   claim questions.only_sights_scanned(@log.all, @log.all.size)
     and @checked.only_knows_scanned(@log.all)
@@ -41,7 +42,7 @@ pub fn Turret.new(take program: Program) -> Turret {
   claim result.engine.bytes() == program.bytes.value and result.log.all.size == 0
   claim result.checked == tagged.restarted(0, :running)
 
-  proof tagged.restart_is_on_a_path(program.bytes.value, 0, :running)
+  proof tagged.restart_is_safe(program.bytes.value, 0, :running)
   var engine = Engine { program }
   engine.translate()
   Turret { pauses: Frozen.of(pauses.find(engine.program)), engine }
@@ -73,13 +74,31 @@ pub fn Turret.tick(edit self, sensors: any Sensors, fuel: Size) -> Outcome {
 // Puts a number in a slot, where the next tick finds it. Nothing checks a type as the program runs,
 // so this refuses if the program could go on to take that number for an enemy or a truth value.
 pub fn Turret.set_slot(edit self, slot: Int, number: Int) fails ChangeRefusal {
+  claim never panics
+  claim terminates
+  claim never allocates
+  claim if not 0 <= slot < 32 { fails :no_such_slot(slot) }
+  claim if fails { identical(self, old self) }
+
+  // Only that slot changes, both here and in the checked interpreter that ticks are held to.
+  claim if succeeds {
+    values = (old @engine).values.with_item_at(in_slot(slot), number)
+    checked = (old @checked).with_number(slot, number)
+    identical(@engine, Engine { ..old @engine, values })
+      and @checked == checked
+      and identical(@pauses, old @pauses)
+      and @log.all == old @log.all
+  }
+
   if not 0 <= slot < slot_count { fail :no_such_slot(slot) }
 
   // A turret that isn't at a pause is at its program's start.
-  pause = pause_at(@pauses.value, @engine.here().offset) else fail :remembers_nothing
+  pause = pause_at(@pauses.value, @engine.next_place().offset) else fail :remembers_nothing
   if pause.reserves(slot) { fail :needs_another_type(slot) }
 
   @engine.values[in_slot(slot)] = number
+  proof change_is_checked(old @engine, @engine, @checked, @log.all, pause, slot, number)
+  @checked = proof_only(@checked.with_number(slot, number))
 }
 
 spec fn Turret.has_ticked_to(self, end: Checked, ended: Outcome) -> Bool {
@@ -101,8 +120,11 @@ type Engine {
   values: Registers = registers.new(),
 }
 
-// Where its next tick starts.
-fn Engine.here(self) -> Place {
+fn Engine.next_place(self) -> Place {
+  proved require @is_ready()
+  claim never panics
+  claim result == @here()
+
   if @mode is :translated { @translation.entries[@next.entry].place } else { @place }
 }
 

@@ -19,7 +19,7 @@ fn untagged(value: Value) -> Int {
 }
 
 fn Engine.stack(self) -> List<Int> {
-  List.filled_by(@here().depth, position => @values[registers.on_stack(position)])
+  List.filled_by(@next_place().depth, position => @values[registers.on_stack(position)])
 }
 
 fn expect_same_values(fast: Turret, slow: Machine) {

@@ -42,6 +42,51 @@ pub proof fn move_is_reached(bytes: [u8], from: Point, jumps: Bool) {
   }
 }
 
+// Whether no path from a point goes wrong.
+pub spec fn is_safe_from(bytes: [u8], from: Point) -> Bool {
+  opaque
+  every path: Path { survives(bytes, from, path.jumps) }
+}
+
+pub spec fn survives(bytes: [u8], from: Point, jumps: [Bool]) -> Bool {
+  jumps.size == 0 or (moved(bytes, from, jumps[0]) is some(to) and survives(bytes, to, jumps[1..]))
+}
+
+pub proof fn start_is_safe(bytes: [u8]) {
+  require is_acceptable(bytes)
+  claim is_safe_from(bytes, first_point())
+
+  start_is_reached(bytes)
+  prove every path: Path { survives(bytes, first_point(), path.jumps) } by {
+    reached_survives(bytes, first_point(), path.jumps)
+  }
+}
+
+proof fn reached_survives(bytes: [u8], from: Point, jumps: [Bool]) {
+  require is_acceptable(bytes), is_reached(bytes, from)
+  claim survives(bytes, from, jumps)
+  decreases jumps.size
+
+  if jumps.size == 0 { return }
+  move_is_reached(bytes, from, jumps[0])
+  to = moved(bytes, from, jumps[0]) else return
+  reached_survives(bytes, to, jumps[1..])
+}
+
+pub proof fn move_is_safe(bytes: [u8], from: Point, jumps: Bool) {
+  require is_safe_from(bytes, from)
+  claim moved(bytes, from, jumps) is some(to) and is_safe_from(bytes, to)
+
+  shortest = Path { jumps: [jumps] }
+  prove survives(bytes, from, shortest.jumps)
+  to = moved(bytes, from, jumps) else return
+  prove every path: Path { survives(bytes, to, path.jumps) } by {
+    longer = Path { jumps: [jumps] + path.jumps }
+    prove survives(bytes, from, longer.jumps)
+    prove longer.jumps[1..] == path.jumps
+  }
+}
+
 // How many values an instruction leaves on the stack. For `scan`, that's as far as its jump.
 pub spec fn depth_after(bytes: [u8], offset: Int, depth: Int) -> Int {
   depth - taken_by(op_at(bytes, offset)) + left_by(op_at(bytes, offset))

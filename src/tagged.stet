@@ -43,6 +43,15 @@ pub spec fn Checked.ticked(self, bytes: [u8], fuel: Int, log: [Exchange]) -> Che
   if end.status is :running { end.ended(:faulted(end.offset, :out_of_fuel)) } else { end }
 }
 
+// A change between ticks.
+pub spec fn Checked.with_number(self, slot: Int, number: Int) -> Checked {
+  if 0 <= slot < @slots.size {
+    Checked { ..self, slots: @slots.with_item_at(slot, Value.number(number)) }
+  } else {
+    self
+  }
+}
+
 pub spec fn Checked.after(self, bytes: [u8], count: Int, log: [Exchange]) -> Checked {
   if count <= 0 { self } else { @after(bytes, count - 1, log).stepped(bytes, log) }
 }

@@ -158,15 +158,15 @@ proof fn tags_are_not_needed(
 }
 
 pub proof fn runs_agree(state: State, checked: Checked, bytes: [u8], count: Int, log: [Exchange]) {
-  require state.stands_for(checked), checked.is_on_a_path(bytes)
+  require state.stands_for(checked), checked.is_safe_in(bytes)
   claim state.after(bytes, count, log).stands_for(checked.after(bytes, count, log))
   decreases count
 
   if count <= 0 { return }
   runs_agree(state, checked, bytes, count - 1, log)
-  tagged.run_stays_on_a_path(checked, bytes, count - 1, log)
+  tagged.run_stays_safe(checked, bytes, count - 1, log)
   (from, slow) = (state.after(bytes, count - 1, log), checked.after(bytes, count - 1, log))
-  tagged.step_stays_on_a_path(slow, bytes, log)
+  tagged.step_stays_safe(slow, bytes, log)
   if from.status is :running {
     tags_are_not_needed(
       from,

@@ -3,21 +3,24 @@
 
 part of tagged
 
-// Whether it's on one of the paths that the verifier has followed.
-pub spec fn Checked.is_on_a_path(self, bytes: [u8]) -> Bool {
+// Whether no path from here goes wrong. After a change to a slot, its types needn't be those of any
+// path from the program's start.
+pub spec fn Checked.is_safe_in(self, bytes: [u8]) -> Bool {
   safety.is_acceptable(bytes)
     and @status is not :unsafe
-    and reach.is_reached(bytes, safety.Point { offset: @offset, shape: @shape() })
+    and reach.is_safe_from(bytes, safety.Point { offset: @offset, shape: @shape() })
 }
 
-pub proof fn restart_is_on_a_path(bytes: [u8], asked: Int, status: Status) {
+pub proof fn restart_is_safe(bytes: [u8], asked: Int, status: Status) {
   require safety.is_acceptable(bytes), status is not :unsafe
-  claim restarted(asked, status).is_on_a_path(bytes)
+  claim restarted(asked, status).is_safe_in(bytes)
+
+  reach.start_is_safe(bytes)
 }
 
-pub proof fn step_stays_on_a_path(from: Checked, bytes: [u8], log: [Exchange]) {
-  require from.is_on_a_path(bytes)
-  claim from.stepped(bytes, log).is_on_a_path(bytes)
+pub proof fn step_stays_safe(from: Checked, bytes: [u8], log: [Exchange]) {
+  require from.is_safe_in(bytes)
+  claim from.stepped(bytes, log).is_safe_in(bytes)
   claim if from.status is :running {
     (op, operand) = (op_at(bytes, from.offset), operand_at(bytes, from.offset))
     safety.stepped(from.shape(), op, operand) is not none
@@ -27,13 +30,11 @@ pub proof fn step_stays_on_a_path(from: Checked, bytes: [u8], log: [Exchange]) {
   if from.status is not :running { return }
   point = safety.Point { offset: from.offset, shape: from.shape() }
   (op, operand) = (op_at(bytes, from.offset), operand_at(bytes, from.offset))
-  reach.move_is_reached(bytes, point, true)
-  reach.move_is_reached(bytes, point, false)
+  reach.move_is_safe(bytes, point, true)
+  reach.move_is_safe(bytes, point, false)
   step_has_its_shape(from, op, operand, end_of(bytes, from.offset), log)
   next = from.performed(op, operand, end_of(bytes, from.offset), log)
-  if next == restarted(next.asked, next.status) {
-    restart_is_on_a_path(bytes, next.asked, next.status)
-  }
+  if next == restarted(next.asked, next.status) { restart_is_safe(bytes, next.asked, next.status) }
 }
 
 proof fn step_has_its_shape(from: Checked, op: Op, operand: Int, end: Int, log: [Exchange]) {
@@ -52,14 +53,14 @@ proof fn step_has_its_shape(from: Checked, op: Op, operand: Int, end: Int, log: 
   cases op
 }
 
-pub proof fn run_stays_on_a_path(from: Checked, bytes: [u8], count: Int, log: [Exchange]) {
-  require from.is_on_a_path(bytes)
-  claim from.after(bytes, count, log).is_on_a_path(bytes)
+pub proof fn run_stays_safe(from: Checked, bytes: [u8], count: Int, log: [Exchange]) {
+  require from.is_safe_in(bytes)
+  claim from.after(bytes, count, log).is_safe_in(bytes)
   decreases count
 
   if count <= 0 { return }
-  run_stays_on_a_path(from, bytes, count - 1, log)
-  step_stays_on_a_path(from.after(bytes, count - 1, log), bytes, log)
+  run_stays_safe(from, bytes, count - 1, log)
+  step_stays_safe(from.after(bytes, count - 1, log), bytes, log)
 }
 
 // Whether all the enemies that it holds, and all that it has asked about, came from a scan.
