@@ -27,8 +27,8 @@ pub fn Flow.new(bytes: [u8]) -> Flow {
 
   var starts = List<u16>(), links = List.filled(bytes.size + 1, Links {}), offset = 0
   starts.reserve(bytes.size)
-  proof first_is_start(bytes)
   while offset < bytes.size {
+    // Each instruction ends where the next one starts.
     invariant offset == bytes.size or is_start(bytes, offset)
     invariant are_starts(starts, bytes, offset) and are_links(links, bytes, offset)
     decreases bytes.size - offset

@@ -60,8 +60,6 @@ pub fn find(program: Program) -> List<Pause> {
 
   var pauses = List<Pause>()
   for start in ways.starts {
-    invariant every pause in pauses { pause.is_of(bytes) }
-
     proof flow.start_leads_on(bytes, start)
     if Op.all[bytes[start]] is :fire | :wait {
       pause = Pause { offset: start + 1, reserved_slots: reserved[start + 1].slots }
@@ -101,7 +99,6 @@ fn reserve(bytes: [u8], ways: Flow) -> List<Reserved> {
 
     decreases (reserved.sum(held => held.room()), pending.offsets.size)
 
-    proof flow.start_leads_on(bytes, offset)
     before = reserved_before(bytes, offset, reserved)
     found = reserved[offset].merged(before)
     proof more_covers(
@@ -132,17 +129,12 @@ inline fn reserved_before(bytes: [u8], offset: Int, reserved: [Reserved]) -> Res
   )
 
   proof flow.start_leads_on(bytes, offset)
-  proof encoding.operand_is_right(op_at(bytes, offset))
   op = Op.all[bytes[offset]]
-  prove op == op_at(bytes, offset)
   end = offset + size_of(bytes[offset])
   var found = if op is :jump | :halt { Reserved {} } else { reserved[end] }
   if op is :scan { _ = found.pop() }
   if op.operand is :target { found = found.merged(reserved[bytes.load_le16(offset + 1)]) }
-  spec after = found
-  prove after.leads_to(op, reserved[end], at_target(reserved, bytes, offset))
   found.undo(op, bytes[end - 1])
-  prove found.undoes(op, operand_at(bytes, offset), after)
   found
 }
 
@@ -151,7 +143,7 @@ inline fn reserved_before(bytes: [u8], offset: Int, reserved: [Reserved]) -> Res
 inline fn Reserved.undo(edit self, op: Op, slot: u8) {
   proved require if op is :load | :store { slot < slot_count }
   claim never panics
-  claim @undoes(op, slot, old self) by { cases op }
+  claim @undoes(op, slot, old self)
 
   match op {
     :drop => @push(false)
@@ -175,9 +167,7 @@ inline fn Reserved.undo(edit self, op: Op, slot: u8) {
       @slots = with_bit(@slots, slot, false)
     }
     else => {
-      proof safety.types_are_right(op)
       for done in 0..op.pushes.size {
-        invariant @slots == old @slots
         invariant every depth in 0..32 { @on_stack(depth) == (old self).on_stack(depth + done) }
 
         _ = @pop()
@@ -185,7 +175,6 @@ inline fn Reserved.undo(edit self, op: Op, slot: u8) {
 
       spec kept = self
       for done, kind in op.pops {
-        invariant @slots == old @slots
         invariant every depth in 0..32 {
           @on_stack(depth)
             == if depth < done {

@@ -56,13 +56,6 @@ pub spec fn is_start(bytes: [u8], offset: Int) -> Bool {
     and any index in 0..bytes.size { start_of(bytes, index) == offset }
 }
 
-proof fn first_is_start(bytes: [u8]) {
-  require is_well_formed(bytes)
-  claim bytes.size == 0 or is_start(bytes, 0)
-
-  prove start_of(bytes, 0) == 0
-}
-
 pub proof fn start_leads_on(bytes: [u8], offset: Int) {
   require is_start(bytes, offset)
   claim leads_on(bytes, offset)
@@ -95,12 +88,6 @@ proof fn instruction_leads_on(bytes: [u8], count: Int, index: Int) {
   claim leads_on(bytes, start_of(bytes, index))
 
   if count <= index { encoding.starts_rise(bytes, count, index) }
-  prove index < count
-  prove every other in 0..count { is_start(bytes, start_of(bytes, other)) } by {
-    encoding.starts_rise(bytes, other, count)
-  }
-
-  prove start_of(bytes, index + 1) == end_of(bytes, start_of(bytes, index))
   prove every other in 0..bytes.size {
     not start_of(bytes, index) < start_of(bytes, other) < start_of(bytes, index + 1)
   } by {

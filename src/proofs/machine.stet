@@ -90,5 +90,4 @@ proof fn change_is_checked(
     and next.only_knows_scanned(log)
 
   prove next.shape() == pauses.with_number(checked.shape(), slot)
-  prove pauses.fits(checked.shape())
 }

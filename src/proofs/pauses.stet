@@ -144,8 +144,6 @@ proof fn step_is_allowed(
   claim if safety.stepped(safe, op, operand) is some(next) {
     safety.stepped(changed, op, operand) is some(found) and after.allows(next, found)
   }
-
-  cases op
 }
 
 proof fn move_is_allowed(
@@ -171,7 +169,6 @@ proof fn move_is_allowed(
   before = reserved_at(reserved, safe.offset)
   onward = reserved_at(reserved, end_of(bytes, safe.offset))
   jumping = at_target(reserved, bytes, safe.offset)
-  prove before.covers(op, operand, onward, jumping)
   prove every after: Reserved {
     if after.leads_to(op, onward, jumping) and before.undoes(op, operand, after) { goal }
   } by {
