@@ -4,6 +4,9 @@
 - May a game put a number in a slot that the program goes on to use as an enemy or a truth value?
   The ticket doesn't list that among its refusals, but it would break rule 1, and let a player fire
   at any id without a scan. So just those changes are refused, with a reason of their own.
+- Is it all right that making a turret now costs more? It works out those refusals in advance, so
+  that no program can make each change hold up the game. That takes it from 11 to 20 µs, and at
+  worst from 4 ms and 190 KB to 40 ms and 2 MB, which is about as long as the worst verifying.
 
 ## Rules that must always hold
 1. A program that's accepted never underflows or overflows its stack, reads a slot that it hasn't
@@ -34,7 +37,7 @@
 - A turret may fire when it isn't loaded. Whether that shot happens is up to the game.
 - Sensors needn't give the same answer throughout a tick, so no question is skipped or reordered.
 - Verifying doesn't translate. A game makes one turret on loading, outside its tick, and copies it.
-  The owner accepts the worst costs that README.md gives for both.
+  README.md gives the worst costs of both.
 - A change is refused for a slot outside 0 to 31, then for a turret that remembers nothing, and then
   if some path from where it stopped would use the number as an enemy or a truth value. What the
   slot holds now doesn't matter, and copying or dropping a value doesn't count as using it.

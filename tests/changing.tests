@@ -136,3 +136,18 @@ test "a change lasts until the program stores over it" {
   running.set_slot(0, 0)
   expect running.tick(with_enemies([7, 8]), fuel) == fired(8)
 }
+
+fn move_slider(assembly: turret.Assembly, edit defender: Turret) -> Text {
+  slot = assembly.slot("range") else return "this turret has no range"
+  defender.set_slot(slot, 13) catch refusal { return "{refusal}" }
+  "moved"
+}
+
+test "a game can change a slot by its name, as README.md does" {
+  assembly = turret.assemble(ranged.replace(" / ", "\n"))
+  var defender = Turret(assembly.verify())
+  expect move_slider(assembly, edit defender).starts_with("the turret remembers nothing")
+  expect defender.tick(just_7, fuel) == :waited
+  expect move_slider(assembly, edit defender) == "moved"
+  expect defender.tick(just_7, fuel) == fired(7)
+}
