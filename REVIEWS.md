@@ -35,3 +35,38 @@ Each of these is deliberate, but could hurt a user.
    `target` after the first tick is refused, as the program would use it as an enemy. That's the
    first question in NOTES.md. It looks right: in the comparison above, just the unsafe changes were
    refused.
+
+## 2027-01-07, at 69edde2
+**No bug found.**
+
+This one looked where the last didn't, again from a separate program that added the package:
+- **Other builds.** 4,800 generated programs, most of them damaged, gave the same verdicts, listings
+  and 109,000 ticks with changes in each build: AVX-512, `--no-avx512`, `--dev`, `--min`, Wasm and
+  JavaScript. Each also got 6,336 checks of arithmetic right, with numbers near 2^53 and 2^63. The
+  timing scripts ran with AVX2, and as Wasm and JavaScript. No ARM processor was tried.
+- **Known answers at the quick verifier's limits.** 3,888 texts, with up to 32 values on the stack
+  and up to 4,000 blocks in forward, backward or shuffled order. Each planted mistake got its own
+  line and reason. Each safe text fired as it should, and ran out with one unit of fuel less.
+- **Several callers.** 64 tasks at once ticked and changed copies of one turret, with sensors that
+  sleep and that tick another copy. Each got the answers that it got alone.
+- **Getting past the verifier.** A game can't build, edit or decode a `Program` or edit a `Turret`'s
+  fields, and changing the bytes after `verify` does nothing.
+- **Limits that meet.** The longest listings, of up to 851,955 bytes, fit the new limit on a text
+  and read back. A megabyte of similar names took under 30 ms. A search for slow loops found none
+  over README.md's 40 ns a unit.
+- **Shipping.** README.md's first sample passes `stet release` as a game of its own, and runs.
+
+### For the owner to decide
+The four points above still stand. None of these breaks a rule either.
+1. **Showing a fault's place can cost far more than the tick.** Take a text of a megabyte in which
+   each of 36,921 routines does the next, and the last divides by zero. Its program is 12 bytes, and
+   faults in every tick. README.md's sample for showing a fault then takes 1.8 ms and gives 628 KB
+   of text, each time and for each turret, whatever the fuel. Should a place be cut short when it's
+   shown, or should README.md say to show it just once?
+2. **A game that's built as JavaScript is much slower than README.md says.** Ten thousand programs
+   took 5.8 s to verify, against 0.14 s with AVX2 and 0.18 s as Wasm. Making the most hostile turret
+   took 0.66 s, against 24 ms and 35 ms. Should README.md tell a web game to use Wasm?
+3. **A jump to a label at the very end gets an error about bytes.** NOTES.md names this case. In `do
+   r / routine r / is_loaded / jump_if out / wait / out: / end`, the player leaves a routine early
+   as README.md says to, and forgets the `halt` after the `do`. The error is "at line 4 (from line
+   1): this jumps to byte 5, which is outside the program". Should it say that a halt is missing?
