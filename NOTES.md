@@ -1,12 +1,7 @@
 # Notes
 
 ## Open questions about the spec
-- May a game put a number in a slot that the program goes on to use as an enemy or a truth value?
-  The ticket doesn't list that among its refusals, but it would break rule 1, and let a player fire
-  at any id without a scan. So just those changes are refused, with a reason of their own.
-- Is it all right that making a turret now costs more? It works out those refusals in advance, so
-  that no program can make each change hold up the game. That takes it from 11 to 20 µs, and at
-  worst from 4 ms and 190 KB to 40 ms and 2 MB, which is about as long as the worst verifying.
+None.
 
 ## Rules that must always hold
 1. A program that's accepted never underflows or overflows its stack, reads a slot that it hasn't
