@@ -2,7 +2,11 @@
 
 import ./src/encoding
 import ./src/questions
-import ./turret { Builder, Enemy, Op, Outcome, Program, Sensors, Sighting, Turret }
+import ./src/showing { is_printable }
+import ./turret {
+  Builder, ChangeRefusal, Enemy, Fault, LabelError, Op, Outcome, Program, Refusal, Sensors,
+  Sighting, TextReason, Turret,
+}
 
 // Has `stet prove` try a tick with sensors that use a port, and so may give any answer at any time.
 // By itself it only tries sensors that give the same answer to the same question.
@@ -167,4 +171,26 @@ pub fn no_instruction_is_lost(take code: Builder, call: Call, later: [Call]) -> 
   }
 
   Built { bytes: code.bytes(), program: code.verify(), start, end }
+}
+
+spec fn is_short_line(shown: Str) -> Bool { is_printable(shown) and shown.size < 1_000 }
+
+// Anything that a game may have to show, with any words and numbers in it.
+pub type Problem =
+  | text(TextReason)
+  | label(LabelError)
+  | bytes(Refusal)
+  | tick(Fault)
+  | change(ChangeRefusal)
+
+pub fn show(problem: Problem) -> Text {
+  claim is_short_line(result)
+
+  match problem {
+    :text(reason) => "{reason}"
+    :label(error) => "{error}"
+    :bytes(refusal) => "{refusal}"
+    :tick(fault) => "{fault}"
+    :change(refusal) => "{refusal}"
+  }
 }

@@ -1,6 +1,6 @@
 // How an error shows the words that a stranger wrote.
 
-import turret { Builder, LabelError, TextError }
+import turret { Builder, LabelError, TextError, TextReason }
 
 fn complaint(text: Str) -> Text {
   _ = turret.assemble(text).verify() catch error { return "{error}" }
@@ -52,4 +52,46 @@ test "a game reads the word whole, and as it was written" {
   var program = Builder()
   program.jump(word)
   expect program.bytes() fails LabelError.missing(word)
+}
+
+// Each reason that has a word in it.
+fn reasons_with(word: Str) -> List<TextReason> {
+  [
+    :unknown_instruction(word),
+    :extra_word(word),
+    :not_a_number(word),
+    :not_a_slot(word),
+    :not_a_name(word),
+    :needs_name(word),
+    :nested_routine(word),
+    :unended_routine(word),
+    :label(:missing(word)),
+    :label(:repeated(word)),
+    :missing_routine(word),
+    :repeated_routine(word),
+    :no_slot_left(word),
+    :leads_back(word, "a"),
+    :leads_back("a", word),
+    :unset_named_slot(word),
+  ]
+}
+
+fn plainly_shown(character: Char) -> Text {
+  code = Int(character)
+  if 32 <= code <= 126 { return "{character}" }
+
+  digits = [20, 16, 12, 8, 4, 0].map(shift => "{Char("0123456789ABCDEF"[(code >> shift) & 15])}")
+  "<U+{digits.join("").trim_prefix("0").trim_prefix("0")}>"
+}
+
+test "every reason shows any word by the same rule" (
+  start: List<Char>,
+  padding: u8,
+  end: List<Char>,
+) {
+  characters = start + List.filled(padding % 42, Char('x')) + end
+  shown = characters.first_items(40).map(character => plainly_shown(character)).join("")
+    + if characters.size > 40 { "..." } else { "" }
+  expect reasons_with(Text.from_chars(characters)).map(reason => "{reason}")
+    == reasons_with("WORD").map(reason => "{reason}".replace("WORD", shown))
 }
