@@ -40,7 +40,7 @@ None.
 - In a text, a number or a slot may have leading zeros, and `-0` is 0.
 - Only a space, a tab or a carriage return separates words. Any other character outside a comment,
   such as a form feed or a byte order mark, is part of a word.
-- If a line has several words at fault, the error quotes the first, whole and as it was written.
+- If a line has several words at fault, the error quotes the first.
 - A slot from 32 to 255 gets the same reason in a text as in bytes. Any other word that isn't a slot
   gets a new reason, which quotes it.
 - A label with nothing after it in the whole program is no error. A jump to it has bytes, and the

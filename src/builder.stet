@@ -4,14 +4,15 @@ import ./encoding { length_of, two_bytes_at }
 import ./ops { Op, max_code_size }
 import ./loader { Program }
 import ./refusal { Refusal }
+import ./showing { excerpt }
 
 pub type LabelError = missing(Text) | repeated(Text)
 
 LabelError is Shown {
   fn text(self) -> Text {
     match self {
-      :missing(name) => "there's no label called \"{name}\""
-      :repeated(name) => "there's more than one label called \"{name}\""
+      :missing(name) => "there's no label called \"{excerpt(name)}\""
+      :repeated(name) => "there's more than one label called \"{excerpt(name)}\""
     }
   }
 }

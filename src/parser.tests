@@ -46,7 +46,7 @@ test number_in {
 test "a line that fits no form" {
   (line, reason) = each([
     ("Halt", `"Halt" isn't an instruction`),
-    ("halt\u{c}", "\"halt\u{c}\" isn't an instruction"),
+    ("halt\u{c}", `"halt<U+000C>" isn't an instruction`),
     ("top :", `"top" isn't an instruction`),
     ("halt 1", `this line should end before "1"`),
     ("wait\rhalt", `this line should end before "halt"`),
@@ -68,9 +68,9 @@ test "a line that fits no form" {
 }
 
 test "a word that isn't a name" {
-  word = each("0", "1a", "é", "a-b", "a:")
+  (word, shown) = each(("0", "0"), ("1a", "1a"), ("é", "<U+00E9>"), ("a-b", "a-b"), ("a:", "a:"))
   expect complaint(each("{word}:", "jump {word}", "do {word}", "routine {word}"))
-    == "at line 1: \"{word}\" isn't a name, which is letters, digits and underscores, with no digit first"
+    == "at line 1: \"{shown}\" isn't a name, which is letters, digits and underscores, with no digit first"
 }
 
 test complaint {

@@ -4,13 +4,14 @@ import ./builder { LabelError }
 import ./ops { slot_count }
 import ./parser { max_text_size }
 import ./refusal { Reason }
+import ./showing { excerpt }
 
 // Lines count from 1. `do_lines` has the `do` lines that led to this one, innermost first.
 pub data Place { line: Size, do_lines: List<Size> = [] }
 
 pub data TextError { place: Place, reason: TextReason }
 
-// Each Text is a word as the player wrote it.
+// Each Text is a whole word, as the player wrote it. Showing a reason cuts and escapes it.
 pub type TextReason =
   | text_too_long
   | unknown_instruction(Text)
@@ -51,23 +52,25 @@ TextReason is Shown {
   fn text(self) -> Text {
     match self {
       :text_too_long => "a text can have at most {max_text_size} bytes"
-      :unknown_instruction(word) => "\"{word}\" isn't an instruction"
-      :extra_word(word) => "this line should end before \"{word}\""
-      :not_a_number(word) => "\"{word}\" isn't a number from {i32.min_value()} to {i32.max_value()}"
+      :unknown_instruction(word) => "\"{excerpt(word)}\" isn't an instruction"
+      :extra_word(word) => "this line should end before \"{excerpt(word)}\""
+      :not_a_number(word) =>
+        "\"{excerpt(word)}\" isn't a number from {i32.min_value()} to {i32.max_value()}"
       :not_a_slot(word) =>
-        "\"{word}\" isn't a slot, which is a name or a number from 0 to {slot_count - 1}"
+        "\"{excerpt(word)}\" isn't a slot, which is a name or a number from 0 to {slot_count - 1}"
       :not_a_name(word) =>
-        "\"{word}\" isn't a name, which is letters, digits and underscores, with no digit first"
-      :needs_name(word) => "\"{word}\" needs a name"
-      :nested_routine(name) => "routine \"{name}\" can't be defined inside another"
+        "\"{excerpt(word)}\" isn't a name, which is letters, digits and underscores,"
+          + " with no digit first"
+      :needs_name(word) => "\"{excerpt(word)}\" needs a name"
+      :nested_routine(name) => "routine \"{excerpt(name)}\" can't be defined inside another"
       :stray_end => "this \"end\" has no routine"
-      :unended_routine(name) => "routine \"{name}\" has no end"
+      :unended_routine(name) => "routine \"{excerpt(name)}\" has no end"
       :label(error) => "{error}"
-      :missing_routine(name) => "there's no routine called \"{name}\""
-      :repeated_routine(name) => "there's more than one routine called \"{name}\""
-      :no_slot_left(name) => "there's no slot left for \"{name}\""
-      :leads_back(done, inside) => "doing \"{done}\" leads back to \"{inside}\""
-      :unset_named_slot(name) => refusal.unset_slot_text(name)
+      :missing_routine(name) => "there's no routine called \"{excerpt(name)}\""
+      :repeated_routine(name) => "there's more than one routine called \"{excerpt(name)}\""
+      :no_slot_left(name) => "there's no slot left for \"{excerpt(name)}\""
+      :leads_back(done, inside) => "doing \"{excerpt(done)}\" leads back to \"{excerpt(inside)}\""
+      :unset_named_slot(name) => refusal.unset_slot_text(excerpt(name))
       :refused(reason) => "{reason}"
     }
   }

@@ -89,7 +89,7 @@ fn time_lines() {
   time("the most instructions", "add\n".repeat(megabyte / 4), "at line 65536: a program can")
   time("the most labels", "a:\n".repeat(megabyte / 3), "at line 2: there's more than one")
   time("the most words", "do ".repeat(megabyte / 3), "at line 1: this line should end")
-  time("the longest word", "é".repeat(megabyte / 2), "at line 1: \"éé")
+  time("the longest word", "é".repeat(megabyte / 2), `at line 1: "<U+00E9><U+00E9>`)
   time("the longest number", "push {"0".repeat(megabyte - 11)}1\nhalt", "6 bytes from line 1")
   time("far too many lines", "a:\n".repeat(30 * megabyte), "at line 1: a text can have at most")
 }
