@@ -127,6 +127,24 @@ test "a longer text is refused ahead of every other error, by its bytes and not 
   expect complaint(text) == "at line 1: a text can have at most 1048576 bytes"
 }
 
+const mark = "\u{feff}"
+
+test "a byte order mark at the very start is ignored" {
+  expect assembled("{mark}halt").bytes() == [31] and complaint("{mark}halt") == "accepted"
+  expect complaint("{mark}# hello / Halt") == `at line 2: "Halt" isn't an instruction`
+}
+
+test "anywhere else, a byte order mark is part of a word" {
+  (before, line) = each((mark, 1), (" ", 1), ("wait / ", 2), (" / ", 2))
+  expect complaint("{before}{mark}halt") == "at line {line}: \"<U+FEFF>halt\" isn't an instruction"
+}
+
+test "a byte order mark counts toward a text's size" {
+  expect complaint("{mark}halt" + " ".repeat(1_048_569)) == "accepted"
+  expect complaint("{mark}halt" + " ".repeat(1_048_570))
+    == "at line 1: a text can have at most 1048576 bytes"
+}
+
 test "a routine that leads back is named before the program's length" {
   expect complaint(doubling("do r60 / routine a / do a / end", "wait"))
     == `at line 3: doing "a" leads back to "a"`
