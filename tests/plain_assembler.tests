@@ -46,7 +46,8 @@ fn fits_a_form(words: [Str]) -> Bool {
 
 fn read_lines(text: Str) -> List<Line> {
   var lines = List<Line>(), scope = 0
-  for index, written in text.split('\n').list() {
+  unmarked = if text.bytes.starts_with([0xef, 0xbb, 0xbf]) { text[3..] } else { text }
+  for index, written in unmarked.split('\n').list() {
     words = written.cut('#').0.split_in(ascii_set(" \t\r")).filter(word => word != "")
     word = words.first() else continue
     is_misplaced = word == if scope == 0 { "end" } else { "routine" }
@@ -232,6 +233,24 @@ fn generated(seed: Int) -> Text {
 
 test "a text has the same bytes, places and mistake as it does in the plain assembler" (seed: Int) {
   _ = compare(generated(seed))
+}
+
+fn answer(text: Str) -> (List<u8>?, turret.TextError?) {
+  assembly = turret.assemble(text) catch error { return (none, error) }
+  _ = assembly.verify() catch error { return (assembly.bytes(), error) }
+  (assembly.bytes(), none)
+}
+
+test "however an editor saves a text, it gets the same answer" (seed: Int) {
+  text = generated(seed)
+  saved = each("", "\u{feff}") + text.replace("\n", each("\n", "\r\n")) + each("", "\n")
+  expect answer(saved) == answer(text)
+}
+
+test "the two agree on a character that can't be seen, wherever it is" (seed: Int, at: u8) {
+  var text = generated(seed)
+  text.insert(each(0, at % text.size), each("\u{feff}", "\u{feff}\u{feff}", "\u{a0}"))
+  _ = compare(text)
 }
 
 test "the two agree on many texts with each kind of mistake, and with none" {
