@@ -19,6 +19,7 @@ pub type Form =
   | end
   | do(Str)
 
+const byte_order_mark = "\u{feff}"
 const separators = ascii_set(" \t\r")
 const name_characters = ascii_set_where(c => c is 'a'..='z' | 'A'..='Z' | '0'..='9' | '_')
 
@@ -31,7 +32,7 @@ pub fn parse(text: Str) -> List<Statement> fails TextError {
   if text.size > max_text_size { fail error_at(1, :text_too_long) }
 
   var statements = List<Statement>(), routine_count = 0, open_routine: (Size, Str)? = none
-  for index, written in text.split('\n').list() {
+  for index, written in text.trim_prefix(byte_order_mark).split('\n').list() {
     invariant are_in_range(statements) and routine_count == routines_in(statements)
 
     line = index + 1
