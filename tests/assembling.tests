@@ -185,9 +185,30 @@ test "a text that writes nothing is refused at line 1" {
     == "at line 1: the program can run past its end, so it needs a halt or a jump here"
 }
 
+fn needs_halt(place: Str, label: Str) -> Text {
+  "at {place}: nothing comes after label \"{label}\", so the program needs a halt at its end"
+}
+
 test "a jump to a label at the very end has bytes, which are refused" {
-  expect complaint("wait / jump out / out:")
-    == "at line 2: this jumps to byte 4, which is outside the program"
+  expect complaint("wait / jump out / out:") == needs_halt("line 2", "out")
+
+  text = "push 0 / scan idle / fire / idle:"
+  expect complaint(text) == needs_halt("line 2", "idle")
+
+  bytes = assembled(text).bytes()
+  expect bytes == [6, 0, 0, 0, 0, 22, 9, 0, 29]
+  expect turret.verify(bytes) fails turret.Refusal { offset: 5, reason: :jump_outside_code(9) }
+}
+
+test "of the labels at the very end, the error names the one that its line does" {
+  label = each("a", "b")
+  expect complaint("jump {label} / a: / b:") == needs_halt("line 1", label)
+}
+
+test "a routine that's left early needs a halt after its last copy" {
+  text = "do r / do r / routine r / is_loaded / jump_if out / wait / out: / end"
+  expect complaint(text) == needs_halt("line 5 (from line 2)", "out")
+  expect complaint("{text} / halt") == "accepted"
 }
 
 const readme_example = """

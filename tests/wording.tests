@@ -73,6 +73,16 @@ test "a mistake with a label" {
   expect complaint(program) == "there's more than one label called \"end\""
 }
 
+test "bytes or calls that jump to the very end are told of that byte" {
+  var program = Builder()
+  program.push(0)
+  program.scan("idle")
+  program.op(:fire)
+  program.label("idle")
+  expect program.verify() fails turret.Refusal { offset: 5, reason: :jump_outside_code(9) }
+  expect verdict(program.bytes()) == "at byte 5: this jumps to byte 9, which is outside the program"
+}
+
 test "an op that needs an operand" {
   var program = Builder()
   program.push(7)
