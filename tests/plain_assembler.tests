@@ -151,6 +151,18 @@ fn kind_of(reason: TextReason) -> Int {
   }
 }
 
+// What a player reads when the verifier refuses a line. They wrote names, and no offsets.
+fn wording(reason: turret.Reason, lines: [Line], number: Size) -> Text {
+  name = lines.first_where(line => line.number == number)?.operand else ""
+  match reason {
+    :jump_outside_code(_) | :jump_into_instruction(_) =>
+      "nothing comes after label \"{name}\", so the program needs a halt at its end"
+    :unset_slot(_) if is_name(name) =>
+      "slot {name} isn't set, to the same type, on every path to here"
+    else => "{reason}"
+  }
+}
+
 // Returns the kind of the text's mistake, if it has one.
 fn compare(text: Str) -> Int? {
   assembly = turret.assemble(text) catch error {
@@ -172,7 +184,8 @@ fn compare(text: Str) -> Int? {
 
   _ = turret.verify(bytes) catch refusal {
     expected = places.get(refusal.offset) else Place { line: 1 }
-    expect assembly.verify() fails turret.TextError { place: expected, .. }
+    expect assembly.verify() fails turret.TextError { place: expected, reason }
+      and "{reason}" == wording(refusal.reason, lines, expected.line)
     return none
   }
 
@@ -256,6 +269,13 @@ test "the two agree on a character that can't be seen, wherever it is" (seed: In
 test "the two agree on many texts with each kind of mistake, and with none" {
   kinds = List.filled_by(1_000, seed => compare(generated(seed)))
   for kind in [none, 1, 2, 3, 4] { expect kinds.count(found => found == kind) >= 3 }
+}
+
+test "some of those texts jump to the very end, from the top level and from a routine" {
+  errors = List.filled_by(1_000, seed => answer(generated(seed)).1).filter_map(error => error)
+  ends = errors.filter(error => "{error}".contains("nothing comes after"))
+  expect ends.count(error => error.place.do_lines.size == 0) >= 3
+  expect ends.count(error => error.place.do_lines.size > 0) >= 3
 }
 
 test "the two agree on how long a text can be" {
