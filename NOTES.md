@@ -43,6 +43,6 @@ None.
 - If a line has several words at fault, the error quotes the first.
 - A slot from 32 to 255 gets the same reason in a text as in bytes. Any other word that isn't a slot
   gets a new reason, which quotes it.
-- A label with nothing after it in the whole program is no error. A jump to it has bytes, and the
-  verifier refuses them.
+- A label with nothing after it in the whole program is no error, unless a jump or a scan leads to
+  it. That's refused even if no path reaches it.
 - A routine that would be over 65,535 bytes is no error unless the top level leads to it.

@@ -9,12 +9,16 @@ import ./text_error { Place, TextError, TextReason }
 import ./verifier
 
 // A text that has bytes, though they may not be safe.
-pub type Assembly { layout: Layout, named_slots: Map<Text, u8> }
+pub type Assembly { layout: Layout, named_slots: Map<Text, u8>, jump_labels: Map<Size, Text> }
 
 pub fn assemble(text: Str) -> Assembly fails TextError {
   script = resolver.resolve(parser.parse(text))
   order = resolver.innermost_first(script.bodies)
-  Assembly { layout: Layout(script.bodies, order), named_slots: script.named_slots }
+  Assembly {
+    layout: Layout(script.bodies, order),
+    named_slots: script.named_slots,
+    jump_labels: script.jump_labels,
+  }
 }
 
 // Returns the program's bytes, to save or send. They haven't been verified.
@@ -35,7 +39,7 @@ pub fn Assembly.verify(self) -> Program fails TextError {
   loader.load(@bytes()) catch refused {
     // Only an empty program's refusal has no instruction.
     place = @place(refused.offset) else Place { line: 1 }
-    fail TextError { place, reason: @with_slot_name(refused.reason) }
+    fail TextError { place, reason: @with_name(refused.reason, place.line) }
   }
 }
 
@@ -55,7 +59,13 @@ pub fn Assembly.slot(self, name: Str) -> u8? {
   @named_slots.get(name)
 }
 
-fn Assembly.with_slot_name(self, reason: Reason) -> TextReason {
+// Puts the label or the slot's name that the player wrote in place of its number.
+fn Assembly.with_name(self, reason: Reason, line: Size) -> TextReason {
+  // A text can only jump outside its bytes by a label at their very end.
+  if reason is :jump_outside_code(_) and @jump_labels.get(line) is some(label) {
+    return :nothing_after_label(label)
+  }
+
   for name, slot in @named_slots {
     if reason == :unset_slot(slot) { return :unset_named_slot(name) }
   }

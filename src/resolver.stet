@@ -5,8 +5,9 @@ import ./ops { Op, slot_count }
 import ./parser { Statement, routines_in }
 import ./text_error { TextError, TextReason, error_at }
 
-// `bodies` has the top level and then each routine. `named_slots` has the slot that each name took.
-pub data Script { bodies: List<Body>, named_slots: Map<Text, u8> }
+// `bodies` has the top level and then each routine. `named_slots` has the slot that each name took,
+// and `jump_labels` the label that each jump or scan names, by its line.
+pub data Script { bodies: List<Body>, named_slots: Map<Text, u8>, jump_labels: Map<Size, Text> }
 
 // The top level's name is empty.
 pub data Body { name: Text, items: List<Item> = [] }
@@ -39,7 +40,16 @@ pub fn resolve(statements: [Statement]) -> Script fails TextError {
     bodies[statement.body].items.push(Item { line: statement.line, action })
   }
 
-  Script { bodies, named_slots: names.named_slots }
+  Script { bodies, named_slots: names.named_slots, jump_labels: jump_labels(statements) }
+}
+
+fn jump_labels(statements: [Statement]) -> Map<Size, Text> {
+  var labels = Map<Size, Text>()
+  for statement in statements {
+    if statement.form is :jump(_, label) { labels[statement.line] = label }
+  }
+
+  labels
 }
 
 // Whether there's a top level, and each jump and each `do` has somewhere to lead.

@@ -29,6 +29,7 @@ pub type TextReason =
   | no_slot_left(Text)
   | leads_back(done: Text, inside: Text)
   | unset_named_slot(Text)
+  | nothing_after_label(Text)
   | refused(Reason)  // One that bytes or calls can get too.
 
 pub fn error_at(line: Size, take reason: TextReason) -> TextError {
@@ -71,6 +72,8 @@ TextReason is Shown {
       :no_slot_left(name) => "there's no slot left for \"{excerpt(name)}\""
       :leads_back(done, inside) => "doing \"{excerpt(done)}\" leads back to \"{excerpt(inside)}\""
       :unset_named_slot(name) => refusal.unset_slot_text(excerpt(name))
+      :nothing_after_label(name) =>
+        "nothing comes after label \"{excerpt(name)}\", so the program needs a halt at its end"
       :refused(reason) => "{reason}"
     }
   }

@@ -88,6 +88,11 @@ fn time_lines() {
   time("the most lines", "\n".repeat(megabyte), "at line 1: the program can run past its end")
   time("the most instructions", "add\n".repeat(megabyte / 4), "at line 65536: a program can")
   time("the most labels", "a:\n".repeat(megabyte / 3), "at line 2: there's more than one")
+  time(
+    "the most jumps",
+    filled("jump b\nb:\nroutine r\na:\n", _ => "jump a\n", _ => "end"),
+    "at line 1: nothing comes after",
+  )
   time("the most words", "do ".repeat(megabyte / 3), "at line 1: this line should end")
   time("the longest word", "é".repeat(megabyte / 2), `at line 1: "<U+00E9><U+00E9>`)
   time("the longest number", "push {"0".repeat(megabyte - 11)}1\nhalt", "6 bytes from line 1")

@@ -200,6 +200,15 @@ test "a jump to a label at the very end has bytes, which are refused" {
   expect turret.verify(bytes) fails turret.Refusal { offset: 5, reason: :jump_outside_code(9) }
 }
 
+test "a game can read the whole name of that label" {
+  name = "a".repeat(each(1, 41))
+  expect assembled("halt / jump {name} / {name}: / do r / routine r / end")
+    .verify() fails TextError {
+      place: Place { line: 2, do_lines: [] },
+      reason: :nothing_after_label(name),
+    }
+}
+
 test "of the labels at the very end, the error names the one that its line does" {
   label = each("a", "b")
   expect complaint("jump {label} / a: / b:") == needs_halt("line 1", label)

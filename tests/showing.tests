@@ -73,6 +73,7 @@ fn reasons_with(word: Str) -> List<TextReason> {
     :leads_back(word, "a"),
     :leads_back("a", word),
     :unset_named_slot(word),
+    :nothing_after_label(word),
   ]
 }
 
