@@ -1,4 +1,4 @@
-// How an error shows the words that a stranger wrote.
+// How an error shows the words that a stranger wrote, and how a place shows its `do` lines.
 
 import turret { Builder, LabelError, TextError, TextReason }
 
@@ -95,4 +95,37 @@ test "every reason shows any word by the same rule" (
     + if characters.size > 40 { "..." } else { "" }
   expect reasons_with(Text.from_chars(characters)).map(reason => "{reason}")
     == reasons_with("WORD").map(reason => "{reason}".replace("WORD", shown))
+}
+
+// Each routine from r1 on does the next, and the last one fires at nothing.
+fn chain(depth: Size) -> Text {
+  var text = "do r1\nhalt\n"
+  for n in 1..depth { text.add("routine r{n}\ndo r{n + 1}\nend\n") }
+  text + "routine r{depth}\nfire\nend"
+}
+
+const underflow = "this needs more values than the stack has"
+
+test "a place shows eight do lines" {
+  expect complaint(chain(8))
+    == "at line 25 (from line 22, from line 19, from line 16, from line 13,"
+      + " from line 10, from line 7, from line 4, from line 1): {underflow}"
+}
+
+test "of nine do lines, the middle one is left out" {
+  expect complaint(chain(9))
+    == "at line 28 (from line 25, from line 22, from line 19, from line 16, 1 more,"
+      + " from line 10, from line 7, from line 4, from line 1): {underflow}"
+}
+
+test "a place with 30,000 do lines is short, and a game can read them all" {
+  shown = "line 90001 (from line 89998, from line 89995, from line 89992, from line 89989,"
+    + " 29992 more, from line 10, from line 7, from line 4, from line 1)"
+  assembly = turret.assemble(chain(30_000))
+  place = try assembly.place(0)
+  expect "{place}" == shown
+  expect place.do_lines == List.filled_by(30_000, index => 89_998 - 3 * index)
+  expect assembly.verify() fails error
+    and error.place == place
+    and "{error}" == "at {shown}: {underflow}"
 }
