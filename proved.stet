@@ -4,7 +4,7 @@ import ./src/encoding
 import ./src/questions
 import ./src/showing { is_printable }
 import ./turret {
-  Builder, ChangeRefusal, Enemy, Fault, LabelError, Op, Outcome, Program, Refusal, Sensors,
+  Builder, ChangeRefusal, Enemy, Fault, LabelError, Op, Outcome, Place, Program, Refusal, Sensors,
   Sighting, TextReason, Turret,
 }
 
@@ -178,6 +178,7 @@ spec fn is_short_line(shown: Str) -> Bool { is_printable(shown) and shown.size <
 // Anything that a game may have to show, with any words and numbers in it.
 pub type Problem =
   | text(TextReason)
+  | place(Place)
   | label(LabelError)
   | bytes(Refusal)
   | tick(Fault)
@@ -188,9 +189,18 @@ pub fn show(problem: Problem) -> Text {
 
   match problem {
     :text(reason) => "{reason}"
+    :place(place) => "{place}"
     :label(error) => "{error}"
     :bytes(refusal) => "{refusal}"
     :tick(fault) => "{fault}"
     :change(refusal) => "{refusal}"
   }
+}
+
+// A text's error has both a place and a reason, and is still that short.
+pub fn show_error_of(text: Str) -> Text? {
+  claim if result is some(shown) { is_short_line(shown) }
+
+  _ = turret.assemble(text).verify() catch error { return "{error}" }
+  none
 }

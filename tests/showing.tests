@@ -1,6 +1,6 @@
 // How an error shows the words that a stranger wrote, and how a place shows its `do` lines.
 
-import turret { Builder, LabelError, TextError, TextReason }
+import turret { Builder, LabelError, Place, TextError, TextReason }
 
 fn complaint(text: Str) -> Text {
   _ = turret.assemble(text).verify() catch error { return "{error}" }
@@ -128,4 +128,18 @@ test "a place with 30,000 do lines is short, and a game can read them all" {
   expect assembly.verify() fails error
     and error.place == place
     and "{error}" == "at {shown}: {underflow}"
+}
+
+test "any place shows its four innermost and outermost do lines, and counts the rest" (
+  line: Size,
+  do_lines: List<Size>,
+) {
+  var parts = do_lines.map(number => "from line {number}")
+  if parts.size > 8 {
+    parts.remove_range(4, parts.size - 4)
+    parts.insert(4, "{do_lines.size - 8} more")
+  }
+
+  expect "{Place { line, do_lines }}"
+    == if parts.is_empty() { "line {line}" } else { "line {line} ({parts.join(", ")})" }
 }
