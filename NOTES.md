@@ -22,6 +22,8 @@ None.
 11. No text can crash the game or keep it busy. Any text of up to a megabyte is answered within a
     second, however its routines use each other.
 12. A change touches nothing but that slot of that turret, and a refused one touches nothing at all.
+13. Whatever a player hands in, each error and each place shows as one line of printable ASCII, of
+    under 1,000 bytes.
 
 ## Other rules
 - Both ways out of a conditional jump count as paths, even if its condition is a constant.

@@ -12,6 +12,9 @@ import ./verifier
 pub type Assembly { layout: Layout, named_slots: Map<Text, u8>, jump_labels: Map<Size, Text> }
 
 pub fn assemble(text: Str) -> Assembly fails TextError {
+  // So the one reason that shows two names never comes with a long place.
+  claim if fails error { error.place.do_lines.is_empty() }
+
   script = resolver.resolve(parser.parse(text))
   order = resolver.innermost_first(script.bodies)
   Assembly {
@@ -35,6 +38,7 @@ pub fn Assembly.verify(self) -> Program fails TextError {
   claim terminates
   claim if succeeds { result.has_bytes(@bytes()) }
   claim if verifier.accepts(@bytes()) { succeeds }
+  claim if fails error { error.reason is not :leads_back(_, _) }
 
   loader.load(@bytes()) catch refused {
     // Only an empty program's refusal has no instruction.

@@ -61,6 +61,7 @@ fn measure(body: Body, links: [Link?], routines: [Span]) -> Span fails TextError
   proved require are_in(links, routines) and body.fits(body.items.size, links.size)
   claim never panics
   claim if succeeds { result.is_sound(routines, routines.size) }
+  claim if fails error { error.place.do_lines.is_empty() }
 
   starts = find_starts(body, links, routines)
   var pieces = List<Piece>()

@@ -4,7 +4,7 @@ import ./builder { LabelError }
 import ./ops { slot_count }
 import ./parser { max_text_size }
 import ./refusal { Reason }
-import ./showing { excerpt }
+import ./showing { excerpt, is_printable }
 
 // Lines count from 1. `do_lines` has the `do` lines that led to this one, innermost first.
 pub data Place { line: Size, do_lines: List<Size> = [] }
@@ -36,13 +36,26 @@ pub fn error_at(line: Size, take reason: TextReason) -> TextError {
   TextError { place: Place { line }, reason }
 }
 
+// A place can have tens of thousands of `do` lines, and a game may show one in every tick.
+const shown_at_each_end = 4
+
 Place is Shown {
   fn text(self) -> Text {
     if @do_lines.is_empty() { return "line {@line}" }
 
-    origins = @do_lines.map(line => "from line {line}").join(", ")
-    "line {@line} ({origins})"
+    left_out = @do_lines.size - 2 * shown_at_each_end
+    if left_out <= 0 { return "line {@line} ({origins(@do_lines)})" }
+
+    innermost = origins(@do_lines.first_items(shown_at_each_end))
+    outermost = origins(@do_lines.last_items(shown_at_each_end))
+    "line {@line} ({innermost}, {left_out} more, {outermost})"
   }
+}
+
+fn origins(do_lines: [Size]) -> Text {
+  claim is_printable(result) and result.size <= 35 * do_lines.size
+
+  do_lines.map(line => "from line {line}").join(", ")
 }
 
 TextError is Shown {

@@ -99,8 +99,51 @@ fn time_lines() {
   time("far too many lines", "a:\n".repeat(30 * megabyte), "at line 1: a text can have at most")
 }
 
+const name_characters = "abcdefghijklmnopqrstuvwxyzABCDEFGHIJKLMNOPQRSTUVWXYZ_0123456789"
+
+// Every name in turn, shortest first. Only the first 53 characters can begin one.
+fn short_name(number: Int) -> Text {
+  var name = "{Char(name_characters[number % 53])}", rest = number / 53
+  while rest > 0 {
+    name.push_char(Char(name_characters[(rest - 1) % 63]))
+    rest = (rest - 1) / 63
+  }
+
+  name
+}
+
+// A game may find and show a fault's place in every tick.
+fn time_deepest_place() {
+  job = "the deepest place"
+  text = filled(
+    "do a\n",
+    n => "routine {short_name(n)}\ndo {short_name(n + 1)}\nend\n",
+    n => "routine {short_name(n)}\nhalt\nend",
+  )
+  assembly = turret.assemble(text)
+
+  var place = turret.Place { line: 1 }, shown = ""
+  start = Clock.monotonic()
+  for _ in 0..100 {
+    place = assembly.place(0) else panic("the program has a byte")
+  }
+
+  found = Clock.monotonic()
+  for _ in 0..100 { shown = "{place}" }
+  (finding, showing) = (found - start, Clock.monotonic() - found)
+
+  depth = text.count("routine")
+  Console.print("{job}: {depth} do lines, found 100 times in {finding} and shown in {showing}")
+  if place.do_lines.size != depth or not shown.contains(", {depth - 8} more, ") {
+    fail WrongAnswer { job, start: shown.first_bytes(80) }
+  }
+
+  if finding + showing > 1s { fail TooSlow { job, took: finding + showing } }
+}
+
 fn main() {
   time_routines()
+  time_deepest_place()
   time_lines()
   time("the longest listing", turret.list([u8(31)] + List.filled(65_534, u8(8))), "65535 bytes")
 }
