@@ -9,7 +9,7 @@ import ./text_error { Place, TextError, TextReason }
 import ./verifier
 
 // A text that has bytes, though they may not be safe.
-pub type Assembly { layout: Layout, named_slots: Map<Text, u8>, jump_labels: Map<Size, Text> }
+pub type Assembly { layout: Layout, named_slots: Map<Text, u8>, jumps: List<resolver.Jump> }
 
 pub fn assemble(text: Str) -> Assembly fails TextError {
   // So the one reason that shows two names never comes with a long place.
@@ -20,7 +20,7 @@ pub fn assemble(text: Str) -> Assembly fails TextError {
   Assembly {
     layout: Layout(script.bodies, order),
     named_slots: script.named_slots,
-    jump_labels: script.jump_labels,
+    jumps: script.jumps,
   }
 }
 
@@ -66,8 +66,9 @@ pub fn Assembly.slot(self, name: Str) -> u8? {
 // Puts the label or the slot's name that the player wrote in place of its number.
 fn Assembly.with_name(self, reason: Reason, line: Size) -> TextReason {
   // A text can only jump outside its bytes by a label at their very end.
-  if reason is :jump_outside_code(_) and @jump_labels.get(line) is some(label) {
-    return :nothing_after_label(label)
+  if reason is :jump_outside_code(_)
+      and @jumps.first_where(jump => jump.line == line) is some(found) {
+    return :nothing_after_label(found.label)
   }
 
   for name, slot in @named_slots {

@@ -5,9 +5,11 @@ import ./ops { Op, slot_count }
 import ./parser { Statement, routines_in }
 import ./text_error { TextError, TextReason, error_at }
 
-// `bodies` has the top level and then each routine. `named_slots` has the slot that each name took,
-// and `jump_labels` the label that each jump or scan names, by its line.
-pub data Script { bodies: List<Body>, named_slots: Map<Text, u8>, jump_labels: Map<Size, Text> }
+// `bodies` has the top level and then each routine. `named_slots` has the slot that each name took.
+pub data Script { bodies: List<Body>, named_slots: Map<Text, u8>, jumps: List<Jump> }
+
+// A line that jumps or scans, and the label that it names.
+pub data Jump { line: Size, label: Text }
 
 // The top level's name is empty.
 pub data Body { name: Text, items: List<Item> = [] }
@@ -40,16 +42,15 @@ pub fn resolve(statements: [Statement]) -> Script fails TextError {
     bodies[statement.body].items.push(Item { line: statement.line, action })
   }
 
-  Script { bodies, named_slots: names.named_slots, jump_labels: jump_labels(statements) }
+  Script { bodies, named_slots: names.named_slots, jumps: jumps_in(statements) }
 }
 
-fn jump_labels(statements: [Statement]) -> Map<Size, Text> {
-  var labels = Map<Size, Text>()
-  for statement in statements {
-    if statement.form is :jump(_, label) { labels[statement.line] = label }
-  }
-
-  labels
+fn jumps_in(statements: [Statement]) -> List<Jump> {
+  statements.filter_map(statement => if statement.form is :jump(_, label) {
+    Jump { line: statement.line, label }
+  } else {
+    none
+  })
 }
 
 // Whether there's a top level, and each jump and each `do` has somewhere to lead.
