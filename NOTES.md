@@ -41,7 +41,7 @@ None.
 - A text of over 1,048,576 bytes is refused at line 1, ahead of every other error.
 - In a text, a number or a slot may have leading zeros, and `-0` is 0.
 - Only a space, a tab or a carriage return separates words. Any other character outside a comment,
-  such as a form feed, is part of a word.
+  such as a form feed, is part of a word, apart from one byte order mark at the very start.
 - If a line has several words at fault, the error quotes the first.
 - A slot from 32 to 255 gets the same reason in a text as in bytes. Any other word that isn't a slot
   gets a new reason, which quotes it.
