@@ -39,7 +39,7 @@ test "a slot's name of a million letters is cut" {
 }
 
 test "a builder's label is shown in the same way" {
-  (name, shown) = each(("a\nb", "a<U+000A>b"), ("a b", "a b"))
+  (name, shown) = each(("a\nb", "a<U+000A>b"), ("a b", "a b"), ("\u{feff}a", "<U+FEFF>a"))
   var program = Builder()
   program.jump(name)
   expect label_complaint(program) == "there's no label called \"{shown}\""
