@@ -1,9 +1,6 @@
-fn forms(text: Str) -> List<Form> { parse(text).map(statement => statement.form) }
+import ../tests/verdicts { text_verdict }
 
-fn complaint(text: Str) -> Text {
-  _ = parse(text) catch error { return "{error}" }
-  "none"
-}
+fn forms(text: Str) -> List<Form> { parse(text).map(statement => statement.form) }
 
 test "each statement has its line and its body" {
   text = "wait\n\nroutine a\n# nothing\nend\ndo a\nroutine b\nhalt\nend\n"
@@ -64,16 +61,16 @@ test "a line that fits no form" {
     ("load 1a", `"1a" isn't a slot, which is a name or a number from 0 to 31`),
   ])
 
-  expect complaint("wait\n{line}\nHalt") == "at line 2: {reason}"
+  expect text_verdict("wait\n{line}\nHalt") == "at line 2: {reason}"
 }
 
 test "a word that isn't a name" {
   (word, shown) = each(("0", "0"), ("1a", "1a"), ("é", "<U+00E9>"), ("a-b", "a-b"), ("a:", "a:"))
-  expect complaint(each("{word}:", "jump {word}", "do {word}", "routine {word}"))
+  expect text_verdict(each("{word}:", "jump {word}", "do {word}", "routine {word}"))
     == "at line 1: \"{shown}\" isn't a name, which is letters, digits and underscores, with no digit first"
 }
 
-test complaint {
+test text_verdict {
   "routine a\nroutine b\nend\nend" => `at line 2: routine "b" can't be defined inside another`
   "routine a\nend\nend\nHalt"      => `at line 3: this "end" has no routine`
   "wait\nroutine a\nwait"          => `at line 2: routine "a" has no end`

@@ -1,12 +1,11 @@
-import ./assembler
+import ../tests/shorthand { assembled }
 
 // Lists the slots that are reserved at each pause. Here " / " stands for a line feed. The text
 // follows lines that put an enemy in slots 0 and 1, a truth value in 2 and a number in 3.
 fn reserved_slots(text: Str) -> List<List<Int>> {
   start =
     "push 0 / scan idle / duplicate / store 0 / store 1 / push_true / store 2 / push 5 / store 3"
-  whole = "{start} / {text} / halt / idle: / halt".replace(" / ", "\n")
-  find(assembler.assemble(whole).verify())
+  find(assembled("{start} / {text} / halt / idle: / halt").verify())
     .map(pause => List.filled_by(slot_count, slot => slot).filter(slot => pause.reserves(slot)))
 }
 

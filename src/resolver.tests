@@ -1,13 +1,10 @@
+import ../tests/verdicts { text_verdict }
+
 fn actions(text: Str) -> List<List<Action>> {
   resolve(parser.parse(text)).bodies.map(body => body.items.map(item => item.action))
 }
 
 fn order(text: Str) -> List<u32> { innermost_first(resolve(parser.parse(text)).bodies) }
-
-fn complaint(text: Str) -> Text {
-  _ = order(text) catch error { return "{error}" }
-  "none"
-}
 
 test "a label, a slot and a routine can share a name, and each body has its own labels" {
   expect actions("a:\ndo a\nroutine a\nload a\njump a\na:\nend\nscan a")
@@ -24,7 +21,7 @@ test "a routine comes after those that it does" {
     == [3, 1, 2, 0]
 }
 
-test complaint {
+test text_verdict {
   "x:\nroutine r\njump x\nend"     => `at line 3: there's no label called "x"`
   "jump x\nroutine r\nx:\nend"     => `at line 1: there's no label called "x"`
   "x:\nx:\njump y"                 => `at line 2: there's more than one label called "x"`
@@ -35,6 +32,6 @@ test complaint {
 }
 
 test "the earliest do that leads back is named, though a search meets another cycle first" {
-  expect complaint("routine a\ndo b\nend\nroutine b\ndo b\ndo a\nend")
+  expect text_verdict("routine a\ndo b\nend\nroutine b\ndo b\ndo a\nend")
     == `at line 2: doing "b" leads back to "a"`
 }

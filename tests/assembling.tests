@@ -1,14 +1,9 @@
 // Texts that players might write, and what a game gets for them. Here " / " stands for a line feed.
 
-import turret { Assembly, Enemy, Place, TextError, Turret }
+import turret { Enemy, Place, TextError, Turret }
 import ./field { Field }
-
-fn assembled(text: Str) -> Assembly { turret.assemble(text.replace(" / ", "\n")) }
-
-fn complaint(text: Str) -> Text {
-  _ = assembled(text).verify() catch error { return "{error}" }
-  "accepted"
-}
+import ./shorthand { assembled, with_line_feeds }
+import ./verdicts { text_verdict }
 
 fn shown_place(text: Str, offset: Int) -> Text? {
   assembled(text).place(offset).map(place => "{place}")
@@ -17,9 +12,9 @@ fn shown_place(text: Str, offset: Int) -> Text? {
 const first_in_range = "# first in range / push 0 / scan idle  # or nothing / store target / load target / fire / idle: / halt"
 
 test "a text with comments, a label and a named slot" {
-  text = first_in_range.replace(" / ", each("\n", "\r\n"))
+  text = with_line_feeds(first_in_range).replace("\n", each("\n", "\r\n"))
   expect assembled(text).bytes() == [6, 0, 0, 0, 0, 22, 13, 0, 5, 0, 4, 0, 29, 31]
-  expect complaint(text) == "accepted"
+  expect text_verdict(text) == "accepted"
   expect shown_place(text, each(5..=7)) == "line 3"
   expect shown_place(text, 13) == "line 8"
   expect shown_place(text, each(14, -1, Int.min_value(), Int.max_value())) is none
@@ -32,7 +27,7 @@ fn two_pauses(line_9: Str) -> Text {
 test "each copy of a routine jumps to its own label" {
   expect assembled(two_pauses("out:")).bytes() == [28, 20, 5, 0, 30, 28, 20, 10, 0, 30, 31]
   expect shown_place(two_pauses("out:"), 9) == "line 8 (from line 2)"
-  expect complaint(two_pauses("")) == `at line 7: there's no label called "out"`
+  expect text_verdict(two_pauses("")) == `at line 7: there's no label called "out"`
 }
 
 fn mixed_slots(line_6: Str) -> Text {
@@ -54,7 +49,7 @@ test "a text that has bytes gives the slot of each slot name, and of no other wo
 test "a later line can take the last slot by its number" {
   text = List.filled_by(32, index => "load s{index + 1}").join(" / ")
   expect assembled(text).bytes().size == 64
-  expect complaint("{text} / load 7") == `at line 32: there's no slot left for "s32"`
+  expect text_verdict("{text} / load 7") == `at line 32: there's no slot left for "s32"`
 }
 
 test "a bad line is named before an earlier missing label" {
@@ -75,15 +70,15 @@ test "a bad line is named before an earlier missing label" {
   }
 }
 
-test complaint {
+test text_verdict {
   "jump nowhere / store"            => "at line 2: store needs an operand"
   "jump nowhere / push -2147483648" => `at line 1: there's no label called "nowhere"`
 }
 
 test "unused routines can't lead back to themselves, but a repeated label is named first" {
   text = "halt / routine a / do b / end / routine b / do c / end / routine c / do b / end"
-  expect complaint(text) == `at line 6: doing "c" leads back to "b"`
-  expect complaint("{text} / x: / x:") == `at line 12: there's more than one label called "x"`
+  expect text_verdict(text) == `at line 6: doing "c" leads back to "b"`
+  expect text_verdict("{text} / x: / x:") == `at line 12: there's more than one label called "x"`
 }
 
 // Each of r1 to r60 does the one before it twice.
@@ -97,25 +92,25 @@ fn doubling(top: Str, r0: Str) -> Text {
 }
 
 test "routines that double" {
-  expect complaint(doubling("wait / do r60 / halt", "wait"))
+  expect text_verdict(doubling("wait / do r60 / halt", "wait"))
     == "at line 2: a program can have at most 65535 bytes"
   expect assembled(doubling("wait / do r15 / halt", "wait")).bytes()
     == List.filled(32_769, u8(30)) + [31]
   expect assembled(doubling("wait / do r60 / halt", "")).bytes() == [30, 31]
-  expect complaint(doubling("wait / do r15 / halt", "wait")) == "accepted"
-  expect complaint(doubling("wait / do r60 / halt", "")) == "accepted"
+  expect text_verdict(doubling("wait / do r15 / halt", "wait")) == "accepted"
+  expect text_verdict(doubling("wait / do r60 / halt", "")) == "accepted"
 }
 
 test "a text can have 65,535 bytes, and no more" {
   full = "jump last / " + List.filled_by(14, n => "do r{n + 2}").join(" / ") + " / last:"
   bytes = assembled(doubling(full, "wait")).bytes()
   expect bytes.size == 65_535 and bytes[..3] == [19, 255, 255]
-  expect complaint(doubling("{full} / {each("halt", "do r0")} / do r60", "wait"))
+  expect text_verdict(doubling("{full} / {each("halt", "do r0")} / do r60", "wait"))
     == "at line 17: a program can have at most 65535 bytes"
 }
 
 test "a text can be 1,048,576 bytes long" {
-  expect complaint("halt" + " ".repeat(1_048_572)) == "accepted"
+  expect text_verdict("halt" + " ".repeat(1_048_572)) == "accepted"
 }
 
 test "a longer text is refused ahead of every other error, by its bytes and not its letters" {
@@ -124,38 +119,39 @@ test "a longer text is refused ahead of every other error, by its bytes and not 
     "Halt" + " ".repeat(1_048_573),
     "halt #" + "é".repeat(524_286),
   )
-  expect complaint(text) == "at line 1: a text can have at most 1048576 bytes"
+  expect text_verdict(text) == "at line 1: a text can have at most 1048576 bytes"
 }
 
 const mark = "\u{feff}"
 
 test "a byte order mark at the very start is ignored" {
-  expect assembled("{mark}halt").bytes() == [31] and complaint("{mark}halt") == "accepted"
-  expect complaint("{mark}# hello / Halt") == `at line 2: "Halt" isn't an instruction`
+  expect assembled("{mark}halt").bytes() == [31] and text_verdict("{mark}halt") == "accepted"
+  expect text_verdict("{mark}# hello / Halt") == `at line 2: "Halt" isn't an instruction`
 }
 
 test "anywhere else, a byte order mark is part of a word" {
   (before, line) = each((mark, 1), (" ", 1), ("wait / ", 2), (" / ", 2))
-  expect complaint("{before}{mark}halt") == "at line {line}: \"<U+FEFF>halt\" isn't an instruction"
+  expect text_verdict("{before}{mark}halt")
+    == "at line {line}: \"<U+FEFF>halt\" isn't an instruction"
 }
 
 test "a byte order mark counts toward a text's size" {
-  expect complaint("{mark}halt" + " ".repeat(1_048_569)) == "accepted"
-  expect complaint("{mark}halt" + " ".repeat(1_048_570))
+  expect text_verdict("{mark}halt" + " ".repeat(1_048_569)) == "accepted"
+  expect text_verdict("{mark}halt" + " ".repeat(1_048_570))
     == "at line 1: a text can have at most 1048576 bytes"
 }
 
 test "a routine that leads back is named before the program's length" {
-  expect complaint(doubling("do r60 / routine a / do a / end", "wait"))
+  expect text_verdict(doubling("do r60 / routine a / do a / end", "wait"))
     == `at line 3: doing "a" leads back to "a"`
 }
 
 test "a refusal calls a slot what the text does" {
   expect assembled(mixed_slots("load b")).bytes()
     == [6, 255, 255, 255, 255, 5, 2, 4, 1, 5, 0, 4, 0, 5, 1, 31]
-  expect complaint(mixed_slots("load b"))
+  expect text_verdict(mixed_slots("load b"))
     == "at line 6: slot b isn't set, to the same type, on every path to here"
-  expect complaint(mixed_slots("load 0"))
+  expect text_verdict(mixed_slots("load 0"))
     == "at line 6: slot 0 isn't set, to the same type, on every path to here"
 }
 
@@ -174,14 +170,14 @@ test "a fault is traced through the do lines that led to it" {
 }
 
 test "a refusal is traced in the same way" {
-  expect complaint(scoring("push_true"))
+  expect text_verdict(scoring("push_true"))
     == "at line 9 (from line 6, from line 2): this needs a number, but gets a truth value"
 }
 
 test "a text that writes nothing is refused at line 1" {
   text = each("", " / a: / do r / routine r / end")
   expect assembled(text).bytes() == [] and assembled(text).place(0) is none
-  expect complaint(text)
+  expect text_verdict(text)
     == "at line 1: the program can run past its end, so it needs a halt or a jump here"
 }
 
@@ -190,10 +186,10 @@ fn needs_halt(place: Str, label: Str) -> Text {
 }
 
 test "a jump to a label at the very end has bytes, which are refused" {
-  expect complaint("wait / jump out / out:") == needs_halt("line 2", "out")
+  expect text_verdict("wait / jump out / out:") == needs_halt("line 2", "out")
 
   text = "push 0 / scan idle / fire / idle:"
-  expect complaint(text) == needs_halt("line 2", "idle")
+  expect text_verdict(text) == needs_halt("line 2", "idle")
 
   bytes = assembled(text).bytes()
   expect bytes == [6, 0, 0, 0, 0, 22, 9, 0, 29]
@@ -211,13 +207,13 @@ test "a game can read the whole name of that label" {
 
 test "of the labels at the very end, the error names the one that its line does" {
   label = each("a", "b")
-  expect complaint("jump {label} / a: / b:") == needs_halt("line 1", label)
+  expect text_verdict("jump {label} / a: / b:") == needs_halt("line 1", label)
 }
 
 test "a routine that's left early needs a halt after its last copy" {
   text = "do r / do r / routine r / is_loaded / jump_if out / wait / out: / end"
-  expect complaint(text) == needs_halt("line 5 (from line 2)", "out")
-  expect complaint("{text} / halt") == "accepted"
+  expect text_verdict(text) == needs_halt("line 5 (from line 2)", "out")
+  expect text_verdict("{text} / halt") == "accepted"
 }
 
 const readme_example = """

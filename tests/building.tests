@@ -3,6 +3,7 @@
 import turret { Builder, LabelError, Op, Turret }
 import ./checked { Line }
 import ./field { Field }
+import ./verdicts { calls_verdict }
 
 // The builder keeps names end to end, so these are ones that it might run together.
 const names: List<Text> = ["", "a", "aa", "é"]
@@ -83,14 +84,6 @@ test "any calls give their instructions, once each label has just one place" (dr
   }
 }
 
-// What a game would show the player, from `bytes` and then from `verify`.
-fn complaints(program: Builder) -> List<Text> {
-  var texts = List<Text>()
-  _ = program.bytes() catch problem { texts.push("{problem}") }
-  _ = program.verify() catch problem { texts.push("{problem}") }
-  texts
-}
-
 test "the first call that lacks an operand is named, whatever the others are" (calls: List<Call>) {
   var program = Builder(), first: Text? = none
   for done, call in calls {
@@ -100,7 +93,7 @@ test "the first call that lacks an operand is named, whatever the others are" (c
 
     make(call, edit program)
     expect program.offset() == size_of(calls[..done + 1])
-    if first is some(text) { expect complaints(program) == [text, text] }
+    if first is some(text) { expect calls_verdict(program) == text }
   }
 }
 
@@ -111,7 +104,7 @@ test "a player can pick any instruction from a menu" {
   program.op(:halt)
   if needs_operand(op) {
     text = "at byte 0: {op.name} needs an operand"
-    expect complaints(program) == [text, text]
+    expect calls_verdict(program) == text
   } else {
     expect program.bytes() == [u8(Int(op)), 31]
   }
@@ -124,7 +117,7 @@ test "a later mistake doesn't spoil a program that was already accepted" {
 
   program.op(:load)
   text = "at byte 1: load needs an operand"
-  expect complaints(program) == [text, text]
+  expect calls_verdict(program) == text
 
   var running = Turret(accepted)
   expect running.tick(Field {}, 10) == :halted

@@ -2,13 +2,13 @@
 
 import turret { Enemy, Fault, Outcome, Sighting, Turret }
 import ./field { Field, with_enemies }
+import ./shorthand { assembled }
 
 const fuel = 100
 
 // Each test runs a program that's translated, and one that's too long to be.
 fn turret_for(text: Str) -> Turret {
-  padded = text.replace(" / ", "\n") + "\nhalt".repeat(each(0, 9_000))
-  Turret(turret.assemble(padded).verify())
+  Turret(assembled(text + " / halt".repeat(each(0, 9_000))).verify())
 }
 
 // Each enemy is given as its id and its distance.
@@ -144,7 +144,7 @@ fn move_slider(assembly: turret.Assembly, edit defender: Turret) -> Text {
 }
 
 test "a game can change a slot by its name, as README.md does" {
-  assembly = turret.assemble(ranged.replace(" / ", "\n"))
+  assembly = assembled(ranged)
   var defender = Turret(assembly.verify())
   expect move_slider(assembly, edit defender).starts_with("the turret remembers nothing")
   expect defender.tick(just_7, fuel) == :waited

@@ -1,40 +1,32 @@
 // How an error shows the words that a stranger wrote, and how a place shows its `do` lines.
 
 import turret { Builder, LabelError, Place, TextError, TextReason }
-
-fn complaint(text: Str) -> Text {
-  _ = turret.assemble(text).verify() catch error { return "{error}" }
-  "accepted"
-}
-
-fn label_complaint(program: Builder) -> Text {
-  _ = program.bytes() catch problem { return "{problem}" }
-  "none"
-}
+import ./verdicts { calls_verdict, text_verdict }
 
 test "a character outside printable ASCII is shown by its number" {
-  expect complaint("halt\u{1b}[2J") == `at line 1: "halt<U+001B>[2J" isn't an instruction`
-  expect complaint("push\u{a0}1") == `at line 1: "push<U+00A0>1" isn't an instruction`
-  expect complaint("halt 😀") == `at line 1: this line should end before "<U+1F600>"`
-  expect complaint("\u{0}\u{1f}!~\u{7f}\u{10ffff}")
+  expect text_verdict("halt\u{1b}[2J") == `at line 1: "halt<U+001B>[2J" isn't an instruction`
+  expect text_verdict("push\u{a0}1") == `at line 1: "push<U+00A0>1" isn't an instruction`
+  expect text_verdict("halt 😀") == `at line 1: this line should end before "<U+1F600>"`
+  expect text_verdict("\u{0}\u{1f}!~\u{7f}\u{10ffff}")
     == `at line 1: "<U+0000><U+001F>!~<U+007F><U+10FFFF>" isn't an instruction`
 }
 
 test "a word is cut after 40 characters, however many bytes they take" {
   (letter, shown) = each(("x", "x"), ("é", "<U+00E9>"))
-  expect complaint(letter.repeat(40)) == "at line 1: \"{shown.repeat(40)}\" isn't an instruction"
-  expect complaint(letter.repeat(41)) == "at line 1: \"{shown.repeat(40)}...\" isn't an instruction"
+  expect text_verdict(letter.repeat(40)) == "at line 1: \"{shown.repeat(40)}\" isn't an instruction"
+  expect text_verdict(letter.repeat(41))
+    == "at line 1: \"{shown.repeat(40)}...\" isn't an instruction"
 }
 
 test "a word of a million letters is cut" {
-  expect complaint("x".repeat(1_000_000))
+  expect text_verdict("x".repeat(1_000_000))
     == "at line 1: \"{"x".repeat(40)}...\" isn't an instruction"
 }
 
 test "a slot's name of a million letters is cut" {
   text = "load {"a".repeat(1_000_000)}\nhalt"
   expect turret.assemble(text).bytes() == [4, 0, 31]
-  expect complaint(text)
+  expect text_verdict(text)
     == "at line 1: slot {"a".repeat(40)}... isn't set, to the same type, on every path to here"
 }
 
@@ -42,7 +34,7 @@ test "a builder's label is shown in the same way" {
   (name, shown) = each(("a\nb", "a<U+000A>b"), ("a b", "a b"), ("\u{feff}a", "<U+FEFF>a"))
   var program = Builder()
   program.jump(name)
-  expect label_complaint(program) == "there's no label called \"{shown}\""
+  expect calls_verdict(program) == "there's no label called \"{shown}\""
 }
 
 test "a game reads the word whole, and as it was written" {
@@ -107,13 +99,13 @@ fn chain(depth: Size) -> Text {
 const underflow = "this needs more values than the stack has"
 
 test "a place shows eight do lines" {
-  expect complaint(chain(8))
+  expect text_verdict(chain(8))
     == "at line 25 (from line 22, from line 19, from line 16, from line 13,"
       + " from line 10, from line 7, from line 4, from line 1): {underflow}"
 }
 
 test "of nine do lines, the middle one is left out" {
-  expect complaint(chain(9))
+  expect text_verdict(chain(9))
     == "at line 28 (from line 25, from line 22, from line 19, from line 16, 1 more,"
       + " from line 10, from line 7, from line 4, from line 1): {underflow}"
 }

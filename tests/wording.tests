@@ -3,47 +3,46 @@
 
 import turret { Builder, Op, Turret }
 import ./field { with_enemies }
-
-fn verdict(bytes: [u8]) -> Text {
-  _ = turret.verify(bytes) catch refusal { return "{refusal}" }
-  "accepted"
-}
+import ./verdicts { bytes_verdict, calls_verdict }
 
 test "malformed bytes" {
-  expect verdict(List.filled(65_536, u8(31)))
+  expect bytes_verdict(List.filled(65_536, u8(31)))
     == "at byte 65535: a program can have at most 65535 bytes"
-  expect verdict([31, 32]) == "at byte 1: 32 isn't an opcode"
-  expect verdict([31, 6, 0, 0, 0]) == "at byte 1: the program ends partway through this instruction"
-  expect verdict([31, 4, 32]) == "at byte 1: there's no slot 32, as the last is 31"
-  expect verdict([31, 19, 4, 0]) == "at byte 1: this jumps to byte 4, which is outside the program"
-  expect verdict([31, 19, 3, 0])
+  expect bytes_verdict([31, 32]) == "at byte 1: 32 isn't an opcode"
+  expect bytes_verdict([31, 6, 0, 0, 0])
+    == "at byte 1: the program ends partway through this instruction"
+  expect bytes_verdict([31, 4, 32]) == "at byte 1: there's no slot 32, as the last is 31"
+  expect bytes_verdict([31, 19, 4, 0])
+    == "at byte 1: this jumps to byte 4, which is outside the program"
+  expect bytes_verdict([31, 19, 3, 0])
     == "at byte 1: this jumps to byte 3, which is inside an instruction"
 }
 
 test "a path that goes wrong" {
-  expect verdict([30, 0, 31]) == "at byte 1: this needs more values than the stack has"
-  expect verdict(List.filled(33, u8(7)) + [31])
+  expect bytes_verdict([30, 0, 31]) == "at byte 1: this needs more values than the stack has"
+  expect bytes_verdict(List.filled(33, u8(7)) + [31])
     == "at byte 32: this would put more than 32 values on the stack"
-  expect verdict([7, 29, 31]) == "at byte 1: this needs an enemy, but gets a truth value"
-  expect verdict([6, 0, 0, 0, 0, 16, 31])
+  expect bytes_verdict([7, 29, 31]) == "at byte 1: this needs an enemy, but gets a truth value"
+  expect bytes_verdict([6, 0, 0, 0, 0, 16, 31])
     == "at byte 5: this needs a truth value, but gets a number"
-  expect verdict([30, 4, 7, 31])
+  expect bytes_verdict([30, 4, 7, 31])
     == "at byte 1: slot 7 isn't set, to the same type, on every path to here"
-  expect verdict([30, 30])
+  expect bytes_verdict([30, 30])
     == "at byte 1: the program can run past its end, so it needs a halt or a jump here"
 }
 
 test "paths that disagree" {
-  expect verdict([30, 7, 19, 1, 0]) == "at byte 1: paths meet here with stacks of depth 0 and 1"
-  expect verdict([7, 0, 6, 0, 0, 0, 0, 19, 1, 0])
+  expect bytes_verdict([30, 7, 19, 1, 0])
+    == "at byte 1: paths meet here with stacks of depth 0 and 1"
+  expect bytes_verdict([7, 0, 6, 0, 0, 0, 0, 19, 1, 0])
     == "at byte 1: paths meet here with a truth value and a number in the same place on the stack"
 }
 
 test "malformed bytes are named before a bad jump, and a bad jump before a wrong type" {
-  expect verdict([0, 19, 2, 0, 32]) == "at byte 4: 32 isn't an opcode"
-  expect verdict([0, 19, 2, 0, 31])
+  expect bytes_verdict([0, 19, 2, 0, 32]) == "at byte 4: 32 isn't an opcode"
+  expect bytes_verdict([0, 19, 2, 0, 31])
     == "at byte 1: this jumps to byte 2, which is inside an instruction"
-  expect verdict([0, 19, 4, 0, 31]) == "at byte 0: this needs more values than the stack has"
+  expect bytes_verdict([0, 19, 4, 0, 31]) == "at byte 0: this needs more values than the stack has"
 }
 
 // The enemy that the first tick sees has gone by the second.
@@ -59,18 +58,13 @@ test "a fault" {
   expect second_tick([6, 0, 0, 0, 0, 1, 12, 31]) == "at byte 6: this divides by zero"
 }
 
-fn complaint(program: Builder) -> Text {
-  _ = program.bytes() catch problem { return "{problem}" }
-  "none"
-}
-
 test "a mistake with a label" {
   var program = Builder()
   program.jump("end")
-  expect complaint(program) == "there's no label called \"end\""
+  expect calls_verdict(program) == "there's no label called \"end\""
 
   for _ in 0..2 { program.label("end") }
-  expect complaint(program) == "there's more than one label called \"end\""
+  expect calls_verdict(program) == "there's more than one label called \"end\""
 }
 
 test "bytes or calls that jump to the very end are told of that byte" {
@@ -80,7 +74,8 @@ test "bytes or calls that jump to the very end are told of that byte" {
   program.op(:fire)
   program.label("idle")
   expect program.verify() fails turret.Refusal { offset: 5, reason: :jump_outside_code(9) }
-  expect verdict(program.bytes()) == "at byte 5: this jumps to byte 9, which is outside the program"
+  expect bytes_verdict(program.bytes())
+    == "at byte 5: this jumps to byte 9, which is outside the program"
 }
 
 test "an op that needs an operand" {
@@ -88,32 +83,32 @@ test "an op that needs an operand" {
   program.push(7)
   program.op(:store)
   program.op(:halt)
-  expect complaint(program) == "at byte 5: store needs an operand"
+  expect calls_verdict(program) == "at byte 5: store needs an operand"
 }
 
 test "the first missing operand is the one that's named" {
   var program = Builder()
   for op in [Op.wait, :scan, :push, :wait, :load, :halt] { program.op(op) }
-  expect complaint(program) == "at byte 1: scan needs an operand"
+  expect calls_verdict(program) == "at byte 1: scan needs an operand"
 }
 
 test "a missing operand is named before a mistake with a label" {
   var program = Builder()
   for _ in 0..2 { program.label("a") }
   program.jump("nowhere")
-  expect complaint(program) == "there's more than one label called \"a\""
+  expect calls_verdict(program) == "there's more than one label called \"a\""
 
   program.op(:jump)
-  expect complaint(program) == "at byte 3: jump needs an operand"
+  expect calls_verdict(program) == "at byte 3: jump needs an operand"
 }
 
 test "a missing operand is named before the program's length, even past the limit" {
   var program = Builder()
   for _ in 0..70_000 { program.op(:wait) }
-  expect complaint(program) == "at byte 65535: a program can have at most 65535 bytes"
+  expect calls_verdict(program) == "at byte 65535: a program can have at most 65535 bytes"
 
   program.op(:push)
-  expect complaint(program) == "at byte 70000: push needs an operand"
+  expect calls_verdict(program) == "at byte 70000: push needs an operand"
 }
 
 // The program keeps a truth value in slot 5 while it waits, and then inverts it.
