@@ -32,7 +32,7 @@ test "it accepts no damaged program that the plain verifier refuses" (seed: Int)
 test "it has a row of types for each target of a jump, and no other instruction" (seed: Int) {
   for bytes in ordinary_programs(seed) {
     lines = checked.parse(bytes)
-    targets = Set.of(lines.values().filter(line => line.size == 3).map(line => line.operand))
+    targets = checked.jump_targets(lines)
     code = listing.list(bytes) else panic("an ordinary program can be listed")
     expect code.join_limit - first_join == targets.size
     for index, offset in lines.keys() { expect (code.joins[index] != 0) == targets.has(offset) }

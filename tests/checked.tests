@@ -12,6 +12,8 @@ pub const names: List<Text> = [
   "speed", "is_loaded", "fire", "wait", "halt",
 ]
 
+pub fn is_jump(name: Str) -> Bool { name is "jump" | "jump_if" | "jump_unless" | "scan" }
+
 pub type Value = number(Int) | truth(Bool) | enemy(Enemy)
 
 pub fn Value.kind(self) -> Kind {
@@ -40,7 +42,7 @@ pub fn parse(bytes: [u8]) -> Map<Int, Line> {
     name = names.get(bytes[offset]) else fail Unsafe.malformed
     (found, size): (Int?, Int) = match name {
       "load" | "store" => (bytes.get(offset + 1).map(slot => Int(slot)), 2)
-      "jump" | "jump_if" | "jump_unless" | "scan" => (bytes.le16(offset + 1).map(n => Int(n)), 3)
+      _ if is_jump(name) => (bytes.le16(offset + 1).map(n => Int(n)), 3)
       "push" => (bytes.le32(offset + 1).map(n => Int(i32.wrap(n))), 5)
       else => (0, 1)
     }
@@ -51,11 +53,12 @@ pub fn parse(bytes: [u8]) -> Map<Int, Line> {
     offset += size
   }
 
-  if lines.any((_, line) => line.size == 3 and not lines.has(line.operand)) {
-    fail Unsafe.malformed
-  }
-
+  if jump_targets(lines).any(target => not lines.has(target)) { fail Unsafe.malformed }
   lines
+}
+
+pub fn jump_targets(lines: Map<Int, Line>) -> Set<Int> {
+  Set.of(lines.values().filter(line => is_jump(line.name)).map(line => line.operand))
 }
 
 pub data Machine {

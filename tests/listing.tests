@@ -45,7 +45,7 @@ fn check_listing(bytes: [u8]) {
   }
 
   text = turret.list(bytes)
-  targets = Set.of(lines.values().filter(line => line.size == 3).map(line => line.operand))
+  targets = checked.jump_targets(lines)
   expect text.count("\n") == lines.size + targets.size
   expect turret.assemble(text).bytes() == bytes
 }

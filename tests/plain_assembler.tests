@@ -3,7 +3,7 @@
 
 import random
 import turret { Place, TextReason }
-import ./checked
+import ./checked { is_jump }
 
 // The kinds are numbered as in README.md.
 data Mistake { kind: Int, line: Int }
@@ -25,8 +25,6 @@ fn is_number(word: Str, low: Int, high: Int) -> Bool {
     and word.to_int() is some(n)
     and low <= n <= high
 }
-
-fn is_jump(word: Str) -> Bool { word is "jump" | "jump_if" | "jump_unless" | "scan" }
 
 fn fits_a_form(words: [Str]) -> Bool {
   word = words[0]

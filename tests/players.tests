@@ -9,11 +9,7 @@ test "players' programs are accepted, and have the sizes that the benchmark is m
     expect 300 <= lines.size <= 400
     instructions += lines.size
     bytes += code.size
-    targets += Set.of(lines.filter_map((_, line) => if line.size == 3 {
-      line.operand
-    } else {
-      none
-    })).size
+    targets += checked.jump_targets(lines).size
   }
 
   expect 750 <= bytes / 50 <= 850
