@@ -5,19 +5,10 @@ import random
 import turret { Builder, Program, Turret }
 import ../tests/field
 import ../tests/generator
+import ../tests/timing { timed }
 
 const program_count = 10_000
 const hostile_size = 65_000
-
-data TooSlow { job: Text, took: Duration }
-
-fn timed(job: Str, limit: Duration, work: fn() -> Text fails turret.Refusal) {
-  start = Clock.monotonic()
-  details = work()
-  took = Clock.monotonic() - start
-  Console.print("{job}: {details} in {took}")
-  if took > limit { fail TooSlow { job, took } }
-}
 
 // A loop that's nearly as long as a program can be. It ends in 32 jumps back to its top, each of
 // which changes the type of one more slot, so its body has to be followed 33 times.

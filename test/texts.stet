@@ -2,10 +2,10 @@
 // or takes over a second.
 
 import turret
+import ../tests/timing { timed }
 
 const megabyte = 1_048_576
 
-data TooSlow { job: Text, took: Duration }
 data WrongAnswer { job: Text, start: Text }
 
 // All that a game might ask of a text, down to showing a place or an error.
@@ -17,15 +17,14 @@ fn answer(text: Str) -> Text {
 }
 
 fn time(job: Str, text: Str, expected_start: Str) {
-  start = Clock.monotonic()
-  shown = answer(text)
-  took = Clock.monotonic() - start
-  Console.print("{job}: {text.size} bytes of text in {took}")
-  if not shown.starts_with(expected_start) {
-    fail WrongAnswer { job, start: shown.first_bytes(80) }
-  }
+  timed(job, 1s, () => {
+    shown = answer(text)
+    if not shown.starts_with(expected_start) {
+      fail WrongAnswer { job, start: shown.first_bytes(80) }
+    }
 
-  if took > 1s { fail TooSlow { job, took } }
+    "{text.size} bytes of text"
+  })
 }
 
 // Adds as many numbered parts between a head and a tail as fit in a megabyte. The tail is given the
@@ -123,22 +122,23 @@ fn time_deepest_place() {
   assembly = turret.assemble(text)
 
   var place = turret.Place { line: 1 }, shown = ""
-  start = Clock.monotonic()
-  for _ in 0..100 {
-    place = assembly.place(0) else panic("the program has a byte")
-  }
+  timed("finding {job}", 500ms, () => {
+    for _ in 0..100 {
+      place = assembly.place(0) else panic("the program has a byte")
+    }
 
-  found = Clock.monotonic()
-  for _ in 0..100 { shown = "{place}" }
-  (finding, showing) = (found - start, Clock.monotonic() - found)
+    "{place.do_lines.size} do lines, 100 times"
+  })
+
+  timed("showing it", 500ms, () => {
+    for _ in 0..100 { shown = "{place}" }
+    "100 times"
+  })
 
   depth = text.count("routine")
-  Console.print("{job}: {depth} do lines, found 100 times in {finding} and shown in {showing}")
   if place.do_lines.size != depth or not shown.contains(", {depth - 8} more, ") {
     fail WrongAnswer { job, start: shown.first_bytes(80) }
   }
-
-  if finding + showing > 1s { fail TooSlow { job, took: finding + showing } }
 }
 
 fn main() {
