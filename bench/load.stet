@@ -5,9 +5,10 @@
 
 import random
 import turret { Enemy, Program, Sighting, Turret }
+import ../tests/calls { Call, build }
 import ../tests/field { Field }
 import ../tests/generator
-import ../tests/players { Call }
+import ../tests/players
 
 const player_count = 10_000
 const fuel = 1_000
@@ -21,7 +22,7 @@ fn upload(player: Int) -> Upload {
   calls = players.program(player)
   if player % 10 == 0 { return :calls(calls) }
 
-  bytes = players.build(calls).bytes()
+  bytes = build(calls).bytes()
   if player % 20 != 1 { return :bytes(bytes) }
 
   var rng = random.new(player)
@@ -39,7 +40,7 @@ fn load(uploads: [Upload], edit checksum: Int) -> List<Program> {
         mix(edit checksum, refusal.offset)
         continue
       }
-      :calls(calls) => players.build(calls).verify()
+      :calls(calls) => build(calls).verify()
     }
 
     programs.push(program)

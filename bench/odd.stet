@@ -3,6 +3,7 @@
 //   stet build bench/odd.stet -o tmp/odd && tmp/odd
 
 import turret { Builder, Program, Turret }
+import ../tests/calls
 import ../tests/field { Field }
 import ../tests/generator
 import ../tests/players
@@ -49,7 +50,7 @@ fn main() {
     Int(made.tick(enemies, 1_000) is :fired(_))
   })
 
-  usual = List.filled_by(500, seed => players.build(players.program(seed)).bytes())
+  usual = List.filled_by(500, seed => calls.build(players.program(seed)).bytes())
   long = usual.map(bytes => bytes + List.filled(9_000, u8(31)))
   tangled = List.filled_by(500, seed => generator.program(seed, 800))
   time_ticks("a tiny program", [short], enemies, 1_000)

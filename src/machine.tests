@@ -1,4 +1,5 @@
 import random
+import ../tests/calls
 import ../tests/checked { Machine, Value }
 import ../tests/field { Field, with_enemies }
 import ../tests/generator
@@ -67,7 +68,7 @@ test "so does one that's just short enough to be translated, or too long" {
 }
 
 test "a tick ends at the same place with any amount of fuel" {
-  bytes = players.build(players.program(each(1, 2, 3))).bytes()
+  bytes = calls.build(players.program(each(1, 2, 3))).bytes()
   (program, lines) = (loader.load(bytes), checked.parse(bytes))
   field = with_enemies([-90, 5, -150])
   for fuel in 0..300 {
@@ -137,7 +138,7 @@ fn expect_same_questions(bytes: [u8], edit rng: random.Rng) {
 
 test "a turret asks its sensors just what the plain version does, in the same order" (seed: Int) {
   var rng = random.new(seed)
-  expect_same_questions(players.build(players.program(seed)).bytes(), edit rng)
+  expect_same_questions(calls.build(players.program(seed)).bytes(), edit rng)
   expect_same_questions(generator.program(seed, 400), edit rng)
   expect_same_questions(juggler.program(seed, 300), edit rng)
 }

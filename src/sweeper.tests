@@ -1,4 +1,5 @@
 import random
+import ../tests/calls
 import ../tests/checked
 import ../tests/generator
 import ../tests/juggler
@@ -7,7 +8,7 @@ import ./builder { Builder }
 
 fn ordinary_programs(seed: Int) -> List<List<u8>> {
   [
-    players.build(players.program(seed)).bytes(),
+    calls.build(players.program(seed)).bytes(),
     generator.program(seed, 200),
     juggler.program(seed, 130),
   ]

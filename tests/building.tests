@@ -1,6 +1,7 @@
 // Makes calls of a builder, and reads its bytes back with the checked interpreter's parser.
 
 import turret { Builder, LabelError, Op, Turret }
+import ./calls { Call, build, make }
 import ./checked { Line }
 import ./field { Field }
 import ./verdicts { calls_verdict }
@@ -9,29 +10,26 @@ import ./verdicts { calls_verdict }
 const names: List<Text> = ["", "a", "aa", "é"]
 
 type Name = Int where 0 <= it < 4
-type Slot = u8 where it < 32
-type Jump = jump | jump_if | jump_unless | scan
-type Call = op(Op) | push(i32) | load(Slot) | store(Slot) | label(Name) | go(Jump, Name)
+
+// Gives a generated call a slot that exists, or one of those few names, so that jumps meet labels.
+fn narrowed(call: Call, name: Name) -> Call {
+  match call {
+    :op(_) | :push(_) => call
+    :load(slot) => :load(slot % 32)
+    :store(slot) => :store(slot % 32)
+    :label(_) => :label(names[name])
+    :jump(_) => :jump(names[name])
+    :jump_if(_) => :jump_if(names[name])
+    :jump_unless(_) => :jump_unless(names[name])
+    :scan(_) => :scan(names[name])
+  }
+}
 
 fn needs_operand(op: Op) -> Bool {
   op is :load | :store | :push | :jump | :jump_if | :jump_unless | :scan
 }
 
-fn make(call: Call, edit program: Builder) {
-  match call {
-    :op(op) => program.op(op)
-    :push(number) => program.push(number)
-    :load(slot) => program.load(slot)
-    :store(slot) => program.store(slot)
-    :label(name) => program.label(names[name])
-    :go(:jump, name) => program.jump(names[name])
-    :go(:jump_if, name) => program.jump_if(names[name])
-    :go(:jump_unless, name) => program.jump_unless(names[name])
-    :go(:scan, name) => program.scan(names[name])
-  }
-}
-
-fn line_for(call: Call, offset_of: fn(Name) -> Int) -> Line? {
+fn line_for(call: Call, offset_of: fn(Str) -> Int) -> Line? {
   match call {
     :op(op) if needs_operand(op) => none
     :op(op) => Line { name: op.name, operand: 0, size: 1 }
@@ -39,7 +37,10 @@ fn line_for(call: Call, offset_of: fn(Name) -> Int) -> Line? {
     :load(slot) => Line { name: "load", operand: slot, size: 2 }
     :store(slot) => Line { name: "store", operand: slot, size: 2 }
     :label(_) => none
-    :go(way, name) => Line { name: way.name, operand: offset_of(name), size: 3 }
+    :jump(label) => Line { name: "jump", operand: offset_of(label), size: 3 }
+    :jump_if(label) => Line { name: "jump_if", operand: offset_of(label), size: 3 }
+    :jump_unless(label) => Line { name: "jump_unless", operand: offset_of(label), size: 3 }
+    :scan(label) => Line { name: "scan", operand: offset_of(label), size: 3 }
   }
 }
 
@@ -47,25 +48,28 @@ fn size_of(calls: [Call]) -> Int {
   calls.filter_map(call => line_for(call, _ => 0)).sum(line => line.size)
 }
 
-fn label_offset(calls: [Call], name: Name) -> Int {
+fn label_offset(calls: [Call], name: Str) -> Int {
   at = calls.find(:label(name)) else panic("the test has placed every label")
   size_of(calls[..at])
 }
 
-test "any calls give their instructions, once each label has just one place" (drawn: List<Call>) {
-  var calls = List<Call>(), program = Builder()
+test "any calls give their instructions, once each label has just one place" (
+  picks: List<(Call, Name)>,
+) {
+  drawn = picks.map(((call, name)) => narrowed(call, name))
+  var calls = List<Call>()
   for call in drawn {
     if call is :op(op) and needs_operand(op) { continue }  // The next test has these.
     if call is :label(_) { calls.push_unique(call) } else { calls.push(call) }
   }
 
-  for call in calls { make(call, edit program) }
+  var program = build(calls)
   for call in drawn {
-    if call is :go(_, name) and not calls.has(:label(name)) {
-      text = names[name]
-      expect program.bytes() fails LabelError.missing(text)
+    if call is :jump(name) | :jump_if(name) | :jump_unless(name) | :scan(name)
+        and not calls.has(:label(name)) {
+      expect program.bytes() fails LabelError.missing(name)
       calls.push(:label(name))
-      program.label(text)
+      program.label(name)
     }
   }
 
@@ -78,13 +82,15 @@ test "any calls give their instructions, once each label has just one place" (dr
   for call in calls {
     :label(name) = call else continue
     var twice = copy program
-    text = names[name]
-    twice.label(text)
-    expect twice.bytes() fails LabelError.repeated(text)
+    twice.label(name)
+    expect twice.bytes() fails LabelError.repeated(name)
   }
 }
 
-test "the first call that lacks an operand is named, whatever the others are" (calls: List<Call>) {
+test "the first call that lacks an operand is named, whatever the others are" (
+  picks: List<(Call, Name)>,
+) {
+  calls = picks.map(((call, name)) => narrowed(call, name))
   var program = Builder(), first: Text? = none
   for done, call in calls {
     if first is none and call is :op(op) and needs_operand(op) {

@@ -2,38 +2,8 @@
 // which it uses in turn. A tactic scans the enemies in range, scores each, and fires at the best.
 
 import random
-import turret { Builder, Op }
-
-// One call of a Builder.
-pub type Call =
-  | op(Op)
-  | push(i32)
-  | load(u8)
-  | store(u8)
-  | label(Text)
-  | jump(Text)
-  | jump_if(Text)
-  | jump_unless(Text)
-  | scan(Text)
-
-pub fn build(calls: [Call]) -> Builder {
-  var program = Builder()
-  for call in calls {
-    match call {
-      :op(op) => program.op(op)
-      :push(number) => program.push(number)
-      :load(slot) => program.load(slot)
-      :store(slot) => program.store(slot)
-      :label(name) => program.label(name)
-      :jump(name) => program.jump(name)
-      :jump_if(name) => program.jump_if(name)
-      :jump_unless(name) => program.jump_unless(name)
-      :scan(name) => program.scan(name)
-    }
-  }
-
-  program
-}
+import turret { Op }
+import ./calls { Call }
 
 // The slots that a player has chosen. `last` is the enemy that was last fired at, and `shots`
 // counts the shots.

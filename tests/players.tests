@@ -1,3 +1,4 @@
+import ./calls { build }
 import ./checked
 
 test "players' programs are accepted, and have the sizes that the benchmark is meant for" {
