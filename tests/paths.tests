@@ -36,41 +36,65 @@ fn sample(value: Value, truth: Bool) -> Value {
   }
 }
 
+// What comes of running one instruction.
+type Sequel = goes_on(Machine) | halts | runs_off_end | unsafe(checked.Unsafe)
+
+// `choice` is the value of every truth value, and whether a scan finds an enemy.
+fn sequel_of(state: Machine, choice: Bool, lines: Map<Int, checked.Line>) -> Sequel {
+  var machine = with_samples(state, choice)
+  outcome = machine.step(lines, Rigged { has_enemy: choice }) catch why { return :unsafe(why) }
+  if outcome == :halted { return :halts }
+  if lines.has(machine.offset) { :goes_on(with_samples(machine, true)) } else { :runs_off_end }
+}
+
+// A state that some path gets to, and what comes of it with each choice.
+data Visit { state: Machine, sequels: List<Sequel> }
+
+fn Visit.goes_wrong(self) -> Bool { @sequels.any(sequel => sequel is :unsafe(_) | :runs_off_end) }
+
+// Visits each state that a path from the start gets to, once. A path that goes wrong ends there.
+// Short paths go first, since a loop that changes the stack has very many long ones.
+type Search { lines: read Map<Int, checked.Line>, waiting: Deque<Machine>, seen: Set<Machine> }
+
+fn Search.new(start: Machine, lines: Map<Int, checked.Line>) -> Search {
+  var search = Search { lines, waiting: Deque(), seen: Set() }
+  search.arrive(with_samples(start, true))
+  search
+}
+
+fn Search.arrive(edit self, state: Machine) {
+  if @seen.has(state) { return }
+  @seen.add(state)
+  @waiting.push_back(state)
+}
+
+Search is Iterator {
+  fn next(edit self) -> Visit? {
+    state = try @waiting.pop_front()
+    sequels = [true, false].map(choice => sequel_of(state, choice, @lines))
+    for sequel in sequels {
+      if sequel is :goes_on(after) { @arrive(after) }
+    }
+
+    Visit { state, sequels }
+  }
+}
+
 // Returns an offset at which some path goes wrong, or at which two paths have different stacks.
 fn find_trouble(lines: Map<Int, checked.Line>) -> Int? {
-  var seen = Set<Machine>(), stacks = Map<Int, List<Value>>(), waiting: List<Machine> = [Machine {}]
-  if lines.is_empty() { return 0 }
-  while waiting.pop() is some(state) {
-    if seen.has(state) { continue }
-    seen.add(state)
-    if stacks.get_or_insert(state.offset, state.stack) != state.stack { return state.offset }
-
-    for choice in [true, false] {
-      var machine = with_samples(state, choice)
-      outcome = machine.step(lines, Rigged { has_enemy: choice }) catch _ { return state.offset }
-      if outcome == :halted { continue }
-      if not lines.has(machine.offset) { return state.offset }
-      waiting.push(with_samples(machine, true))
-    }
+  var stacks = Map<Int, List<Value>>()
+  for visit in Search(Machine {}, lines) {
+    Machine { offset, stack, .. } = visit.state
+    if visit.goes_wrong() or stacks.get_or_insert(offset, stack) != stack { return offset }
   }
 
   none
 }
 
-// Whether some path goes wrong from where a machine has got to.
+// Whether some path goes wrong from where a machine has got to. Paths may meet with different
+// stacks here, since a game's number can stand in for a value that's only copied or dropped.
 pub fn can_go_wrong(start: Machine, lines: Map<Int, checked.Line>) -> Bool {
-  var seen = Set<Machine>(), waiting: List<Machine> = [with_samples(start, true)]
-  while waiting.pop() is some(state) {
-    if seen.has(state) { continue }
-    seen.add(state)
-    for choice in [true, false] {
-      var machine = with_samples(state, choice)
-      outcome = machine.step(lines, Rigged { has_enemy: choice }) catch _ { return true }
-      if outcome != :halted { waiting.push(with_samples(machine, true)) }
-    }
-  }
-
-  false
+  Search(start, lines).any(visit => visit.goes_wrong())
 }
 
 fn is_safe(bytes: [u8]) -> Bool {
@@ -78,48 +102,34 @@ fn is_safe(bytes: [u8]) -> Bool {
   find_trouble(lines) is none
 }
 
-// Whether some path, or some pair of paths, goes wrong at a refusal's place and for its reason.
-// Short paths go first, since a loop that changes the stack has very many long ones.
+// Whether some path, or some pair of paths, goes wrong at a refusal's place and for its reason. A
+// refusal may name any of a program's faults, so this searches on past the others.
 fn is_deserved(refusal: Refusal, lines: Map<Int, checked.Line>) -> Bool {
   if lines.is_empty() {
     return refusal == Refusal { offset: 0, reason: :runs_off_end }
   }
 
-  var seen = Set<Machine>(), arrivals = List<Machine>(), waiting = Deque<Machine>()
-  waiting.push_back(Machine {})
-  while waiting.pop_front() is some(state) {
-    if seen.has(state) { continue }
-    seen.add(state)
-    if state.offset == refusal.offset {
-      if goes_wrong(state, refusal.reason, lines) { return true }
-      if arrivals.any(other => disagree(state, other, refusal.reason, lines)) { return true }
-      arrivals.push(state)
-    }
-
-    for choice in [true, false] {
-      var machine = with_samples(state, choice)
-      outcome = machine.step(lines, Rigged { has_enemy: choice }) catch _ { continue }
-      if outcome != :halted { waiting.push_back(with_samples(machine, true)) }
-    }
+  Refusal { offset, reason } = refusal
+  var arrivals = List<Machine>()
+  for visit in Search(Machine {}, lines) {
+    if visit.state.offset != offset { continue }
+    if visit.sequels.any(sequel => is_fault(sequel, refusal, lines)) { return true }
+    if arrivals.any(other => disagree(visit.state, other, reason, lines)) { return true }
+    arrivals.push(visit.state)
   }
 
   false
 }
 
-fn goes_wrong(state: Machine, reason: Reason, lines: Map<Int, checked.Line>) -> Bool {
-  [true, false].any(choice => {
-    var machine = with_samples(state, choice)
-    outcome = machine.step(lines, Rigged { has_enemy: choice }) catch problem {
-      return match (problem, reason) {
-        (:underflow, :stack_underflow) | (:overflow, :stack_overflow) => true
-        (:unset_slot, :unset_slot(slot)) => loads(lines, state.offset, slot)
-        (:wrong_type(needed, found), _) => reason == :wrong_type(needed, found)
-        else => false
-      }
-    }
-
-    reason is :runs_off_end and outcome != :halted and not lines.has(machine.offset)
-  })
+// Whether what came of the refused instruction is the fault that the refusal names.
+fn is_fault(sequel: Sequel, refusal: Refusal, lines: Map<Int, checked.Line>) -> Bool {
+  match (sequel, refusal.reason) {
+    (:runs_off_end, :runs_off_end) => true
+    (:unsafe(:underflow), :stack_underflow) | (:unsafe(:overflow), :stack_overflow) => true
+    (:unsafe(:unset_slot), :unset_slot(slot)) => loads(lines, refusal.offset, slot)
+    (:unsafe(:wrong_type(needed, found)), reason) => reason == :wrong_type(needed, found)
+    else => false
+  }
 }
 
 fn disagree(one: Machine, other: Machine, reason: Reason, lines: Map<Int, checked.Line>) -> Bool {
