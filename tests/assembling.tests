@@ -1,6 +1,6 @@
 // Texts that players might write, and what a game gets for them. Here " / " stands for a line feed.
 
-import turret { Enemy, Place, TextError, Turret }
+import turret { Enemy, Fault, Outcome, Place, TextError, Turret }
 import ./field { Field }
 import ./shorthand { assembled, with_line_feeds }
 import ./verdicts { text_verdict }
@@ -163,8 +163,7 @@ fn scoring(line_1: Str) -> Text {
 test "a fault is traced through the do lines that led to it" {
   assembly = assembled(scoring("push 6"))
   var running = Turret(assembly.verify())
-  expect running.tick(Field {}, 10)
-    == :faulted(turret.Fault { offset: 10, cause: :divided_by_zero })
+  expect running.tick(Field {}, 10) == :faulted(Fault { offset: 10, cause: :divided_by_zero })
   expect assembly.place(10) == Place { line: 9, do_lines: [6, 2] }
   expect shown_place(scoring("push 6"), 10) == "line 9 (from line 6, from line 2)"
 }
@@ -216,6 +215,47 @@ test "a routine that's left early needs a halt after its last copy" {
   expect text_verdict("{text} / halt") == "accepted"
 }
 
+test "a turret may fire when it isn't loaded" {
+  var running = Turret(assembled("push 0 / scan out / fire / out: / halt").verify())
+  unloaded = Field { ..field.with_enemies([7]), has_round: false }
+  expect running.tick(unloaded, 10) == :fired(Enemy { id: 7 })
+}
+
+test "a jump that's always taken still has two ways out, and unreached code has no types" {
+  expect text_verdict("push_true / jump_if out / drop / out: / halt")
+    == "at line 3: this needs more values than the stack has"
+  expect text_verdict("push_true / jump out / drop / drop / out: / halt") == "accepted"
+}
+
+test "a number or a slot may have leading zeros, which a listing leaves out" {
+  text = "push -01 / store 007 / load 7 / store -0 / halt"
+  bytes = assembled(text).bytes()
+  expect text_verdict(text) == "accepted"
+  expect bytes == [6, 255, 255, 255, 255, 5, 7, 4, 7, 5, 0, 31]
+  expect turret.list(bytes) == "  push -1\n  store 7\n  load 7\n  store 0\n  halt\n"
+}
+
+const two_loops = "do r / do r / halt / routine r / a: / is_loaded / jump_unless a / end"
+
+test "each copy of a loop is listed with its own label" {
+  bytes = assembled(two_loops).bytes()
+  expect bytes == [28, 21, 0, 0, 28, 21, 4, 0, 31]
+  expect turret.list(bytes).lines().filter(line => line.ends_with(":")) == ["at_0:", "at_4:"]
+}
+
+fn tick_with_two_loops(has_round: Bool, fuel: Size) -> Outcome {
+  var running = Turret(assembled(two_loops).verify())
+  running.tick(Field { has_round }, fuel)
+}
+
+test "a do takes no fuel, and running out is traced to its line" {
+  expect tick_with_two_loops(true, 5) == :halted
+  expect tick_with_two_loops(true, 4) == :faulted(Fault { offset: 8, cause: :out_of_fuel })
+  expect shown_place(two_loops, 8) == "line 3"
+  expect tick_with_two_loops(false, 5) == :faulted(Fault { offset: 1, cause: :out_of_fuel })
+  expect shown_place(two_loops, 1) == "line 7 (from line 1)"
+}
+
 const readme_example = """
     push 0
     scan idle           # Nobody is in range.
@@ -263,6 +303,14 @@ test "the example in README.md fires at the lower score" {
   expect first_tick(readme_example, field.with_enemies([5])) == "fired at 5"
   expect first_tick(readme_example, field.with_enemies([5, 9, 1])) == "fired at 5"
   expect first_tick(readme_example, field.with_enemies([9, 5, 1])) == "fired at 5"
+}
+
+test "it fires on every other tick, since its halt takes one" {
+  var running = Turret(turret.assemble(readme_example).verify())
+  for _ in 0..2 {
+    expect running.tick(field.with_enemies([5]), 1_000) == :fired(Enemy { id: 5 })
+    expect running.tick(field.with_enemies([5]), 1_000) == :halted
+  }
 }
 
 test "a game can show a fault as README.md does" {

@@ -77,6 +77,18 @@ test "a turret forgets a change when it faults, and takes none after a fault or 
   expect running.tick(just_7, fuel) == :waited
 }
 
+test "a turret that runs out of fuel goes back to its program's own number" {
+  var running = turret_for("push 1 / store n / top: / wait / load n / scan top / fire / jump top")
+  two = with_enemies([7, 8])
+  expect running.tick(two, fuel) == :waited
+  running.set_slot(0, 0)
+  expect running.tick(two, fuel) == fired(7)
+  expect running.tick(two, 0) == :faulted(Fault { offset: 14, cause: :out_of_fuel })
+  expect running.set_slot(0, 0) fails :remembers_nothing
+  expect running.tick(two, fuel) == :waited
+  expect running.tick(two, fuel) == fired(8)
+}
+
 test "the last change counts, takes no fuel, and leaves alone what was already loaded" {
   var running = turret_for(
     "push 1 / store 31 / load 31 / wait / load 31 / subtract / scan out / fire / out: / halt"

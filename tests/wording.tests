@@ -78,6 +78,25 @@ test "bytes or calls that jump to the very end are told of that byte" {
     == "at byte 5: this jumps to byte 9, which is outside the program"
 }
 
+test "a new builder has no bytes, which are refused" {
+  expect Builder().bytes() == []
+  expect Builder().verify() fails refusal
+    and "{refusal}"
+      == "at byte 0: the program can run past its end, so it needs a halt or a jump here"
+}
+
+fn lost_jump_after(waits: Int) -> Text {
+  var program = Builder()
+  for _ in 0..waits { program.op(:wait) }
+  program.jump("x")
+  calls_verdict(program)
+}
+
+test "the program's length is named before a mistake with a label" {
+  expect lost_jump_after(65_532) == `there's no label called "x"`
+  expect lost_jump_after(65_533) == "at byte 65535: a program can have at most 65535 bytes"
+}
+
 test "an op that needs an operand" {
   var program = Builder()
   program.push(7)
