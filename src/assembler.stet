@@ -15,12 +15,12 @@ pub fn assemble(text: Str) -> Assembly fails TextError {
   // So the one reason that shows two names never comes with a long place.
   claim if fails error { error.place.do_lines.is_empty() }
 
-  script = resolver.resolve(parser.parse(text))
-  order = resolver.innermost_first(script.bodies)
+  resolved = resolver.resolve(parser.parse(text))
+  order = resolver.innermost_first(resolved.bodies)
   Assembly {
-    layout: Layout(script.bodies, order),
-    named_slots: script.named_slots,
-    jumps: script.jumps,
+    layout: Layout(resolved.bodies, order),
+    named_slots: resolved.named_slots,
+    jumps: resolved.jumps,
   }
 }
 

@@ -6,7 +6,7 @@ import ./parser { Statement, routines_in }
 import ./text_error { TextError, TextReason, error_at }
 
 // `bodies` has the top level and then each routine. `named_slots` has the slot that each name took.
-pub data Script { bodies: List<Body>, named_slots: Map<Text, u8>, jumps: List<Jump> }
+pub data ResolvedText { bodies: List<Body>, named_slots: Map<Text, u8>, jumps: List<Jump> }
 
 // A line that jumps or scans, and the label that it names.
 pub data Jump { line: Size, label: Text }
@@ -20,7 +20,7 @@ pub data Item { line: Size, action: Action }
 pub type Action = instruction(Op, operand: i32) | jump(Op, target: Size) | do(body: Size)
 
 // Every definition is found before any line is judged, so the error is that of the earliest line.
-pub fn resolve(statements: [Statement]) -> Script fails TextError {
+pub fn resolve(statements: [Statement]) -> ResolvedText fails TextError {
   proved require parser.are_in_range(statements)
   claim never panics
   claim terminates
@@ -42,7 +42,7 @@ pub fn resolve(statements: [Statement]) -> Script fails TextError {
     bodies[statement.body].items.push(Item { line: statement.line, action })
   }
 
-  Script { bodies, named_slots: names.named_slots, jumps: jumps_in(statements) }
+  ResolvedText { bodies, named_slots: names.named_slots, jumps: jumps_in(statements) }
 }
 
 fn jumps_in(statements: [Statement]) -> List<Jump> {

@@ -12,8 +12,9 @@ test "a label, a slot and a routine can share a name, and each body has its own 
 }
 
 test "a name takes the lowest slot that no earlier name has, and no line gives by number" {
-  script = resolve(parser.parse("load b\nload B\nroutine r\nstore 1\nload a\nend\nload b\nload 3"))
-  expect script.named_slots == Map.of_pairs([("b", 0), ("B", 2), ("a", 4)])
+  resolved =
+    resolve(parser.parse("load b\nload B\nroutine r\nstore 1\nload a\nend\nload b\nload 3"))
+  expect resolved.named_slots == Map.of_pairs([("b", 0), ("B", 2), ("a", 4)])
 }
 
 test "a routine comes after those that it does" {

@@ -7,8 +7,8 @@ part proofs/sweeper
 import masks
 import ./encoding
 import ./lanes { Row, row_of, shuffled, width }
-import ./listing {
-  Listing, code_count, first_join, first_load, first_op, first_store, max_group_size,
+import ./vector_decoder {
+  Columns, code_count, first_join, first_load, first_op, first_store, max_group_size,
 }
 import ./ops { Kind, Op, max_code_size, slot_count }
 import ./safety { Path, Point, Shape, is_acceptable, is_safe, left_by, taken_by }
@@ -53,14 +53,14 @@ pub simd fn accepts(bytes: [u8]) -> Bool {
   tested claim if result { verifier.accepts(bytes) }
 
   if bytes.size > max_code_size { return false }
-  code = listing.list(bytes) else return false
+  code = vector_decoder.decode(bytes) else return false
 
   source: ProofOnly<List<u8>> = proof_only(bytes)
   if code.join_limit <= 64 { settles<64>(code, source) } else { settles<256>(code, source) }
 }
 
 // `n` is a power of two, and more than the number of any join.
-inline fn settles<n>(code: Listing, bytes: ProofOnly<List<u8>>) -> Bool {
+inline fn settles<n>(code: Columns, bytes: ProofOnly<List<u8>>) -> Bool {
   proved require code.is_of(bytes) and code.join_limit <= n
   claim never panics
   claim terminates
@@ -85,7 +85,7 @@ inline fn settles<n>(code: Listing, bytes: ProofOnly<List<u8>>) -> Bool {
 // Follows every instruction in order, and returns whether all were safe. `seen` exists only in
 // proofs, and gets the types before each.
 inline fn sweep<n>(
-  code: Listing,
+  code: Columns,
   edit arrived: [Row; n],
   edit followed: [Row; n],
   edit seen: ProofOnly<List<Row>>,

@@ -34,7 +34,7 @@ test "it has a row of types for each target of a jump, and no other instruction"
   for bytes in ordinary_programs(seed) {
     lines = checked.parse(bytes)
     targets = checked.jump_targets(lines)
-    code = listing.list(bytes) else panic("an ordinary program can be listed")
+    code = vector_decoder.decode(bytes) else panic("an ordinary program can be decoded")
     expect code.join_limit - first_join == targets.size
     for index, offset in lines.keys() { expect (code.joins[index] != 0) == targets.has(offset) }
   }

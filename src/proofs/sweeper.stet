@@ -48,14 +48,14 @@ spec fn leads_to(codes: [u8], seen: [Row], last: Row) -> Bool {
   }
 }
 
-spec fn has_kept_joins(code: Listing, seen: [Row], followed: [Row]) -> Bool {
+spec fn has_kept_joins(code: Columns, seen: [Row], followed: [Row]) -> Bool {
   every index, row in seen {
     join = encoding.byte_at(code.joins, index)
     join < first_join or (join < followed.size and followed[join] == row)
   }
 }
 
-spec fn has_sent_jumps(code: Listing, seen: [Row], arrived: [Row]) -> Bool {
+spec fn has_sent_jumps(code: Columns, seen: [Row], arrived: [Row]) -> Bool {
   every index, row in seen {
     target = encoding.byte_at(code.targets, index)
     target < first_join
@@ -64,7 +64,7 @@ spec fn has_sent_jumps(code: Listing, seen: [Row], arrived: [Row]) -> Bool {
   }
 }
 
-spec fn is_swept(code: Listing, seen: [Row], arrived: [Row], followed: [Row]) -> Bool {
+spec fn is_swept(code: Columns, seen: [Row], arrived: [Row], followed: [Row]) -> Bool {
   seen.size == code.count
     and leads_to(code.codes, seen, [0; width])
     and has_kept_joins(code, seen, followed)
@@ -88,7 +88,7 @@ proof fn merge_leads_on(codes: [u8], seen: [Row], last: Row, more: Row) {
   )
 }
 
-proof fn group_sends_jump(code: Listing, earlier: [Row], seen: [Row], arrived: [Row], target: Int) {
+proof fn group_sends_jump(code: Columns, earlier: [Row], seen: [Row], arrived: [Row], target: Int) {
   spec last = seen.size - 1
 
   require earlier.size < seen.size,
@@ -238,9 +238,9 @@ spec fn is_covered(bytes: [u8], seen: [Row], point: Point?) -> Bool {
 }
 
 // Whether each jump leads to a row that admits what the jump brings.
-spec fn is_closed(bytes: [u8], code: Listing, seen: [Row]) -> Bool {
+spec fn is_closed(bytes: [u8], code: Columns, seen: [Row]) -> Bool {
   seen.size == code.count
-    and listing.has_codes(code.codes, bytes, code.count)
+    and vector_decoder.has_codes(code.codes, bytes, code.count)
     and leads_to(code.codes, seen, [0; width])
     and every index, row in seen {
       offset = encoding.start_of(bytes, index)
@@ -253,7 +253,7 @@ spec fn is_closed(bytes: [u8], code: Listing, seen: [Row]) -> Bool {
     }
 }
 
-proof fn start_is_covered(bytes: [u8], code: Listing, seen: [Row]) {
+proof fn start_is_covered(bytes: [u8], code: Columns, seen: [Row]) {
   require is_closed(bytes, code, seen)
   claim is_covered(bytes, seen, safety.first_point())
 
@@ -262,7 +262,7 @@ proof fn start_is_covered(bytes: [u8], code: Listing, seen: [Row]) {
 
 proof fn move_is_covered(
   bytes: [u8],
-  code: Listing,
+  code: Columns,
   seen: [Row],
   index: Int,
   shape: Shape,
@@ -294,7 +294,7 @@ proof fn move_is_covered(
   }
 }
 
-proof fn path_is_covered(bytes: [u8], code: Listing, seen: [Row], jumps: [Bool]) {
+proof fn path_is_covered(bytes: [u8], code: Columns, seen: [Row], jumps: [Bool]) {
   require is_closed(bytes, code, seen)
   claim is_covered(bytes, seen, safety.walked(bytes, jumps))
   decreases jumps.size
@@ -325,7 +325,7 @@ proof fn clean_row_has_one_stack(row: Row, rule: Rule, one: Shape, other: Shape)
   prove lower == first_constant or lane_of(one, lower) == lane_of(other, lower)
 }
 
-proof fn covered_points_agree(bytes: [u8], code: Listing, seen: [Row], one: Point?, other: Point?) {
+proof fn covered_points_agree(bytes: [u8], code: Columns, seen: [Row], one: Point?, other: Point?) {
   require leads_to(code.codes, seen, [0; width]),
     is_covered(bytes, seen, one),
     is_covered(bytes, seen, other)
@@ -347,7 +347,7 @@ proof fn covered_points_agree(bytes: [u8], code: Listing, seen: [Row], one: Poin
   }
 }
 
-proof fn swept_is_safe(bytes: [u8], code: Listing, seen: [Row], arrived: [Row], followed: [Row]) {
+proof fn swept_is_safe(bytes: [u8], code: Columns, seen: [Row], arrived: [Row], followed: [Row]) {
   require code.is_of(bytes), is_swept(code, seen, arrived, followed)
   require code.join_limit <= arrived.size, code.join_limit <= followed.size
   require every join in first_join..code.join_limit { admits(followed[join], arrived[join]) }

@@ -1,7 +1,7 @@
-// Decodes a program 64 bytes at a time, with no branch for each instruction. It only says whether
-// the bytes are well formed, and leaves it to decoder.stet to say why not.
+// Decodes a program for the sweeper, 64 bytes at a time and with no branch for each instruction. It
+// only says whether the bytes are well formed, and leaves it to decoder.stet to say why not.
 
-part proofs/listing
+part proofs/vector_decoder
 
 import masks
 import ./blocks { Block, find_starts }
@@ -25,13 +25,13 @@ pub const first_join = 8
 // jump.
 pub const max_group_size = 4
 
-// Each list has an item for each instruction, and then some padding.
+// Each column has an item for each instruction, and then some padding.
 //
 // `joins` has the number of the join that's at it, or 0. `targets` has the number of the join that
 // it jumps to. If it doesn't jump, that's one of the lower numbers, which take turns so that the
 // sweeper's writes to them don't wait for each other. `group_sizes` has the size of the longest
 // group that starts at it.
-pub data Listing {
+pub data Columns {
   count: Size,
   join_limit: Int,
   codes: List<u8>,
@@ -40,8 +40,8 @@ pub data Listing {
   group_sizes: List<u8>,
 }
 
-// Whether this lists just the instructions that are in the bytes, as its fields' comments say.
-pub spec fn Listing.is_of(self, bytes: [u8]) -> Bool {
+// Whether these have just the instructions that are in the bytes, as their fields' comments say.
+pub spec fn Columns.is_of(self, bytes: [u8]) -> Bool {
   has_instructions(bytes, @count)
     and first_join <= @join_limit <= 256
     and @count + width <= @codes.size
@@ -51,7 +51,7 @@ pub spec fn Listing.is_of(self, bytes: [u8]) -> Bool {
 }
 
 // Whether only the targets of jumps have a join's number, and so a row of types of their own.
-spec fn Listing.joins_where_paths_meet(self, bytes: [u8]) -> Bool {
+spec fn Columns.joins_where_paths_meet(self, bytes: [u8]) -> Bool {
   @count <= @joins.size and every index in 0..@count {
     @joins[index] == 0 or encoding.is_jumped_to(bytes, start_of(bytes, index))
   }
@@ -106,12 +106,12 @@ pub spec fn has_groups(sizes: [u8], joins: [u8], targets: [u8], count: Int) -> B
 }
 
 // Returns none if the program is malformed, or has too many joins to number in a byte.
-pub inline fn list(bytes: [u8]) -> Listing? {
+pub inline fn decode(bytes: [u8]) -> Columns? {
   proved require bytes.size <= max_code_size
   claim never panics
   claim terminates
-  claim if result is some(listed) { listed.is_of(bytes) }
-  claim if result is some(listed) { listed.joins_where_paths_meet(bytes) }
+  claim if result is some(columns) { columns.is_of(bytes) }
+  claim if result is some(columns) { columns.joins_where_paths_meet(bytes) }
 
   room = bytes.size.round_up(width) + 2 * width
   var padded = List<u8>(), blocks = List<Block>()
@@ -123,7 +123,7 @@ pub inline fn list(bytes: [u8]) -> Listing? {
   // The two bytes after each opcode.
   var lows = List.filled(room, u8(0)), highs = List.filled(room, u8(0))
   var codes = List.filled(room, u8(0))
-  count = try list_codes(
+  count = try find_codes(
     padded,
     bytes.size,
     edit blocks,
@@ -145,19 +145,19 @@ pub inline fn list(bytes: [u8]) -> Listing? {
     proof_only(bytes),
   )
   var joins = take lows, group_sizes = take highs
-  if first_join + list_joins(blocks, join_at, edit joins, proof_only(bytes), proof_only(count))
+  if first_join + find_joins(blocks, join_at, edit joins, proof_only(bytes), proof_only(count))
       != join_limit {
     return none
   }
 
-  proof joins_are_listed(bytes, count, join_at, join_limit, joins, targets)
+  proof joins_are_decoded(bytes, count, join_at, join_limit, joins, targets)
 
   size_groups(count, joins, targets, edit group_sizes)
-  Listing { count, join_limit, codes, joins, targets, group_sizes }
+  Columns { count, join_limit, codes, joins, targets, group_sizes }
 }
 
 // Returns how many instructions there are, or none if one of them is malformed.
-inline fn list_codes(
+inline fn find_codes(
   padded: [u8],
   size: Size,
   edit blocks: List<Block>,
@@ -338,7 +338,7 @@ inline fn number_join(edit join_at: [u8], offset: Size, edit unused: Int) -> u8 
 }
 
 // Returns how many joins are at the start of an instruction.
-inline fn list_joins(
+inline fn find_joins(
   blocks: [Block],
   join_at: [u8],
   edit joins: [u8],
@@ -351,25 +351,25 @@ inline fn list_joins(
   claim result == joins_found(bytes, join_at, count) and joins[count] == first_join
   claim every index in 0..count { joins[index] == byte_at(join_at, start_of(bytes, index)) }
 
-  var listed: Size = 0, found = 0
+  var decoded: Size = 0, found = 0
   for number, block in blocks {
-    invariant listed == listed_before(blocks, number) and listed <= count
-    invariant found == joins_found(bytes, join_at, listed)
-    invariant every index in 0..listed { joins[index] == byte_at(join_at, start_of(bytes, index)) }
+    invariant decoded == decoded_before(blocks, number) and decoded <= count
+    invariant found == joins_found(bytes, join_at, decoded)
+    invariant every index in 0..decoded { joins[index] == byte_at(join_at, start_of(bytes, index)) }
 
     row = shuffled(lanes.load(join_at, number * width), block.starts)
-    prove every k in 0..block.count { row[k] == byte_at(join_at, start_of(bytes, listed + k)) }
+    prove every k in 0..block.count { row[k] == byte_at(join_at, start_of(bytes, decoded + k)) }
 
     has_join = masks.bitmask_x64(k => row[k] != 0)
-    proof bits_are_joins(bytes, join_at, listed, has_join, block.count)
+    proof bits_are_joins(bytes, join_at, decoded, has_join, block.count)
 
     found += count_lowest_bits(has_join, block.count)
-    lanes.store(edit joins, listed, row)
-    listed += block.count
+    lanes.store(edit joins, decoded, row)
+    decoded += block.count
   }
 
   // This ends the last group.
-  joins[listed] = first_join
+  joins[decoded] = first_join
   found
 }
 

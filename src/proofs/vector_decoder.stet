@@ -1,9 +1,9 @@
-// Why a listing has just the instructions and jumps that are in the bytes.
+// Why the columns have just the instructions and jumps that are in the bytes.
 //
-// No jump's target is looked up. The listing counts the offsets that are jumped to, and then the
+// No jump's target is looked up. The decoder counts the offsets that are jumped to, and then the
 // instructions that start at one. If there are as many of each, no jump leads anywhere else.
 
-part of listing
+part of vector_decoder
 
 spec fn is_padded(padded: [u8], bytes: [u8]) -> Bool {
   bytes.size <= max_code_size
@@ -19,11 +19,11 @@ spec fn has_operands(lows: [u8], highs: [u8], bytes: [u8], count: Int) -> Bool {
 }
 
 // How many instructions are in the blocks before this one.
-spec fn listed_before(blocks: [Block], number: Int) -> Int {
+spec fn decoded_before(blocks: [Block], number: Int) -> Int {
   claim result >= 0
 
   if 0 < number <= blocks.size {
-    listed_before(blocks, number - 1) + blocks[number - 1].count
+    decoded_before(blocks, number - 1) + blocks[number - 1].count
   } else {
     0
   }
@@ -37,10 +37,10 @@ spec fn is_block(block: Block, bytes: [u8], base: Int, first: Int) -> Bool {
 }
 
 spec fn has_blocks(blocks: [Block], bytes: [u8], count: Int) -> Bool {
-  listed_before(blocks, blocks.size) == count
+  decoded_before(blocks, blocks.size) == count
     and width * blocks.size < bytes.size + width
     and every number, block in blocks {
-      is_block(block, bytes, width * number, listed_before(blocks, number))
+      is_block(block, bytes, width * number, decoded_before(blocks, number))
     }
 }
 
@@ -120,7 +120,7 @@ proof fn no_join_is_missed(bytes: [u8], join_at: [u8], count: Int) {
   no_join_is_missed(bytes, join_at, count - 1)
 }
 
-proof fn joins_are_listed(
+proof fn joins_are_decoded(
   bytes: [u8],
   count: Int,
   join_at: [u8],
