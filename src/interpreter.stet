@@ -11,44 +11,44 @@ import ./registers { Registers, in_slot, on_stack, slots_in, stack_in, state_in,
 import ./untagged { State }
 
 // The offset of the next instruction to run, and how many values are on the stack.
-pub data Place { offset: u16 = 0, depth: u8 = 0 }
+pub data Cursor { offset: u16 = 0, depth: u8 = 0 }
 
 // Whether a tick that leaves a turret like this has ended as `end` does.
 pub spec fn has_ended_as(
   end: State,
   ended: Outcome,
-  place: Place,
+  cursor: Cursor,
   values: Registers,
   asked: Int,
 ) -> Bool {
   end.status.gives(ended)
     and end
       == if ended is :fired(_) | :waited {
-        State { ..state_in(values, place.offset, place.depth, asked), status: end.status }
+        State { ..state_in(values, cursor.offset, cursor.depth, asked), status: end.status }
       } else {
         untagged.over(asked, end.status)
       }
 }
 
-// Runs until the program fires, waits, halts or faults. If it fires or waits, this moves `place` to
-// where it carries on.
+// Runs until the program fires, waits, halts or faults. If it fires or waits, this moves `cursor`
+// to where it carries on.
 pub fn run(
   bytes: [u8],
-  edit place: Place,
+  edit cursor: Cursor,
   edit values: Registers,
   sensors: any Sensors,
   fuel: Size,
   edit log: Log,
 ) -> Outcome {
-  proved require reaches(bytes, place.offset, place.depth)
+  proved require reaches(bytes, cursor.offset, cursor.depth)
   claim never panics
   claim terminates
-  claim reaches(bytes, place.offset, place.depth) and values[zero] == (old values)[zero]
+  claim reaches(bytes, cursor.offset, cursor.depth) and values[zero] == (old values)[zero]
   claim (old log.all).is_prefix_of(log.all)
-  spec start = state_in(old values, (old place).offset, (old place).depth, (old log.all).size)
-  claim has_ended_as(start.ticked(bytes, fuel, log.all), result, place, values, log.all.size)
+  spec start = state_in(old values, (old cursor).offset, (old cursor).depth, (old log.all).size)
+  claim has_ended_as(start.ticked(bytes, fuel, log.all), result, cursor, values, log.all.size)
 
-  var next: Size = place.offset, stack = Stack(values, place.depth)
+  var next: Size = cursor.offset, stack = Stack(values, cursor.depth)
   for done in 0..fuel {
     invariant reaches(bytes, next, stack.size()) and stack.is_on(values)
     invariant values[zero] == (old values)[zero] and (old log.all).is_prefix_of(log.all)
@@ -59,7 +59,7 @@ pub fn run(
     }
 
     ended = step(bytes, edit next, edit stack, edit values, sensors, edit log) else continue
-    if ended is :fired(_) | :waited { place = Place { offset: u16(next), depth: stack.depth() } }
+    if ended is :fired(_) | :waited { cursor = Cursor { offset: u16(next), depth: stack.depth() } }
 
     proof untagged.ended_run_stays(start, bytes, done + 1, fuel, log.all)
     return ended

@@ -81,5 +81,5 @@ inline fn target_of(exit: Exit, entries: [Entry]) -> u16? {
   claim if result is some(index) { index < entries.size and is_target(entries[index], exit) }
 
   entry = try entry_at(entries, exit.entry)
-  if entries[entry].place.depth == exit.step { entry } else { none }
+  if entries[entry].cursor.depth == exit.step { entry } else { none }
 }

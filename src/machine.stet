@@ -3,7 +3,7 @@
 part proofs/machine
 
 import ../turret { Sensors }
-import ./interpreter { Place, has_ended_as }
+import ./interpreter { Cursor, has_ended_as }
 import ./loader { Program }
 import ./ops { slot_count }
 import ./outcome { ChangeRefusal, Outcome }
@@ -93,7 +93,7 @@ pub fn Turret.set_slot(edit self, slot: Int, number: Int) fails ChangeRefusal {
   if not 0 <= slot < slot_count { fail :no_such_slot(slot) }
 
   // A turret that isn't at a pause is at its program's start.
-  pause = pause_at(@pauses.value, @engine.next_place().offset) else fail :remembers_nothing
+  pause = pause_at(@pauses.value, @engine.next_cursor().offset) else fail :remembers_nothing
   if pause.reserves(slot) { fail :needs_another_type(slot) }
 
   @engine.values[in_slot(slot)] = number
@@ -109,23 +109,23 @@ spec fn Turret.has_ticked_to(self, end: Checked, ended: Outcome) -> Bool {
 
 type Mode = translated | interpreted
 
-// `next` is where its next tick starts, or `place` if the program isn't translated.
+// `next` is where its next tick starts, or `cursor` if the program isn't translated.
 type Engine {
   program: Program,
   mode: Mode = :interpreted,
   translation: Frozen<Translation> = Frozen.of(Translation {}),
   start: Exit = Exit {},
   next: Exit = Exit {},
-  place: Place = Place {},
+  cursor: Cursor = Cursor {},
   values: Registers = registers.new(),
 }
 
-fn Engine.next_place(self) -> Place {
+fn Engine.next_cursor(self) -> Cursor {
   proved require @is_ready()
   claim never panics
   claim result == @here()
 
-  if @mode is :translated { @translation.entries[@next.entry].place } else { @place }
+  if @mode is :translated { @translation.entries[@next.entry].cursor } else { @cursor }
 }
 
 inline fn Engine.tick(edit self, sensors: any Sensors, fuel: Size, edit log: Log) -> Outcome {
@@ -160,7 +160,7 @@ inline fn Engine.tick(edit self, sensors: any Sensors, fuel: Size, edit log: Log
     }
     :low_on_fuel(balance) => {
       entry = @translation.entries[@next.entry]
-      (@mode, @place) = (:interpreted, entry.place)
+      (@mode, @cursor) = (:interpreted, entry.cursor)
       ended = @interpret(sensors, balance + entry.cost, edit log)
       @resume()
       ended
@@ -178,24 +178,24 @@ fn Engine.translate(edit self) {
   @translation = Frozen.of(translator.translate(@program) catch _ { return })
   @start = @translation.start_at(entry_at(@translation.entries, 0) else return)
   proof reach.start_is_reached(@bytes())
-  proof reach.depth_is_unique(@bytes(), 0, 0, @translation.entry_of(@start).place.depth)
+  proof reach.depth_is_unique(@bytes(), 0, 0, @translation.entry_of(@start).cursor.depth)
   @resume()
 }
 
-// Goes on from `place` with the steps, or with the interpreter for good if no step starts there.
+// Goes on from `cursor` with the steps, or with the interpreter for good if no step starts there.
 fn Engine.resume(edit self) {
   proved require @is_ready() and @mode is :interpreted and @has_steps()
   claim never panics
   claim @is_ready() and @here() == (old self).here()
 
-  entry = entry_at(@translation.entries, @place.offset) else return
+  entry = entry_at(@translation.entries, @cursor.offset) else return
 
   // Paths that meet have the same stack, so an entry with this offset has this depth too.
   proof reach.depth_is_unique(
     @bytes(),
-    @place.offset,
-    @place.depth,
-    @translation.entries[entry].place.depth,
+    @cursor.offset,
+    @cursor.depth,
+    @translation.entries[entry].cursor.depth,
   )
   (@mode, @next) = (:translated, @translation.start_at(entry))
 }
@@ -212,9 +212,9 @@ fn Engine.interpret(edit self, sensors: any Sensors, fuel: Size, edit log: Log) 
   )
 
   proof reach.start_is_reached(@bytes())
-  ended = interpreter.run(@program.bytes.value, edit @place, edit @values, sensors, fuel, edit log)
+  ended = interpreter.run(@program.bytes.value, edit @cursor, edit @values, sensors, fuel, edit log)
 
   // The slots needn't be cleared, since the program will set each one again before it reads it.
-  if ended is :halted | :faulted(_) { @place = Place {} }
+  if ended is :halted | :faulted(_) { @cursor = Cursor {} }
   ended
 }

@@ -20,7 +20,7 @@ fn untagged(value: Value) -> Int {
 }
 
 fn Engine.stack(self) -> List<Int> {
-  List.filled_by(@next_place().depth, position => @values[registers.on_stack(position)])
+  List.filled_by(@next_cursor().depth, position => @values[registers.on_stack(position)])
 }
 
 fn expect_same_values(fast: Turret, slow: Machine) {

@@ -123,7 +123,7 @@ proof fn point_is_in_bounds(bytes: [u8], from: Point) {
   move_is_reached(bytes, from, false)
 }
 
-pub proof fn place_is_in_bounds(bytes: [u8], offset: Int, depth: Int) {
+pub proof fn cursor_is_in_bounds(bytes: [u8], offset: Int, depth: Int) {
   require reaches(bytes, offset, depth)
 
   about reaches(bytes, offset, depth)

@@ -42,7 +42,7 @@ pub fn run(
     has_ended_as(
       start.ticked(bytes, fuel, log.all),
       ended,
-      translation.entry_of(next).place,
+      translation.entry_of(next).cursor,
       values,
       log.all.size,
     )

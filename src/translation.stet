@@ -1,7 +1,7 @@
 // A program's steps, and the places where a tick can start or jump in among them.
 
 import ./effects { Core, World }
-import ./interpreter { Place }
+import ./interpreter { Cursor }
 import ./questions { Exchange, Script }
 import ./reach { reaches }
 import ./registers { state_in }
@@ -9,7 +9,7 @@ import ./steps { Exit, Step }
 import ./untagged { State }
 
 // An instruction that can be jumped to. `cost` is the fuel for the rest of its run.
-pub data Entry { place: Place, step: u16, cost: i16 }
+pub data Entry { cursor: Cursor, step: u16, cost: i16 }
 
 // The entries are in order of their offsets.
 pub data Translation {
@@ -26,11 +26,11 @@ pub fn Translation.start_at(self, entry: u16) -> Exit {
 pub fn entry_at(entries: [Entry], offset: Int) -> u16? {
   claim never panics
   claim if result is some(index) {
-    index < entries.size and entries[index].place.offset == offset
+    index < entries.size and entries[index].cursor.offset == offset
   }
 
-  index = entries.partition_point(entry => entry.place.offset < offset)
-  if entries.get(index) is some(entry) and entry.place.offset == offset {
+  index = entries.partition_point(entry => entry.cursor.offset < offset)
+  if entries.get(index) is some(entry) and entry.cursor.offset == offset {
     u16.of(index)
   } else {
     none
@@ -45,7 +45,7 @@ pub spec fn Translation.is_of(self, bytes: [u8]) -> Bool {
 }
 
 pub spec fn Translation.is_right_from(self, entry: Entry, bytes: [u8]) -> Bool {
-  reaches(bytes, entry.place.offset, entry.place.depth) and every core: Core {
+  reaches(bytes, entry.cursor.offset, entry.cursor.depth) and every core: Core {
     every script: Script {
       if core.stop is none and core.balance >= 0 {
         fuel = core.balance + entry.cost
@@ -66,7 +66,7 @@ pub spec fn Translation.ran(self, from: Int, core: Core, log: [Exchange]) -> Cor
 }
 
 pub spec fn state_at(entry: Entry, core: Core) -> State {
-  state_in(core.bank.values, entry.place.offset, entry.place.depth, core.asked)
+  state_in(core.bank.values, entry.cursor.offset, entry.cursor.depth, core.asked)
 }
 
 // Whether a run that stops like this leaves the tick to end as `expected`. If the tick goes on, it
@@ -100,5 +100,5 @@ pub spec fn Translation.is_start(self, exit: Exit) -> Bool {
 }
 
 pub spec fn Translation.entry_of(self, exit: Exit) -> Entry {
-  @entries.get(exit.entry) else Entry { place: Place {}, step: 0, cost: 0 }
+  @entries.get(exit.entry) else Entry { cursor: Cursor {}, step: 0, cost: 0 }
 }

@@ -8,7 +8,7 @@ import ./effects { Core }
 import ./emitter { Emitter, Untranslatable, ends_run, last_test_failed }
 import ./encoding { end_of, is_instruction_at, op_at, operand_at }
 import ./formulas { Formula, added, compared, constant, factors, held_in, multiplied }
-import ./interpreter { Place }
+import ./interpreter { Cursor }
 import ./linker { Draft, starts }
 import ./loader { Program }
 import ./ops { Op, max_depth, size_of }
@@ -111,9 +111,9 @@ inline fn Translator.add_entry(edit self) {
   claim if succeeds { @is_in_run() and @is_ready() }
 
   @out.seal()
-  place = Place { offset: u16(@next), depth: u8(@out.depth) }
+  cursor = Cursor { offset: u16(@next), depth: u8(@out.depth) }
   step = u16.of(@out.steps.size) else fail Untranslatable {}
-  entry = Entry { place, step, cost: @passed }
+  entry = Entry { cursor, step, cost: @passed }
   @entries.push(entry)
   prove every trial: Trial {
     if starts(trial, entry) { @agrees(trial) }

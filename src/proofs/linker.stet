@@ -26,7 +26,7 @@ pub spec fn Draft.is_of(self, bytes: [u8]) -> Bool {
 pub spec fn Draft.is_right_from(self, entry: Entry, bytes: [u8]) -> Bool {
   entry.step < @run_ends.size
     and 0 <= entry.cost <= @run_ends[entry.step]
-    and reaches(bytes, entry.place.offset, entry.place.depth)
+    and reaches(bytes, entry.cursor.offset, entry.cursor.depth)
     and every trial: Trial {
       if starts(trial, entry) and trial.world.measure_offsets == @measure_offsets {
         core = trial.core.ran(@steps, trial.from, trial.world)
@@ -36,7 +36,7 @@ pub spec fn Draft.is_right_from(self, entry: Entry, bytes: [u8]) -> Bool {
 }
 
 spec fn is_target(entry: Entry, exit: Exit) -> Bool {
-  entry.place.offset == exit.entry and entry.place.depth == exit.step
+  entry.cursor.offset == exit.entry and entry.cursor.depth == exit.step
 }
 
 spec fn is_linked_exit(draft: Exit, exit: Exit, entries: [Entry], run_end: Int) -> Bool {
@@ -66,7 +66,7 @@ spec fn is_linked(draft: Step, step: Step, entries: [Entry], run_end: Int) -> Bo
 }
 
 spec fn Draft.costed(self, entry: Entry, linked: Entry) -> Bool {
-  linked.place == entry.place
+  linked.cursor == entry.cursor
     and linked.step == entry.step
     and @run_ends.get(entry.step) is some(end)
     and linked.cost == end - entry.cost
@@ -76,7 +76,7 @@ spec fn Draft.skips_to(self, entry: Entry, target: Entry, linked: Entry) -> Bool
   @steps.get(entry.step) is some(:jump(_, 0, exit))
     and is_target(target, exit)
     and @run_ends.get(target.step) is some(end)
-    and linked.place == entry.place
+    and linked.cursor == entry.cursor
     and linked.step == target.step
     and linked.cost == exit.charge - entry.cost + end - target.cost
 }

@@ -4,8 +4,8 @@ part of machine
 
 spec fn Engine.bytes(self) -> [u8] { @program.bytes.value }
 
-spec fn Engine.here(self) -> Place {
-  if @mode is :translated { @translation.entry_of(@next).place } else { @place }
+spec fn Engine.here(self) -> Cursor {
+  if @mode is :translated { @translation.entry_of(@next).cursor } else { @cursor }
 }
 
 spec fn Engine.state(self, asked: Int) -> State {
@@ -15,7 +15,7 @@ spec fn Engine.state(self, asked: Int) -> State {
 spec fn Engine.has_steps(self) -> Bool {
   @translation.is_of(@bytes())
     and @translation.is_start(@start)
-    and @translation.entry_of(@start).place == Place {}
+    and @translation.entry_of(@start).cursor == Cursor {}
 }
 
 spec fn Engine.is_ready(self) -> Bool {
@@ -26,7 +26,7 @@ spec fn Engine.is_ready(self) -> Bool {
 
 spec fn Engine.has_ended_as(self, end: State, ended: Outcome, asked: Int) -> Bool {
   has_ended_as(end, ended, @here(), @values, asked)
-    and if ended is :halted | :faulted(_) { @here() == Place {} }
+    and if ended is :halted | :faulted(_) { @here() == Cursor {} }
 }
 
 proof fn tick_is_checked(

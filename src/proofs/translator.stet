@@ -408,7 +408,7 @@ spec fn Translator.is_right_from(self, entry: Entry) -> Bool {
   limit = if is_over { @run_ends[entry.step] } else { @passed }
   entry.step <= @out.sealed
     and 0 <= entry.cost <= limit
-    and reaches(@bytes, entry.place.offset, entry.place.depth)
+    and reaches(@bytes, entry.cursor.offset, entry.cursor.depth)
     and every trial: Trial {
       if starts(trial, entry) and @out.takes(trial) {
         if is_over {
@@ -439,8 +439,8 @@ proof fn new_entry_agrees(translator: Translator, entry: Entry, trial: Trial) {
   spec out = translator.out
 
   require starts(trial, entry), out.is_settled(), not out.is_in_arm(), entry.step == out.steps.size
-  require entry.place.offset == translator.next,
-    entry.place.depth == out.depth,
+  require entry.cursor.offset == translator.next,
+    entry.cursor.depth == out.depth,
     entry.cost == translator.passed
 
   claim translator.agrees(trial)
