@@ -25,6 +25,6 @@ pub fn load(bytes: [u8]) -> Program fails Refusal {
     decoder.is_malformed_as(bytes, refusal)
   }
 
-  if not sweeper.accepts(bytes) { _ = verifier.verify(bytes) }
+  if not sweeper.accepts(bytes) { verifier.verify(bytes) }
   Program { bytes: Frozen.of(copy bytes) }
 }

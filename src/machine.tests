@@ -7,7 +7,7 @@ import ../tests/juggler
 import ../tests/paths
 import ../tests/players
 import ../turret { Enemy, Kind, Sighting }
-import ./plain_machine
+import ./test_models/plain_turret
 import ./translator { max_translated_size }
 import ./verifier
 
@@ -126,7 +126,7 @@ Noisy is Sensors {
 }
 
 fn expect_same_questions(bytes: [u8], edit rng: random.Rng) {
-  var fast = Turret(loader.load(bytes)), plain = plain_machine.Turret(verifier.verify(bytes))
+  var fast = Turret(loader.load(bytes)), plain = plain_turret.Turret(bytes)
   var fast_noise = Mixer {}, plain_noise = Mixer {}
   for _ in 0..30 {
     fuel = if rng.chance(0.3) { rng.below(700) } else { 1_000 }

@@ -8,30 +8,15 @@ part proofs/verifier
 
 import ./decoder { Code, Instruction }
 import ./encoding
-import ./ops { Op, max_code_size, max_depth, slot_count }
+import ./ops { Op, max_code_size, slot_count }
 import ./refusal { Refusal }
-import ./safety {
-  Path, Shape, carried_on, first_shape, is_safe, is_true_of, left_by, stepped, taken_by, walked,
-}
+import ./safety { Path, Shape, carried_on, first_shape, is_safe, is_true_of, stepped, walked }
 import ./types { Types }
 
-// A program that has been accepted. Only `verify` can make one.
-// `typing` exists only in proofs, where it shows that the interpreter stays inside its stack.
-pub type Verified {
-  internal readonly instructions: Frozen<List<Instruction>>,
-  typing: ProofOnly<List<Types?>>,
-}
-  claim is_typing_of(@instructions.value, @typing) and admits(@typing, 0, first_shape())
-
-// Whether the verifier reached an instruction with this many values on the stack.
-internal spec fn Verified.reaches(self, index: Int, depth: Int) -> Bool {
-  0 <= index < @typing.size and @typing[index] is some(known) and known.shape().stack.size == depth
-}
-
-pub fn verify(bytes: [u8]) -> Verified fails Refusal {
+// Fails unless the program is acceptable. It's loader.stet that then makes a Program of it.
+pub fn verify(bytes: [u8]) fails Refusal {
   claim never panics
   claim terminates
-  claim if succeeds { decoder.is_decoding_of(result.instructions.value, bytes) }
   claim if succeeds { safety.is_acceptable(bytes) }
   claim if fails refusal and not encoding.is_well_formed(bytes) {
     decoder.is_malformed_as(bytes, refusal)
@@ -53,12 +38,10 @@ pub fn verify(bytes: [u8]) -> Verified fails Refusal {
   }
 
   proof typed_is_safe(bytes, code.instructions, joins.typing)
-
-  Verified { instructions: Frozen.of(take code.instructions), typing: joins.typing }
 }
 
 pub fn accepts(bytes: [u8]) -> Bool {
-  _ = verify(bytes) catch _ { return false }
+  verify(bytes) catch _ { return false }
   true
 }
 

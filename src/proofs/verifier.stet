@@ -171,18 +171,3 @@ proof fn step_keeps_truth(known: Shape, actual: Shape, op: Op, operand: Int, raw
     stepped(actual, op, raw) is some(found) and is_true_of(after, found)
   }
 }
-
-// All that the interpreter needs to know to stay inside its stack, its slots and its code.
-internal proof fn step_is_in_bounds(program: Verified, index: Int, depth: Int) {
-  require program.reaches(index, depth)
-
-  spec instruction = program.instructions[index]
-  spec op = instruction.op
-  spec after = depth - taken_by(op) + left_by(op)
-  claim index < program.instructions.size
-    and taken_by(op) <= depth <= max_depth
-    and after <= max_depth
-  claim if op.operand is :slot { 0 <= instruction.operand < slot_count }
-  claim if op.operand is :target { program.reaches(instruction.operand, after) }
-  claim op is :jump | :halt or program.reaches(index + 1, after + Int(op is :scan))
-}

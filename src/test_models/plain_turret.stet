@@ -1,16 +1,20 @@
-// The plain version of a turret, which runs decoded instructions one at a time. The package doesn't
-// use it. It's what machine.stet is tested against, and what a proof of that can build on.
+// A model for tests, which no game runs. It's a turret that takes decoded instructions one at a
+// time, and machine.tests compares the package's questions to the sensors with its own. It's under
+// src/ because `stet prove` would leave out its claims if it were in tests/.
 
-import ../turret { Enemy, Sensors }
-import ./decoder { Instruction }
-import ./ops { max_depth, slot_count }
-import ./outcome { Cause, Fault, Outcome }
-import ./verifier { Verified }
+import ../../turret { Enemy, Sensors }
+import ../decoder { Instruction, is_decoding_of }
+import ../ops { max_depth, slot_count }
+import ../outcome { Cause, Fault, Outcome }
+import ../reach
+import ../refusal { Refusal }
+import ../safety { left_by, taken_by }
+import ../verifier
 
 // One running copy of a program. `next` is the index of the instruction that its next tick starts
 // at.
 pub type Turret {
-  program: Verified,
+  program: Decoded,
   next: Int = 0,
   stack: Stack = Stack {},
   below: [Int; max_depth] = [0; max_depth],
@@ -18,7 +22,13 @@ pub type Turret {
 }
   claim @program.reaches(@next, @stack.depth)
 
-pub fn Turret.new(take program: Verified) -> Turret { Turret { program } }
+// This goes by the plain verifier alone.
+pub fn Turret.new(bytes: [u8]) -> Turret fails Refusal {
+  verifier.verify(bytes)
+  proof reach.start_is_reached(bytes)
+  instructions = decoder.decode(bytes).instructions
+  Turret { program: Decoded { instructions, bytes: proof_only(bytes) } }
+}
 
 // Runs the program until it fires, waits, halts or faults. Each instruction takes one unit of fuel.
 pub fn Turret.tick(edit self, sensors: any Sensors, fuel: Size) -> Outcome {
@@ -37,15 +47,15 @@ fn Turret.run(edit self, sensors: any Sensors, fuel: Size) -> Outcome {
   claim never panics
   claim if result is :fired(enemy) { sensors.sight(enemy) is not none }
 
-  instructions = @program.instructions.value[..]
+  instructions = @program.instructions[..]
   var next = @next, stack = @stack
   edit below = @below
   edit slots = @slots
   for _ in 0..fuel {
-    // The turret is always where the verifier has been, with a stack of the depth that it saw.
+    // The turret is always where some path leads, with a stack of the depth that it has there.
     invariant @program.reaches(next, stack.depth)
 
-    proof verifier.step_is_in_bounds(@program, next, stack.depth)
+    proof step_is_in_bounds(@program, next, stack.depth)
 
     instruction = instructions[next]
     operand = Int(instruction.operand)
@@ -134,4 +144,29 @@ inline fn Stack.pop(edit self, below: [Int; max_depth]) -> Int {
 inline fn Stack.combine(edit self, below: [Int; max_depth], operation: fn(Int, Int) -> Int) {
   @depth -= 1
   @top = operation(below[@depth], @top)
+}
+
+type Decoded { instructions: List<Instruction>, bytes: ProofOnly<List<u8>> }
+  claim is_decoding_of(@instructions, @bytes) and @reaches(0, 0)
+
+// Whether some path gets to an instruction with this many values on the stack.
+spec fn Decoded.reaches(self, index: Int, depth: Int) -> Bool {
+  @instructions.get(index) is some(at) and reach.reaches(@bytes, at.offset, depth)
+}
+
+// All that this model needs to know to stay inside its stack, its slots and its code.
+proof fn step_is_in_bounds(program: Decoded, index: Int, depth: Int) {
+  require program.reaches(index, depth)
+
+  spec instruction = program.instructions[index]
+  spec op = instruction.op
+  spec after = depth - taken_by(op) + left_by(op)
+  claim index < program.instructions.size
+    and taken_by(op) <= depth <= max_depth
+    and after <= max_depth
+  claim if op.operand is :slot { 0 <= instruction.operand < slot_count }
+  claim if op.operand is :target { program.reaches(instruction.operand, after) }
+  claim op is :jump | :halt or program.reaches(index + 1, after + Int(op is :scan))
+
+  reach.step_is_in_bounds(program.bytes, instruction.offset, depth)
 }
