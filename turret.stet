@@ -7,11 +7,11 @@ import ./src/builder
 import ./src/decoder
 import ./src/disassembler
 import ./src/encoding
+import ./src/label_error
 import ./src/loader
 import ./src/machine
 import ./src/ops
 import ./src/outcome
-import ./src/parser
 import ./src/refusal
 import ./src/safety
 import ./src/text_error
@@ -20,7 +20,7 @@ import ./src/verifier
 pub const max_depth = ops.max_depth
 pub const slot_count = ops.slot_count
 pub const max_code_size = ops.max_code_size
-pub const max_text_size = parser.max_text_size
+pub const max_text_size = text_error.max_text_size
 
 pub type Op = ops.Op
 pub type Operand = ops.Operand
@@ -29,7 +29,7 @@ pub type Refusal = refusal.Refusal
 pub type Reason = refusal.Reason
 pub type Program = loader.Program
 pub type Builder = builder.Builder
-pub type LabelError = builder.LabelError
+pub type LabelError = label_error.LabelError
 pub type Assembly = assembler.Assembly
 pub type Place = text_error.Place
 pub type TextError = text_error.TextError

@@ -1,21 +1,10 @@
 // Writes a program's bytes from calls, with named labels in place of offsets.
 
 import ./encoding { length_of, two_bytes_at }
-import ./ops { Op, max_code_size }
+import ./label_error { LabelError }
 import ./loader { Program }
+import ./ops { Op, max_code_size }
 import ./refusal { Refusal }
-import ./showing { excerpt }
-
-pub type LabelError = missing(Text) | repeated(Text)
-
-LabelError is Shown {
-  fn text(self) -> Text {
-    match self {
-      :missing(name) => "there's no label called \"{excerpt(name)}\""
-      :repeated(name) => "there's more than one label called \"{excerpt(name)}\""
-    }
-  }
-}
 
 // Where a label's name is in `names`, and the offset that it stands for or that's waiting to have
 // it filled in.

@@ -1,9 +1,7 @@
 // Reads a player's text line by line, and pairs each `routine` with its `end`.
 
 import ./ops { Op, slot_count }
-import ./text_error { TextError, TextReason, error_at }
-
-pub const max_text_size = 1_048_576
+import ./text_error { TextError, TextReason, error_at, max_text_size }
 
 // A *body* is the top level or a routine. Routines are numbered from 1, in order of definition.
 pub const top_level = 0

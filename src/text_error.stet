@@ -1,10 +1,12 @@
 // Where and why a player's text was refused.
 
-import ./builder { LabelError }
+import ./label_error { LabelError }
 import ./ops { slot_count }
-import ./parser { max_text_size }
 import ./refusal { Reason }
 import ./showing { excerpt, is_printable }
+
+// A longer text gets `text_too_long`.
+pub const max_text_size = 1_048_576
 
 // Lines count from 1. `do_lines` has the `do` lines that led to this one, innermost first.
 pub data Place { line: Size, do_lines: List<Size> = [] }
