@@ -7,9 +7,10 @@ import ./refusal { Reason }
 import ./resolver
 import ./text_error { Place, TextError, TextReason }
 import ./verifier
+import ./written_names { WrittenNames }
 
 // A text that has bytes, though they may not be safe.
-pub type Assembly { layout: Layout, named_slots: Map<Text, u8>, jumps: List<resolver.Jump> }
+pub type Assembly { layout: Layout, names: WrittenNames }
 
 pub fn assemble(text: Str) -> Assembly fails TextError {
   // So the one reason that shows two names never comes with a long place.
@@ -17,11 +18,7 @@ pub fn assemble(text: Str) -> Assembly fails TextError {
 
   resolved = resolver.resolve(parser.parse(text))
   order = resolver.innermost_first(resolved.bodies)
-  Assembly {
-    layout: Layout(resolved.bodies, order),
-    named_slots: resolved.named_slots,
-    jumps: resolved.jumps,
-  }
+  Assembly { layout: Layout(resolved.bodies, order), names: resolved.names }
 }
 
 // Returns the program's bytes, to save or send. They haven't been verified.
@@ -43,7 +40,7 @@ pub fn Assembly.verify(self) -> Program fails TextError {
   loader.load(@bytes()) catch refused {
     // Only an empty program's refusal has no instruction.
     place = @place(refused.offset) else Place { line: 1 }
-    fail TextError { place, reason: @with_name(refused.reason, place.line) }
+    fail TextError { place, reason: @reworded(refused.reason, place.line) }
   }
 }
 
@@ -60,20 +57,16 @@ pub fn Assembly.place(self, offset: Int) -> Place? {
 pub fn Assembly.slot(self, name: Str) -> u8? {
   claim never panics
 
-  @named_slots.get(name)
+  @names.slot_named(name)
 }
 
-// Puts the label or the slot's name that the player wrote in place of its number.
-fn Assembly.with_name(self, reason: Reason, line: Size) -> TextReason {
-  // A text can only jump outside its bytes by a label at their very end.
-  if reason is :jump_outside_code(_)
-      and @jumps.first_where(jump => jump.line == line) is some(found) {
-    return :nothing_after_label(found.label)
+// The verifier speaks of offsets and slot numbers, where the player may have written a name.
+fn Assembly.reworded(self, reason: Reason, line: Size) -> TextReason {
+  match reason {
+    // A text can only jump outside its bytes by a label at their very end.
+    :jump_outside_code(_) if @names.label_used_at(line) is some(label) =>
+      :nothing_after_label(label)
+    :unset_slot(slot) if @names.name_of_slot(slot) is some(name) => :unset_named_slot(name)
+    else => :refused(reason)
   }
-
-  for name, slot in @named_slots {
-    if reason == :unset_slot(slot) { return :unset_named_slot(name) }
-  }
-
-  :refused(reason)
 }

@@ -4,12 +4,10 @@ import graph { Graph }
 import ./ops { Op, slot_count }
 import ./parser { Statement, routines_in }
 import ./text_error { TextError, TextReason, error_at }
+import ./written_names { WrittenNames }
 
-// `bodies` has the top level and then each routine. `named_slots` has the slot that each name took.
-pub data ResolvedText { bodies: List<Body>, named_slots: Map<Text, u8>, jumps: List<Jump> }
-
-// A line that jumps or scans, and the label that it names.
-pub data Jump { line: Size, label: Text }
+// `bodies` has the top level and then each routine.
+pub data ResolvedText { bodies: List<Body>, names: WrittenNames }
 
 // The top level's name is empty.
 pub data Body { name: Text, items: List<Item> = [] }
@@ -42,15 +40,7 @@ pub fn resolve(statements: [Statement]) -> ResolvedText fails TextError {
     bodies[statement.body].items.push(Item { line: statement.line, action })
   }
 
-  ResolvedText { bodies, named_slots: names.named_slots, jumps: jumps_in(statements) }
-}
-
-fn jumps_in(statements: [Statement]) -> List<Jump> {
-  statements.filter_map(statement => if statement.form is :jump(_, label) {
-    Jump { line: statement.line, label }
-  } else {
-    none
-  })
+  ResolvedText { bodies, names: WrittenNames(statements, names.named_slots) }
 }
 
 // Whether there's a top level, and each jump and each `do` has somewhere to lead.

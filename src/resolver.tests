@@ -12,9 +12,10 @@ test "a label, a slot and a routine can share a name, and each body has its own 
 }
 
 test "a name takes the lowest slot that no earlier name has, and no line gives by number" {
-  resolved =
-    resolve(parser.parse("load b\nload B\nroutine r\nstore 1\nload a\nend\nload b\nload 3"))
-  expect resolved.named_slots == Map.of_pairs([("b", 0), ("B", 2), ("a", 4)])
+  text = "load b\nload B\nroutine r\nstore 1\nload a\nend\nload b\nload 3"
+  names = resolve(parser.parse(text)).names
+  expected = Map<Int, Text>.of_pairs([(0, "b"), (2, "B"), (4, "a")])
+  for slot in 0..slot_count { expect names.name_of_slot(slot) == expected.get(slot) }
 }
 
 test "a routine comes after those that it does" {
