@@ -13,7 +13,7 @@ import ./written_names { WrittenNames }
 pub type Assembly { layout: Layout, names: WrittenNames }
 
 pub fn assemble(text: Str) -> Assembly fails TextError {
-  // So the one reason that shows two names never comes with a long place.
+  // These errors include `leads_back`, which would be too long to show with `do` lines.
   claim if fails error { error.place.do_lines.is_empty() }
 
   resolved = resolver.resolve(parser.parse(text))
@@ -35,6 +35,8 @@ pub fn Assembly.verify(self) -> Program fails TextError {
   claim terminates
   claim if succeeds { result.has_bytes(@bytes()) }
   claim if verifier.accepts(@bytes()) { succeeds }
+
+  // These errors can have `do` lines, which leave no room to show the two words of `leads_back`.
   claim if fails error { error.reason is not :leads_back(_, _) }
 
   loader.load(@bytes()) catch refused {

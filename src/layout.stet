@@ -61,6 +61,8 @@ fn measure(body: Body, links: [Link?], routines: [Span]) -> Span fails TextError
   proved require are_in(links, routines) and body.fits(body.items.size, links.size)
   claim never panics
   claim if succeeds { result.is_sound(routines, routines.size) }
+
+  // `assemble` passes this error on, and needs this to keep its errors short (see TextError).
   claim if fails error { error.place.do_lines.is_empty() }
 
   starts = find_starts(body, links, routines)

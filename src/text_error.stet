@@ -11,6 +11,10 @@ pub const max_text_size = 1_048_576
 // Lines count from 1. `do_lines` has the `do` lines that led to this one, innermost first.
 pub data Place { line: Size, do_lines: List<Size> = [] }
 
+// It has to show in under 1,000 bytes, as `show_error_of` in proved.stet claims. That's room for a
+// word and a place's `do` lines, or for two words and no `do` lines. Only `leads_back` has two. So
+// `assemble` claims that its errors have no `do` lines, and `Assembly.verify` that its errors never
+// have that reason.
 pub data TextError { place: Place, reason: TextReason }
 
 // Each Text is a whole word, as the player wrote it. Showing a reason cuts and escapes it.
