@@ -6,16 +6,20 @@ part proofs/linker
 import ./agreement { agrees }
 import ./effects { Core, World }
 import ./emitter { Untranslatable, ends_run }
+import ./interpreter { Cursor }
 import ./questions { Exchange, Script }
 import ./reach { reaches }
 import ./steps { Exit, Step }
-import ./translation { Entry, Translation, entry_at, state_at }
+import ./translation { Entry, Translation, find_offset, state_at }
 import ./views { Trial, stopped_view }
 
-// The translator counts the instructions that it passes. `run_ends` has that count at the end of
-// each step's run, and an entry's `cost` and an exit's `charge` have it where they are. An exit's
-// `entry` has its target's offset, and its `step` the depth of the stack.
-pub data Draft { steps: [Step], entries: [Entry], run_ends: [i16], measure_offsets: [u16] }
+// An instruction that can be jumped to, and how many the translator had passed when it got there.
+pub data DraftEntry { cursor: Cursor, step: u16, passed: i16 }
+
+// `run_ends` has how many instructions the translator had passed at the end of each step's run. An
+// exit's `charge` has that count where it is, its `entry` has its target's offset, and its `step`
+// the depth of the stack.
+pub data Draft { steps: [Step], entries: [DraftEntry], run_ends: [i16], measure_offsets: [u16] }
 
 pub fn Draft.linked(self, bytes: ProofOnly<List<u8>>) -> Translation fails Untranslatable {
   proved require @is_of(bytes)
@@ -23,10 +27,9 @@ pub fn Draft.linked(self, bytes: ProofOnly<List<u8>>) -> Translation fails Untra
   claim terminates
   claim if succeeds { result.is_of(bytes) }
 
-  var entries = copy @entries, steps = copy @steps
-  for index, entry in @entries { entries[index] = @linked_entry(entry, bytes) }
-
-  for index, step in @steps { steps[index] = linked_step(step, entries, @run_ends[index]) }
+  entries = @entries.map(entry => @linked_entry(entry, bytes))
+  var steps = copy @steps
+  for index, step in @steps { steps[index] = @linked_step(step, entries, @run_ends[index]) }
 
   translation = Translation { steps, entries, measure_offsets: copy @measure_offsets }
   proof linking_is_right(self, translation, bytes)
@@ -34,52 +37,58 @@ pub fn Draft.linked(self, bytes: ProofOnly<List<u8>>) -> Translation fails Untra
 }
 
 // If an entry's first step only jumps, as one after a fire often does, it can lead to the target.
-inline fn Draft.linked_entry(self, entry: Entry, bytes: ProofOnly<List<u8>>) -> Entry {
+inline fn Draft.linked_entry(self, entry: DraftEntry, bytes: ProofOnly<List<u8>>) -> Entry {
   proved require @is_of(bytes) and @is_right_from(entry, bytes)
   claim never panics
   claim @is_linked_entry(entry, result)
 
-  if @steps[entry.step] is :jump(_, 0, exit) and target_of(exit, @entries) is some(index) {
+  if @steps[entry.step] is :jump(_, 0, exit) and @target_of(exit) is some(index) {
     target = @entries[index]
-    if i16.of(Int(exit.charge) - entry.cost + @cost_of(target)) is some(cost) {
-      return Entry { ..entry, step: target.step, cost }
+    if i16.of(Int(exit.charge) - entry.passed + @cost_of(target)) is some(cost) {
+      return Entry { cursor: entry.cursor, step: target.step, cost }
     }
   }
 
-  Entry { ..entry, cost: i16(@cost_of(entry)) }
+  Entry { cursor: entry.cursor, step: entry.step, cost: i16(@cost_of(entry)) }
 }
 
-fn Draft.cost_of(self, entry: Entry) -> Int { Int(@run_ends[entry.step]) - entry.cost }
+fn Draft.cost_of(self, entry: DraftEntry) -> Int { Int(@run_ends[entry.step]) - entry.passed }
 
-inline fn linked_step(step: Step, entries: [Entry], run_end: i16) -> Step fails Untranslatable {
+inline fn Draft.linked_step(self, step: Step, entries: [Entry], run_end: i16) -> Step
+    fails Untranslatable {
+  proved require @has_cursors_of(entries)
   claim never panics
   claim if succeeds { is_linked(step, result, entries, run_end) }
 
   match step {
-    :branch(test, exit) => :branch(test, linked_exit(exit, entries, run_end))
-    :scan(to, position, exit) => :scan(to, position, linked_exit(exit, entries, run_end))
-    :jump(counter, by, exit) => :jump(counter, by, linked_exit(exit, entries, run_end))
-    :fire(enemy, offset, exit) => :fire(enemy, offset, linked_exit(exit, entries, exit.charge))
-    :wait(exit) => :wait(linked_exit(exit, entries, exit.charge))
+    :branch(test, exit) => :branch(test, @linked_exit(exit, entries, run_end))
+    :scan(to, position, exit) => :scan(to, position, @linked_exit(exit, entries, run_end))
+    :jump(counter, by, exit) => :jump(counter, by, @linked_exit(exit, entries, run_end))
+    :fire(enemy, offset, exit) => :fire(enemy, offset, @linked_exit(exit, entries, exit.charge))
+    :wait(exit) => :wait(@linked_exit(exit, entries, exit.charge))
     else => step
   }
 }
 
 // What was paid for the rest of the run that the exit leaves comes off its charge.
-inline fn linked_exit(exit: Exit, entries: [Entry], run_end: i16) -> Exit fails Untranslatable {
+inline fn Draft.linked_exit(self, exit: Exit, entries: [Entry], run_end: i16) -> Exit
+    fails Untranslatable {
+  proved require @has_cursors_of(entries)
   claim never panics
   claim if succeeds { is_linked_exit(exit, result, entries, run_end) }
 
-  entry = target_of(exit, entries) else fail Untranslatable {}
+  entry = @target_of(exit) else fail Untranslatable {}
   unused = Int(run_end) - exit.charge
   charge = i16.of(entries[entry].cost - unused) else fail Untranslatable {}
   Exit { step: entries[entry].step, charge, entry }
 }
 
-inline fn target_of(exit: Exit, entries: [Entry]) -> u16? {
+inline fn Draft.target_of(self, exit: Exit) -> u16? {
   claim never panics
-  claim if result is some(index) { index < entries.size and is_target(entries[index], exit) }
+  claim if result is some(index) {
+    index < @entries.size and is_target(@entries[index].cursor, exit)
+  }
 
-  entry = try entry_at(entries, exit.entry)
-  if entries[entry].cursor.depth == exit.step { entry } else { none }
+  entry = try find_offset(@entries, exit.entry, found => found.cursor.offset)
+  if @entries[entry].cursor.depth == exit.step { entry } else { none }
 }

@@ -30,7 +30,7 @@ pub fn run(
   claim never panics
   claim terminates
   claim (old log.all).is_prefix_of(log.all) and values[zero] == 0
-  spec start = state_at(translation.entry_of(old next), core_of(old values, old log.all, 0))
+  spec start = state_at(translation.entry_of(old next).cursor, core_of(old values, old log.all, 0))
   claim if fails fault {
     start.ticked(bytes, fuel, log.all)
       == untagged.over(log.all.size, :faulted(fault.offset, fault.cause))
@@ -55,7 +55,7 @@ pub fn run(
       and every script: Script {
         if log.all.is_prefix_of(script.log) {
           start.ticked(bytes, fuel, script.log)
-            == state_at(entry, core_of(values, log.all, 0))
+            == state_at(entry.cursor, core_of(values, log.all, 0))
               .ticked(bytes, balance + entry.cost, script.log)
         }
       }

@@ -29,8 +29,16 @@ pub fn entry_at(entries: [Entry], offset: Int) -> u16? {
     index < entries.size and entries[index].cursor.offset == offset
   }
 
-  index = entries.partition_point(entry => entry.cursor.offset < offset)
-  if entries.get(index) is some(entry) and entry.cursor.offset == offset {
+  find_offset(entries, offset, entry => entry.cursor.offset)
+}
+
+// Searches entries that are in order of their offsets, whether or not they've been linked.
+pub inline fn find_offset<T>(entries: [T], offset: Int, offset_of: pure fn(T) -> Int) -> u16? {
+  claim never panics
+  claim if result is some(index) { index < entries.size and offset_of(entries[index]) == offset }
+
+  index = entries.partition_point(entry => offset_of(entry) < offset)
+  if entries.get(index) is some(entry) and offset_of(entry) == offset {
     u16.of(index)
   } else {
     none
@@ -51,7 +59,7 @@ pub spec fn Translation.is_right_from(self, entry: Entry, bytes: [u8]) -> Bool {
         fuel = core.balance + entry.cost
         @leads_to(
           @ran(entry.step, core, script.log),
-          state_at(entry, core).ticked(bytes, fuel, script.log),
+          state_at(entry.cursor, core).ticked(bytes, fuel, script.log),
           fuel,
           bytes,
           script.log,
@@ -65,8 +73,8 @@ pub spec fn Translation.ran(self, from: Int, core: Core, log: [Exchange]) -> Cor
   core.ran(@steps, from, World { log, measure_offsets: @measure_offsets })
 }
 
-pub spec fn state_at(entry: Entry, core: Core) -> State {
-  state_in(core.bank.values, entry.cursor.offset, entry.cursor.depth, core.asked)
+pub spec fn state_at(cursor: Cursor, core: Core) -> State {
+  state_in(core.bank.values, cursor.offset, cursor.depth, core.asked)
 }
 
 // Whether a run that stops like this leaves the tick to end as `expected`. If the tick goes on, it
@@ -87,9 +95,9 @@ pub spec fn Translation.leads_to(
       left = core.balance - exit.charge + entry.cost
       exit.step == entry.step
         and if status is :running {
-          0 <= left < fuel and expected == state_at(entry, core).ticked(bytes, left, log)
+          0 <= left < fuel and expected == state_at(entry.cursor, core).ticked(bytes, left, log)
         } else {
-          exit.charge == entry.cost and expected == State { ..state_at(entry, core), status }
+          exit.charge == entry.cost and expected == State { ..state_at(entry.cursor, core), status }
         }
     }
   }

@@ -9,14 +9,14 @@ import ./emitter { Emitter, Untranslatable, ends_run, last_test_failed }
 import ./encoding { end_of, is_instruction_at, op_at, operand_at }
 import ./formulas { Formula, added, compared, constant, factors, held_in, multiplied }
 import ./interpreter { Cursor }
-import ./linker { Draft, starts }
+import ./linker { Draft, DraftEntry, starts }
 import ./loader { Program }
 import ./ops { Op, max_depth, size_of }
 import ./reach { depth_after, reaches }
 import ./registers { Writable, first_slot, in_slot, on_stack, spare, zero }
 import ./steps { Comparison, Exit, Measure, Operation, Step, Term, Test, if_equal, if_less }
 import ./survey { Mark, are_marks_of, survey }
-import ./translation { Entry, Translation }
+import ./translation { Translation }
 import ./views { Trial, View }
 
 // A longer program is only interpreted. That keeps a turret's memory, and the time that it takes to
@@ -31,7 +31,7 @@ type Translator {
   out: Emitter,
   next: Int = 0,
   passed: i16 = 0,
-  entries: List<Entry> = [],
+  entries: List<DraftEntry> = [],
   run_ends: List<i16> = [],
 }
   claim are_marks_of(@marks, @bytes)
@@ -113,7 +113,7 @@ inline fn Translator.add_entry(edit self) {
   @out.seal()
   cursor = Cursor { offset: u16(@next), depth: u8(@out.depth) }
   step = u16.of(@out.steps.size) else fail Untranslatable {}
-  entry = Entry { cursor, step, cost: @passed }
+  entry = DraftEntry { cursor, step, passed: @passed }
   @entries.push(entry)
   prove every trial: Trial {
     if starts(trial, entry) { @agrees(trial) }

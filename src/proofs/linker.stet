@@ -4,11 +4,11 @@ part of linker
 
 import ../untagged
 
-pub spec fn starts(trial: Trial, entry: Entry) -> Bool {
+pub spec fn starts(trial: Trial, entry: DraftEntry) -> Bool {
   trial.from == entry.step
-    and trial.passed == entry.cost
+    and trial.passed == entry.passed
     and trial.core.stop is none
-    and trial.start == state_at(entry, trial.core)
+    and trial.start == state_at(entry.cursor, trial.core)
 }
 
 // Whether each step has the same end as the one before, unless that ended its run.
@@ -23,9 +23,9 @@ pub spec fn Draft.is_of(self, bytes: [u8]) -> Bool {
     and every entry in @entries { @is_right_from(entry, bytes) }
 }
 
-pub spec fn Draft.is_right_from(self, entry: Entry, bytes: [u8]) -> Bool {
+pub spec fn Draft.is_right_from(self, entry: DraftEntry, bytes: [u8]) -> Bool {
   entry.step < @run_ends.size
-    and 0 <= entry.cost <= @run_ends[entry.step]
+    and 0 <= entry.passed <= @run_ends[entry.step]
     and reaches(bytes, entry.cursor.offset, entry.cursor.depth)
     and every trial: Trial {
       if starts(trial, entry) and trial.world.measure_offsets == @measure_offsets {
@@ -35,13 +35,13 @@ pub spec fn Draft.is_right_from(self, entry: Entry, bytes: [u8]) -> Bool {
     }
 }
 
-spec fn is_target(entry: Entry, exit: Exit) -> Bool {
-  entry.cursor.offset == exit.entry and entry.cursor.depth == exit.step
+spec fn is_target(cursor: Cursor, exit: Exit) -> Bool {
+  cursor.offset == exit.entry and cursor.depth == exit.step
 }
 
 spec fn is_linked_exit(draft: Exit, exit: Exit, entries: [Entry], run_end: Int) -> Bool {
   entries.get(exit.entry) is some(entry)
-    and is_target(entry, draft)
+    and is_target(entry.cursor, draft)
     and exit.step == entry.step
     and exit.charge == entry.cost - (run_end - draft.charge)
 }
@@ -65,24 +65,29 @@ spec fn is_linked(draft: Step, step: Step, entries: [Entry], run_end: Int) -> Bo
   }
 }
 
-spec fn Draft.costed(self, entry: Entry, linked: Entry) -> Bool {
+spec fn Draft.costed(self, entry: DraftEntry, linked: Entry) -> Bool {
   linked.cursor == entry.cursor
     and linked.step == entry.step
     and @run_ends.get(entry.step) is some(end)
-    and linked.cost == end - entry.cost
+    and linked.cost == end - entry.passed
 }
 
-spec fn Draft.skips_to(self, entry: Entry, target: Entry, linked: Entry) -> Bool {
+spec fn Draft.skips_to(self, entry: DraftEntry, target: DraftEntry, linked: Entry) -> Bool {
   @steps.get(entry.step) is some(:jump(_, 0, exit))
-    and is_target(target, exit)
+    and is_target(target.cursor, exit)
     and @run_ends.get(target.step) is some(end)
     and linked.cursor == entry.cursor
     and linked.step == target.step
-    and linked.cost == exit.charge - entry.cost + end - target.cost
+    and linked.cost == exit.charge - entry.passed + end - target.passed
 }
 
-spec fn Draft.is_linked_entry(self, entry: Entry, linked: Entry) -> Bool {
+spec fn Draft.is_linked_entry(self, entry: DraftEntry, linked: Entry) -> Bool {
   @costed(entry, linked) or any target in @entries { @skips_to(entry, target, linked) }
+}
+
+spec fn Draft.has_cursors_of(self, entries: [Entry]) -> Bool {
+  entries.size == @entries.size
+    and every index, entry in @entries { entries[index].cursor == entry.cursor }
 }
 
 spec fn Draft.has_steps_of(self, translation: Translation) -> Bool {
@@ -172,13 +177,13 @@ proof fn linked_steps_do_the_same(
   }
 }
 
-spec fn Draft.trial(self, entry: Entry, core: Core, log: [Exchange]) -> Trial {
+spec fn Draft.trial(self, entry: DraftEntry, core: Core, log: [Exchange]) -> Trial {
   Trial {
     from: entry.step,
     core,
     world: World { log, measure_offsets: @measure_offsets },
-    start: state_at(entry, core),
-    passed: entry.cost,
+    start: state_at(entry.cursor, core),
+    passed: entry.passed,
   }
 }
 
@@ -186,23 +191,23 @@ proof fn paid_run_is_right(
   draft: Draft,
   translation: Translation,
   bytes: [u8],
-  entry: Entry,
+  entry: DraftEntry,
   core: Core,
   log: [Exchange],
 ) {
   require draft.is_of(bytes), draft.has_steps_of(translation), draft.is_right_from(entry, bytes)
   require core.stop is none, core.balance >= 0
 
-  spec fuel = core.balance + draft.run_ends[entry.step] - entry.cost
+  spec fuel = core.balance + draft.run_ends[entry.step] - entry.passed
   claim translation.leads_to(
     translation.ran(entry.step, core, log),
-    state_at(entry, core).ticked(bytes, fuel, log),
+    state_at(entry.cursor, core).ticked(bytes, fuel, log),
     fuel,
     bytes,
     log,
   )
 
-  (trial, cost) = (draft.trial(entry, core, log), draft.run_ends[entry.step] - entry.cost)
+  (trial, cost) = (draft.trial(entry, core, log), draft.run_ends[entry.step] - entry.passed)
   end = core.ran(draft.steps, entry.step, trial.world)
   prove starts(trial, entry)
     and end.stop is not none
@@ -210,7 +215,7 @@ proof fn paid_run_is_right(
   unfold agrees(trial, stopped_view(end), bytes, 0, draft.run_ends[entry.step])
   linked_steps_do_the_same(draft, translation, entry.step, core, trial.world)
   if end.stop is some(:left(exit, _)) {
-    count = exit.charge - entry.cost - (end.balance - core.balance)
+    count = exit.charge - entry.passed - (end.balance - core.balance)
     untagged.runs_join(trial.start, bytes, count, core.balance + cost - count, log)
     untagged.runs_join(stopped_view(end).state, bytes, 0, core.balance + cost - count, log)
   } else {
@@ -222,8 +227,8 @@ proof fn skipped_jump_is_right(
   draft: Draft,
   translation: Translation,
   bytes: [u8],
-  entry: Entry,
-  target: Entry,
+  entry: DraftEntry,
+  target: DraftEntry,
   linked: Entry,
   core: Core,
   log: [Exchange],
@@ -237,7 +242,7 @@ proof fn skipped_jump_is_right(
   spec fuel = core.balance + linked.cost
   claim translation.leads_to(
     translation.ran(linked.step, core, log),
-    state_at(linked, core).ticked(bytes, fuel, log),
+    state_at(linked.cursor, core).ticked(bytes, fuel, log),
     fuel,
     bytes,
     log,
@@ -246,8 +251,8 @@ proof fn skipped_jump_is_right(
   :jump(_, _, exit) = draft.steps[entry.step] else return
   trial = draft.trial(entry, core, log)
   effects.first_step_runs(core, draft.steps, entry.step, trial.world)
-  count = exit.charge - entry.cost
-  prove count >= 1 and trial.start.after(bytes, count, log) == state_at(target, core)
+  count = exit.charge - entry.passed
+  prove count >= 1 and trial.start.after(bytes, count, log) == state_at(target.cursor, core)
   untagged.runs_join(trial.start, bytes, count, core.balance + linked.cost - count, log)
   paid_run_is_right(draft, translation, bytes, target, core, log)
 }
@@ -256,7 +261,7 @@ proof fn linked_entry_is_right(
   draft: Draft,
   translation: Translation,
   bytes: [u8],
-  entry: Entry,
+  entry: DraftEntry,
   linked: Entry,
   core: Core,
   log: [Exchange],
@@ -270,7 +275,7 @@ proof fn linked_entry_is_right(
   spec fuel = core.balance + linked.cost
   claim translation.leads_to(
     translation.ran(linked.step, core, log),
-    state_at(linked, core).ticked(bytes, fuel, log),
+    state_at(linked.cursor, core).ticked(bytes, fuel, log),
     fuel,
     bytes,
     log,
@@ -301,7 +306,7 @@ proof fn linking_is_right(draft: Draft, translation: Translation, bytes: [u8]) {
           fuel = core.balance + linked.cost
           translation.leads_to(
             translation.ran(linked.step, core, script.log),
-            state_at(linked, core).ticked(bytes, fuel, script.log),
+            state_at(linked.cursor, core).ticked(bytes, fuel, script.log),
             fuel,
             bytes,
             script.log,

@@ -63,7 +63,7 @@ proof fn entry_is_on_track(
   require every script: Script {
     if log.is_prefix_of(script.log) {
       start.ticked(bytes, fuel, script.log)
-        == state_at(entry, core).ticked(bytes, core.balance + entry.cost, script.log)
+        == state_at(entry.cursor, core).ticked(bytes, core.balance + entry.cost, script.log)
     }
   }
 
@@ -172,7 +172,7 @@ proof fn exit_keeps_track(
   claim every script: Script {
     if log.is_prefix_of(script.log) {
       start.ticked(bytes, fuel, script.log)
-        == state_at(entry, core).ticked(bytes, paid.balance + entry.cost, script.log)
+        == state_at(entry.cursor, core).ticked(bytes, paid.balance + entry.cost, script.log)
     }
   }
 

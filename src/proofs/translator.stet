@@ -403,11 +403,11 @@ proof fn two_arms_join(
 }
 
 // Whether each trial from an entry agrees with the program, as far as its run has been translated.
-spec fn Translator.is_right_from(self, entry: Entry) -> Bool {
+spec fn Translator.is_right_from(self, entry: DraftEntry) -> Bool {
   is_over = entry.step < @run_ends.size
   limit = if is_over { @run_ends[entry.step] } else { @passed }
   entry.step <= @out.sealed
-    and 0 <= entry.cost <= limit
+    and 0 <= entry.passed <= limit
     and reaches(@bytes, entry.cursor.offset, entry.cursor.depth)
     and every trial: Trial {
       if starts(trial, entry) and @out.takes(trial) {
@@ -435,13 +435,13 @@ spec fn Translator.is_between_runs(self) -> Bool {
     and every entry in @entries { entry.step < @run_ends.size }
 }
 
-proof fn new_entry_agrees(translator: Translator, entry: Entry, trial: Trial) {
+proof fn new_entry_agrees(translator: Translator, entry: DraftEntry, trial: Trial) {
   spec out = translator.out
 
   require starts(trial, entry), out.is_settled(), not out.is_in_arm(), entry.step == out.steps.size
   require entry.cursor.offset == translator.next,
     entry.cursor.depth == out.depth,
-    entry.cost == translator.passed
+    entry.passed == translator.passed
 
   claim translator.agrees(trial)
 }
