@@ -4,7 +4,7 @@
 import ./ops { Op }
 import ./questions { Exchange }
 import ./registers { Register, Registers, Writable, held, zero }
-import ./steps { Exit, Guard, Measuring, Operation, Part, ShortSum, Step, Term, Test }
+import ./steps { DraftExit, Exit, Guard, Measuring, Operation, Part, ShortSum, Step, Term, Test }
 import ./tagged { Status, is_position, quotient_of, reading_of, remainder_of, wrapped }
 
 // What the steps read, besides the registers.
@@ -12,7 +12,20 @@ pub spec data World { log: List<Exchange>, measure_offsets: List<u16> }
 
 // A run of steps leaves by an exit, and the tick may go on from there, or else it's over and the
 // program has to start again.
-pub spec type Stop = left(Exit, Status) | over(Status)
+pub spec type Stop = left(AnyExit, Status) | over(Status)
+
+// A step does the same whether or not it has been linked, so this model takes both kinds of exit.
+pub type AnyExit = draft(DraftExit) | linked(Exit)
+
+pub trait Leaving { any_exit(self) -> AnyExit }
+
+pub DraftExit is Leaving {
+  fn any_exit(self) -> AnyExit { :draft(self) }
+}
+
+pub Exit is Leaving {
+  fn any_exit(self) -> AnyExit { :linked(self) }
+}
 
 // This keeps each value within 64 bits, which a spec type's own array wouldn't.
 pub data Bank { values: Registers }
@@ -21,14 +34,19 @@ pub data Bank { values: Registers }
 pub spec data Core { bank: Bank, asked: Int, balance: Int, stop: Stop? = none }
 
 // Runs the steps from the index `from`, until one stops or there are no more.
-pub spec fn Core.ran(self, steps: [Step], from: Int, world: World) -> Core {
+pub spec fn Core.ran<Way: Plain + Leaving>(
+  self,
+  steps: [Step<Way>],
+  from: Int,
+  world: World,
+) -> Core {
   claim if @stop is not none { result == self }
 
   if steps.size <= max(from, 0) { return self }
   @ran(steps[..steps.size - 1], from, world).did(steps[steps.size - 1], world)
 }
 
-pub spec fn Core.did(self, step: Step, world: World) -> Core {
+pub spec fn Core.did<Way: Plain + Leaving>(self, step: Step<Way>, world: World) -> Core {
   opaque
 
   claim if @stop is not none { result == self }
@@ -161,8 +179,8 @@ pub spec fn Core.tested(self, guard: Guard) -> Core {
 
 pub spec fn Core.answered(self) -> Core { Core { ..self, asked: @asked + 1 } }
 
-pub spec fn Core.left(self, exit: Exit, status: Status) -> Core {
-  Core { ..self, stop: :left(exit, status) }
+pub spec fn Core.left<Way: Plain + Leaving>(self, exit: Way, status: Status) -> Core {
+  Core { ..self, stop: :left(exit.any_exit(), status) }
 }
 
 pub spec fn Core.ended(self, status: Status) -> Core {
@@ -170,7 +188,12 @@ pub spec fn Core.ended(self, status: Status) -> Core {
 }
 
 // The first step can be taken by itself.
-pub proof fn first_step_runs(core: Core, steps: [Step], from: Int, world: World) {
+pub proof fn first_step_runs<Way: Plain + Leaving>(
+  core: Core,
+  steps: [Step<Way>],
+  from: Int,
+  world: World,
+) {
   require 0 <= from < steps.size
   claim core.ran(steps, from, world) == core.did(steps[from], world).ran(steps, from + 1, world)
   decreases steps.size

@@ -12,8 +12,8 @@ import ./registers {
   wide, zero,
 }
 import ./steps {
-  Choice, Comparison, Exit, Guard, Measure, Measuring, Move, Part, ShortSum, Step, Term, Test,
-  if_equal,
+  Choice, Comparison, DraftExit, DraftStep, Guard, Measure, Measuring, Move, Part, ShortSum, Term,
+  Test, if_equal,
 }
 import ./tagged
 import ./views { Trial, View, differs_in, is_on, is_scratch, owed, view_of }
@@ -25,7 +25,7 @@ import ./views { Trial, View, differs_in, is_on, is_scratch, owed, view_of }
 // conditional arm, `guard` is for the next assignment. The steps before `sealed` can't be merged
 // with a later one. `measure_offsets` has the offset of each instruction that measures, in order.
 pub type Emitter {
-  pub readonly steps: List<Step>,
+  pub readonly steps: List<DraftStep>,
   pub readonly measure_offsets: List<u16>,
   pub readonly depth: Int = 0,
   stack: [Formula; max_depth] = [held_in(zero); max_depth],
@@ -56,7 +56,7 @@ const last_test_held = Guard { test: last_test_failed.inverted() }
 pub fn Emitter.new(expected_steps: Size) -> Emitter {
   claim result.steps.is_empty() and result.sealed == 0 and not result.is_in_arm()
 
-  var steps = List<Step>(), measure_offsets = List<u16>()
+  var steps = List<DraftStep>(), measure_offsets = List<u16>()
   steps.reserve(expected_steps)
   measure_offsets.reserve(expected_steps / 4)
   Emitter { steps, measure_offsets }
@@ -250,7 +250,7 @@ pub fn Emitter.store(edit self, slot: Writable) {
 }
 
 // Writes a step, and pushes its result, unless that goes to a slot. Nothing may read its register.
-pub inline fn Emitter.produce(edit self, to: Writable, step: Step) {
+pub inline fn Emitter.produce(edit self, to: Writable, step: DraftStep) {
   proved require produces(step, to) and @can_emit(step) and @is_unread(to)
   proved require to >= first_slot
     or (@depth < max_depth and (to == spare or to == on_stack(@depth)))
@@ -504,7 +504,7 @@ fn Emitter.assign(edit self, to: Writable, formula: Formula) {
   }
 }
 
-fn assignment(to: Writable, formula: Formula) -> Step {
+fn assignment(to: Writable, formula: Formula) -> DraftStep {
   claim every register: Register {
     if touches(result, register) { register == to or formula.has(register) }
   }
@@ -565,7 +565,7 @@ fn Emitter.assign_if(edit self, guard: Guard, to: Writable, formula: Formula) {
   }
 }
 
-pub fn Emitter.jump(edit self, exit: Exit) {
+pub fn Emitter.jump(edit self, exit: DraftExit) {
   claim never panics
   claim @is_like(old self) and @steps.size > @sealed and ends_run(@steps[@steps.size - 1])
   claim every trial: Trial {
@@ -587,7 +587,7 @@ pub fn Emitter.jump(edit self, exit: Exit) {
 }
 
 // The last step can't be a measurement.
-inline fn Emitter.replace_last(edit self, step: Step) {
+inline fn Emitter.replace_last(edit self, step: DraftStep) {
   proved require @last_open_step() is some(last) and last is not :measure(_)
   proved require @measuring is none or @can_emit(step)
   claim never panics
@@ -608,7 +608,7 @@ inline fn Emitter.replace_last(edit self, step: Step) {
   @emit(step)
 }
 
-fn Emitter.last_open_step(self) -> Step? {
+fn Emitter.last_open_step(self) -> DraftStep? {
   if @steps.size > @sealed { @steps[@steps.size - 1] } else { none }
 }
 
@@ -700,7 +700,7 @@ pub fn Emitter.end_arm(edit self) {
   @guard = none
 }
 
-pub fn Emitter.emit(edit self, step: Step) {
+pub fn Emitter.emit(edit self, step: DraftStep) {
   proved require @is_not_measuring() or @can_emit(step)
   claim never panics
   claim @is_like(old self)

@@ -7,6 +7,7 @@
 
 part runner, proofs/runner
 
+import ./interpreter { Cursor }
 import ./registers { Register, Registers, Writable, reading_count, wide, zero }
 
 // The value of `register + constant`. All arithmetic here wraps.
@@ -58,6 +59,10 @@ pub data Measuring {
 // what was paid for the rest of the run that this leaves.
 pub data Exit { step: u16 = 0, charge: i16 = 0, entry: u16 = 0 }
 
+// What the translator writes in place of an Exit, until the linker knows which step its target has.
+// `passed` is how many instructions the translator had passed by then.
+pub data DraftExit { target: Cursor, passed: i16 }
+
 // Sets `to` to `if_holds` or `otherwise`.
 pub data Comparison { to: Writable, test: Test, if_holds: Term, otherwise: Register }
 
@@ -72,8 +77,9 @@ pub data Move { to: Writable, value: Term }
 // `offset` is the instruction's, in case it faults.
 pub data Operation { to: Writable, offset: u16, value: ShortSum, by: Term }
 
-// A jump first adds `by` to `counter`, as the end of most loops does.
-pub type Step =
+// A jump first adds `by` to `counter`, as the end of most loops does. `Way` is an Exit in the steps
+// that a turret runs, and a DraftExit in those that the translator is still writing.
+pub type Step<Way: Plain = Exit> =
   | assign(to: Writable, first: Part, second: Part, third: Part, constant: i32)
   | compare(Comparison)
   | choose(Choice)
@@ -84,12 +90,14 @@ pub type Step =
   | measure(Measuring)
   | is_present(to: Writable, enemy: Register)
   | is_loaded(to: Writable)
-  | branch(Test, Exit)
-  | scan(to: Writable, position: Term, exit: Exit)
-  | jump(counter: Writable, by: i16, exit: Exit)
-  | fire(enemy: Register, offset: u16, exit: Exit)
-  | wait(Exit)
+  | branch(Test, Way)
+  | scan(to: Writable, position: Term, exit: Way)
+  | jump(counter: Writable, by: i16, exit: Way)
+  | fire(enemy: Register, offset: u16, exit: Way)
+  | wait(Way)
   | halt
+
+pub type DraftStep = Step<DraftExit>
 
 // Whether it makes no difference if this comes after a measurement of an enemy instead of before.
 pub fn Step.can_follow(self, enemy: Register) -> Bool {

@@ -88,9 +88,9 @@ pub spec fn Translation.leads_to(
   log: [Exchange],
 ) -> Bool {
   match core.stop {
-    none => false
+    none | some(:left(:draft(_), _)) => false
     some(:over(status)) => status is not :unsafe and expected == untagged.over(core.asked, status)
-    some(:left(exit, status)) => {
+    some(:left(:linked(exit), status)) => {
       entry = @entries.get(exit.entry) else return false
       left = core.balance - exit.charge + entry.cost
       exit.step == entry.step

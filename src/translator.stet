@@ -14,7 +14,7 @@ import ./loader { Program }
 import ./ops { Op, max_depth, size_of }
 import ./reach { depth_after, reaches }
 import ./registers { Writable, first_slot, in_slot, on_stack, spare, zero }
-import ./steps { Comparison, Exit, Measure, Operation, Step, Term, Test, if_equal, if_less }
+import ./steps { Comparison, DraftExit, Measure, Operation, Term, Test, if_equal, if_less }
 import ./survey { Mark, are_marks_of, survey }
 import ./translation { Translation }
 import ./views { Trial, View }
@@ -137,7 +137,7 @@ fn Translator.translate_conditional(edit self) -> Bool {
 
   (jumps, exit) = @fork()
   spec forked = self
-  target = Int(exit.entry)
+  target = Int(exit.target.offset)
   found = arms.find(@bytes, @marks, @next, target, proof_only(@out.depth)) else {
     @out.emit(:branch(jumps, exit))
     proof branch_keeps_up(old self, forked, self, jumps, exit)
@@ -169,7 +169,7 @@ fn Translator.translate_conditional(edit self) -> Bool {
 }
 
 // Passes a conditional jump, and returns the test for whether it's taken and the way to its target.
-inline fn Translator.fork(edit self) -> (Test, Exit) {
+inline fn Translator.fork(edit self) -> (Test, DraftExit) {
   proved require @is_ready() and is_conditional(@op()) and not @out.is_in_arm()
   claim never panics
   claim if succeeds { @has_forked(old self, result.0, result.1) }
@@ -672,11 +672,13 @@ fn Translator.destination(edit self) -> Writable {
 }
 
 // Settles the stack, and returns an exit that the linker will complete.
-fn Translator.leave_for(edit self, target: Int) -> Exit {
+fn Translator.leave_for(edit self, target: Int) -> DraftExit {
   proved require 0 <= target <= 65_535
   claim never panics
   claim @out.settles(old @out) and @out.is_settled()
-  claim result.step == @out.depth and result.charge == @passed and result.entry == target
+  claim result.target.depth == @out.depth
+    and result.passed == @passed
+    and result.target.offset == target
   claim every trial: Trial {
     if @out.view(trial).is_going() {
       @out.view(trial) == views.settled_view(@out.core(trial), @out.depth)
@@ -685,5 +687,5 @@ fn Translator.leave_for(edit self, target: Int) -> Exit {
 
   @out.settle_all()
 
-  Exit { step: u16(@out.depth), charge: @passed, entry: u16(target) }
+  DraftExit { target: Cursor { offset: u16(target), depth: u8(@out.depth) }, passed: @passed }
 }

@@ -1,4 +1,5 @@
 import ./builder { Builder }
+import ./steps { Step }
 
 fn kind_of(step: Step) -> Text { "{step}".cut('(').0 }
 

@@ -53,12 +53,12 @@ pub spec fn settled_view(core: Core, depth: Int) -> View {
   }
 }
 
-// An exit that isn't linked yet has its target's offset and depth, and the count of instructions.
 pub spec fn stopped_view(core: Core) -> View {
   match core.stop {
-    some(:left(exit, status)) => settled_view(core, exit.step).left(exit.entry, status, exit.charge)
+    some(:left(:draft(exit), status)) =>
+      settled_view(core, exit.target.depth).left(exit.target.offset, status, exit.passed)
     some(:over(status)) => over_view(core.asked, status)
-    none => over_view(core.asked, :unsafe)
+    some(:left(:linked(_), _)) | none => over_view(core.asked, :unsafe)
   }
 }
 

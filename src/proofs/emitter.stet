@@ -2,7 +2,9 @@
 
 part of emitter
 
-spec fn ran(trial: Trial, steps: [Step]) -> Core { trial.core.ran(steps, trial.from, trial.world) }
+spec fn ran(trial: Trial, steps: [DraftStep]) -> Core {
+  trial.core.ran(steps, trial.from, trial.world)
+}
 
 // Whether a trial starts where no step can change any more, and has the offsets listed so far.
 pub spec fn Emitter.takes(self, trial: Trial) -> Bool {
@@ -81,9 +83,9 @@ spec fn Emitter.can_use(self, formula: Formula) -> Bool {
   }
 }
 
-pub spec fn Emitter.can_emit(self, step: Step) -> Bool { avoids_fresh(step, @next_reading) }
+pub spec fn Emitter.can_emit(self, step: DraftStep) -> Bool { avoids_fresh(step, @next_reading) }
 
-spec fn avoids_fresh(step: Step, next_reading: Int) -> Bool {
+spec fn avoids_fresh(step: DraftStep, next_reading: Int) -> Bool {
   every register: Register {
     if touches(step, register) { not is_fresh(register, next_reading) }
   }
@@ -102,7 +104,7 @@ spec fn is_safe_guard(guard: Guard, next_reading: Int) -> Bool {
 }
 
 // Whether the step at an index can take on the next measurement of its enemy.
-spec fn is_open(steps: [Step], index: Int, measurements: Int, next_reading: Int) -> Bool {
+spec fn is_open(steps: [DraftStep], index: Int, measurements: Int, next_reading: Int) -> Bool {
   steps.get(index) is some(:measure(open))
     and keeps_enemy(open)
     and open.first + open.count == measurements
@@ -301,7 +303,7 @@ pub proof fn settled_stack_is_in_registers(out: Emitter, trial: Trial) {
 }
 
 // Whether a step gives a result to this register, and writes no other.
-pub spec fn produces(step: Step, to: Writable) -> Bool {
+pub spec fn produces(step: DraftStep, to: Writable) -> Bool {
   match step {
     :compare(it) => it.to == to
     :multiply(it) | :divide(it) | :remainder(it) => it.to == to
@@ -311,7 +313,7 @@ pub spec fn produces(step: Step, to: Writable) -> Bool {
 }
 
 // Whether a step can be run in an arm whose test has failed.
-pub spec fn is_harmless(step: Step) -> Bool {
+pub spec fn is_harmless(step: DraftStep) -> Bool {
   step is :multiply(_) or (step is :divide(it) | :remainder(it) and it.by.is_never_zero())
 }
 
@@ -331,7 +333,7 @@ spec fn has_result(before: Core, after: Core, to: Writable) -> Bool {
       and after.bank.values == before.bank.values.with_item_at(to, after.get(to)))
 }
 
-proof fn step_has_result(core: Core, step: Step, to: Writable, world: World) {
+proof fn step_has_result(core: Core, step: DraftStep, to: Writable, world: World) {
   require produces(step, to), core.stop is none
 
   spec next = core.did(step, world)
@@ -376,7 +378,7 @@ spec fn Emitter.has_room(self, index: Int, enemy: Register) -> Bool {
     and open.count < reading_count
 }
 
-pub spec fn ends_run(step: Step) -> Bool { step is :jump(..) | :fire(..) | :wait(_) | :halt }
+pub spec fn ends_run(step: DraftStep) -> Bool { step is :jump(..) | :fire(..) | :wait(_) | :halt }
 
 pub proof fn popped_value_is_kept(before: Emitter, after: Emitter, formula: Formula, trial: Trial) {
   require after.keeps_registers(before), before.can_push(formula), after.takes(trial)

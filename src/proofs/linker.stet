@@ -12,7 +12,7 @@ pub spec fn starts(trial: Trial, entry: DraftEntry) -> Bool {
 }
 
 // Whether each step has the same end as the one before, unless that ended its run.
-pub spec fn are_runs(steps: [Step], run_ends: [i16]) -> Bool {
+pub spec fn are_runs(steps: [DraftStep], run_ends: [i16]) -> Bool {
   run_ends.size <= steps.size
     and every index, end in run_ends { ends_run(steps[index]) or run_ends.get(index + 1) == end }
 }
@@ -35,18 +35,14 @@ pub spec fn Draft.is_right_from(self, entry: DraftEntry, bytes: [u8]) -> Bool {
     }
 }
 
-spec fn is_target(cursor: Cursor, exit: Exit) -> Bool {
-  cursor.offset == exit.entry and cursor.depth == exit.step
-}
-
-spec fn is_linked_exit(draft: Exit, exit: Exit, entries: [Entry], run_end: Int) -> Bool {
+spec fn is_linked_exit(draft: DraftExit, exit: Exit, entries: [Entry], run_end: Int) -> Bool {
   entries.get(exit.entry) is some(entry)
-    and is_target(entry.cursor, draft)
+    and entry.cursor == draft.target
     and exit.step == entry.step
-    and exit.charge == entry.cost - (run_end - draft.charge)
+    and exit.charge == entry.cost - (run_end - draft.passed)
 }
 
-spec fn is_linked(draft: Step, step: Step, entries: [Entry], run_end: Int) -> Bool {
+spec fn is_linked(draft: DraftStep, step: Step, entries: [Entry], run_end: Int) -> Bool {
   match draft {
     :branch(test, from) => step is :branch(_, exit)
       and step == :branch(test, exit)
@@ -59,9 +55,20 @@ spec fn is_linked(draft: Step, step: Step, entries: [Entry], run_end: Int) -> Bo
       and is_linked_exit(from, exit, entries, run_end)
     :fire(at, offset, from) => step is :fire(_, _, exit)
       and step == :fire(at, offset, exit)
-      and is_linked_exit(from, exit, entries, from.charge)
-    :wait(from) => step is :wait(exit) and is_linked_exit(from, exit, entries, from.charge)
-    else => step == draft
+      and is_linked_exit(from, exit, entries, from.passed)
+    :wait(from) => step is :wait(exit) and is_linked_exit(from, exit, entries, from.passed)
+    :assign(to, first, second, third, constant) =>
+      step == :assign(to, first, second, third, constant)
+    :compare(it) => step == :compare(it)
+    :choose(it) => step == :choose(it)
+    :choose_two(guard, first, second) => step == :choose_two(guard, first, second)
+    :multiply(it) => step == :multiply(it)
+    :divide(it) => step == :divide(it)
+    :remainder(it) => step == :remainder(it)
+    :measure(it) => step == :measure(it)
+    :is_present(to, enemy) => step == :is_present(to, enemy)
+    :is_loaded(to) => step == :is_loaded(to)
+    :halt => step == :halt
   }
 }
 
@@ -74,11 +81,11 @@ spec fn Draft.costed(self, entry: DraftEntry, linked: Entry) -> Bool {
 
 spec fn Draft.skips_to(self, entry: DraftEntry, target: DraftEntry, linked: Entry) -> Bool {
   @steps.get(entry.step) is some(:jump(_, 0, exit))
-    and is_target(target.cursor, exit)
+    and target.cursor == exit.target
     and @run_ends.get(target.step) is some(end)
     and linked.cursor == entry.cursor
     and linked.step == target.step
-    and linked.cost == exit.charge - entry.passed + end - target.passed
+    and linked.cost == exit.passed - entry.passed + end - target.passed
 }
 
 spec fn Draft.is_linked_entry(self, entry: DraftEntry, linked: Entry) -> Bool {
@@ -101,23 +108,23 @@ spec fn Draft.has_steps_of(self, translation: Translation) -> Bool {
 
 // Whether two cores only differ in that one's exit is linked.
 spec fn is_linked_core(draft: Core, core: Core, entries: [Entry], run_end: Int) -> Bool {
-  if draft.stop is some(:left(from, status)) {
-    core.stop is some(:left(exit, _))
+  if draft.stop is some(:left(:draft(from), status)) {
+    core.stop is some(:left(:linked(exit), _))
       and core == draft.left(exit, status)
       and is_linked_exit(
         from,
         exit,
         entries,
-        if status is :running { run_end } else { from.charge },
+        if status is :running { run_end } else { from.passed },
       )
   } else {
-    core == draft
+    core == draft and draft.stop is not some(:left(_, _))
   }
 }
 
 proof fn linked_step_does_the_same(
   core: Core,
-  draft: Step,
+  draft: DraftStep,
   step: Step,
   entries: [Entry],
   run_end: Int,
@@ -163,6 +170,7 @@ proof fn linked_steps_do_the_same(
   decreases draft.steps.size - from
 
   effects.first_step_runs(core, draft.steps, from, world)
+  effects.first_step_runs(core, translation.steps, from, world)
   linked_step_does_the_same(
     core,
     draft.steps[from],
@@ -214,8 +222,8 @@ proof fn paid_run_is_right(
     and agrees(trial, stopped_view(end), bytes, 0, draft.run_ends[entry.step])
   unfold agrees(trial, stopped_view(end), bytes, 0, draft.run_ends[entry.step])
   linked_steps_do_the_same(draft, translation, entry.step, core, trial.world)
-  if end.stop is some(:left(exit, _)) {
-    count = exit.charge - entry.passed - (end.balance - core.balance)
+  if end.stop is some(:left(:draft(exit), _)) {
+    count = exit.passed - entry.passed - (end.balance - core.balance)
     untagged.runs_join(trial.start, bytes, count, core.balance + cost - count, log)
     untagged.runs_join(stopped_view(end).state, bytes, 0, core.balance + cost - count, log)
   } else {
@@ -251,7 +259,7 @@ proof fn skipped_jump_is_right(
   :jump(_, _, exit) = draft.steps[entry.step] else return
   trial = draft.trial(entry, core, log)
   effects.first_step_runs(core, draft.steps, entry.step, trial.world)
-  count = exit.charge - entry.passed
+  count = exit.passed - entry.passed
   prove count >= 1 and trial.start.after(bytes, count, log) == state_at(target.cursor, core)
   untagged.runs_join(trial.start, bytes, count, core.balance + linked.cost - count, log)
   paid_run_is_right(draft, translation, bytes, target, core, log)

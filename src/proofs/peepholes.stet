@@ -3,7 +3,7 @@
 part of emitter
 
 // Whether a step that a measurement may be moved above reads or writes a register.
-spec fn touches(step: Step, r: Register) -> Bool {
+spec fn touches(step: DraftStep, r: Register) -> Bool {
   match step {
     :assign(to, first, second, third, _) =>
       to == r or first.register == r or second.register == r or third.register == r
@@ -75,7 +75,7 @@ proof fn first_measurements_are_kept(
 
 proof fn untouched_register_is_ignored(
   core: Core,
-  step: Step,
+  step: DraftStep,
   enemy: Register,
   to: Writable,
   value: Int,
@@ -98,7 +98,7 @@ proof fn untouched_register_is_ignored(
 
 proof fn measurement_moves_up(
   core: Core,
-  step: Step,
+  step: DraftStep,
   open: Measuring,
   op: Op,
   to: Writable,
@@ -120,7 +120,7 @@ proof fn measurement_moves_up(
 
 proof fn measurement_can_join(
   trial: Trial,
-  steps: [Step],
+  steps: [DraftStep],
   index: Int,
   open: Measuring,
   longer: Measuring,

@@ -189,16 +189,16 @@ spec fn Translator.is_at_fork(self, jumps: Test, target: Int) -> Bool {
     and @out.can_push(:test(jumps))
 }
 
-spec fn Translator.has_forked(self, before: Translator, jumps: Test, exit: Exit) -> Bool {
+spec fn Translator.has_forked(self, before: Translator, jumps: Test, exit: DraftExit) -> Bool {
   @is_after(before)
-    and @is_at_fork(jumps, exit.entry)
+    and @is_at_fork(jumps, exit.target.offset)
     and @passed > before.passed
-    and exit.step == @out.depth
-    and exit.charge == @passed
+    and exit.target.depth == @out.depth
+    and exit.passed == @passed
     and every trial: Trial {
       if @out.takes(trial) {
         (before.out.view(trial).is_going() or @out.view(trial) == before.out.view(trial))
-          and if before.agrees(trial) { @agrees_on_a_way(trial, jumps, exit.entry) }
+          and if before.agrees(trial) { @agrees_on_a_way(trial, jumps, exit.target.offset) }
       }
     }
 }
@@ -217,7 +217,7 @@ proof fn branch_keeps_up(
   forked: Translator,
   after: Translator,
   jumps: Test,
-  exit: Exit,
+  exit: DraftExit,
 ) {
   require forked.has_forked(before, jumps, exit),
     after.is_after(forked),
@@ -240,7 +240,7 @@ proof fn branch_keeps_up(
     if after.out.takes(trial) {
       after.out.view(trial)
         == if forked.out.core(trial).passes(jumps) {
-          view.left(exit.entry, :running, after.passed)
+          view.left(exit.target.offset, :running, after.passed)
         } else {
           view
         }
