@@ -1,8 +1,8 @@
 // Claims about the package as a game calls it.
 
-import ./src/encoding
-import ./src/questions
+import ./src/running/questions
 import ./src/showing { is_printable }
+import ./src/spec/encoding
 import ./turret {
   Builder, ChangeRefusal, Enemy, Fault, LabelError, Op, Outcome, Place, Program, Refusal, Sensors,
   Sighting, TextReason, Turret,

@@ -2,20 +2,20 @@
 
 pub module
 
-import ./src/assembler
 import ./src/builder
-import ./src/decoder
-import ./src/disassembler
-import ./src/encoding
 import ./src/label_error
 import ./src/loader
-import ./src/machine
 import ./src/ops
-import ./src/outcome
 import ./src/refusal
-import ./src/safety
-import ./src/text_error
-import ./src/verifier
+import ./src/running/machine
+import ./src/running/outcome
+import ./src/spec/encoding
+import ./src/spec/safety
+import ./src/texts/assembler
+import ./src/texts/disassembler
+import ./src/texts/text_error
+import ./src/verifying/decoder
+import ./src/verifying/verifier
 
 pub const max_depth = ops.max_depth
 pub const slot_count = ops.slot_count

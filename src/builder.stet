@@ -1,10 +1,10 @@
 // Writes a program's bytes from calls, with named labels in place of offsets.
 
-import ./encoding { length_of, two_bytes_at }
 import ./label_error { LabelError }
 import ./loader { Program }
 import ./ops { Op, max_code_size }
 import ./refusal { Refusal }
+import ./spec/encoding { length_of, two_bytes_at }
 
 // Where a label's name is in `names`, and the offset that it stands for or that's waiting to have
 // it filled in.

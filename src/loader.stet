@@ -1,11 +1,11 @@
 // Turns a stranger's bytes into a program that a turret can run.
 
-import ./decoder
-import ./encoding
 import ./refusal { Refusal }
-import ./safety { is_acceptable }
-import ./sweeper
-import ./verifier
+import ./spec/encoding
+import ./spec/safety { is_acceptable }
+import ./verifying/decoder
+import ./verifying/sweeper
+import ./verifying/verifier
 
 // A program that has been accepted. Only `load` can make one, and its copies share their bytes.
 pub type Program { internal readonly bytes: Frozen<List<u8>> }

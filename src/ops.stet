@@ -1,7 +1,7 @@
 // The instruction set. Each instruction is an opcode byte and then its operand, if it has one.
 
-import ./encoding
-import ./tagged
+import ./spec/encoding
+import ./spec/tagged
 
 // With two bits for each type, a whole stack fits in one word, and so do all the slots.
 pub const max_depth = 32

@@ -3,13 +3,13 @@
 // src/ because `stet prove` would leave out its claims if it were in tests/.
 
 import ../../turret { Enemy, Sensors }
-import ../decoder { Instruction, is_decoding_of }
 import ../ops { max_depth, slot_count }
-import ../outcome { Cause, Fault, Outcome }
-import ../reach
+import ../proof_models/reach
 import ../refusal { Refusal }
-import ../safety { left_by, taken_by }
-import ../verifier
+import ../running/outcome { Cause, Fault, Outcome }
+import ../spec/safety { left_by, taken_by }
+import ../verifying/decoder { Instruction, is_decoding_of }
+import ../verifying/verifier
 
 // One running copy of a program. `next` is the index of the instruction that its next tick starts
 // at.
