@@ -353,8 +353,6 @@ inline fn Emitter.open_measuring(edit self, enemy: Register) -> Size {
     if @takes(trial) {
       @core(trial) == freed.core(trial) and @view(trial) == freed.view(trial)
     }
-  } by {
-    unfold freed.core(trial).did(:measure(Measuring { enemy, first }), trial.world)
   }
 
   @steps.size - 1
