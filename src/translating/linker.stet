@@ -11,15 +11,18 @@ import ../running/interpreter { Cursor }
 import ../running/questions { Exchange, Script }
 import ../running/steps { DraftExit, DraftStep, Exit, Step }
 import ./emitter { Untranslatable, ends_run }
-import ./translation { Entry, Translation, find_offset, state_at }
+import ./survey { Mark }
+import ./translation { Entry, Translation, state_at }
 
 // An instruction that can be jumped to, and how many the translator had passed when it got there.
 pub data DraftEntry { cursor: Cursor, step: u16, passed: i16 }
 
 // `run_ends` has how many instructions the translator had passed at the end of each step's run.
+// `marks` has an item for each byte, which says where to find its entry.
 pub data Draft {
   steps: [DraftStep],
   entries: [DraftEntry],
+  marks: [Mark],
   run_ends: [i16],
   measure_offsets: [u16],
 }
@@ -103,6 +106,6 @@ inline fn Draft.target_of(self, exit: DraftExit) -> u16? {
     index < @entries.size and @entries[index].cursor == exit.target
   }
 
-  entry = try find_offset(@entries, exit.target.offset, found => found.cursor.offset)
-  if @entries[entry].cursor.depth == exit.target.depth { entry } else { none }
+  index = try @marks.get(exit.target.offset)?.entry
+  if @entries.get(index)?.cursor == exit.target { index } else { none }
 }

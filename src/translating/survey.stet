@@ -7,8 +7,8 @@ import ../spec/safety
 
 // `arrivals` counts the jumps to an instruction, up to 2. The start of a tick counts as a jump, so
 // it's never 0 at the program's start or after a fire or a wait. Code that no path reaches is left
-// out.
-pub data Mark { is_reached: Bool = false, depth: u8 = 0, arrivals: u8 = 0 }
+// out. `entry` is the index of its entry, once the translator has made one.
+pub data Mark { is_reached: Bool = false, depth: u8 = 0, arrivals: u8 = 0, entry: u16 = 0 }
 
 // How much each op adds to the stack's depth. For `scan`, that's as far as its jump.
 const growth = Op.all.map(op => match op {

@@ -29,16 +29,8 @@ pub fn entry_at(entries: [Entry], offset: Int) -> u16? {
     index < entries.size and entries[index].cursor.offset == offset
   }
 
-  find_offset(entries, offset, entry => entry.cursor.offset)
-}
-
-// Searches entries that are in order of their offsets, whether or not they've been linked.
-pub inline fn find_offset<T>(entries: [T], offset: Int, offset_of: pure fn(T) -> Int) -> u16? {
-  claim never panics
-  claim if result is some(index) { index < entries.size and offset_of(entries[index]) == offset }
-
-  index = entries.partition_point(entry => offset_of(entry) < offset)
-  if entries.get(index) is some(entry) and offset_of(entry) == offset {
+  index = entries.partition_point(entry => entry.cursor.offset < offset)
+  if entries.get(index) is some(entry) and entry.cursor.offset == offset {
     u16.of(index)
   } else {
     none

@@ -64,6 +64,7 @@ pub fn translate(program: Program) -> Translation fails Untranslatable {
   drafted = Draft {
     steps: translator.out.steps,
     entries: translator.entries,
+    marks: translator.marks,
     run_ends: translator.run_ends,
     measure_offsets: translator.out.measure_offsets,
   }
@@ -114,6 +115,7 @@ inline fn Translator.add_entry(edit self) {
   cursor = Cursor { offset: u16(@next), depth: u8(@out.depth) }
   step = u16.of(@out.steps.size) else fail Untranslatable {}
   entry = DraftEntry { cursor, step, passed: @passed }
+  @marks[@next].entry = u16.of(@entries.size) else fail Untranslatable {}
   @entries.push(entry)
   prove every trial: Trial {
     if starts(trial, entry) { @agrees(trial) }
