@@ -32,3 +32,14 @@
 - A slot from 32 to 255 gets the same reason in a text as in bytes. Any other word that isn't a slot
   gets `not_a_slot`, which quotes it.
 - A routine that would be over 65,535 bytes is no error unless the top level leads to it.
+- One byte order mark at the very start of a text is ignored, though it counts toward the size
+  limit. Any other is part of a word, as is a no-break space or a form feed.
+- In a text, a jump or a scan to a label with nothing after it gets `nothing_after_label`, with the
+  name that its line gives. The same program as bytes or calls gets `jump_outside_code`.
+- An error shows at most the first 40 code points of a word, a name or a builder's label, and then
+  `...` if there were more. Each that's outside space to `~` shows as its number in capital
+  hexadecimal, with at least four digits, as in `<U+00A0>`. A game can still read the whole word.
+- A place with more than eight `do` lines shows the four innermost, then how many are left out, as
+  in `12 more`, and then the four outermost. Its `do_lines` has them all.
+- A listing has a line for each instruction, indented two spaces, with slots by number. A jump's
+  target has a label above it that gives its offset, as in `at_13:`.

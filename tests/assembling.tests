@@ -313,6 +313,14 @@ test "it fires on every other tick, since its halt takes one" {
   }
 }
 
+test "with a jump to its top after the fire, it fires on every tick" {
+  looping = "top:\n" + readme_example.replace("fire\n", "fire\njump top\n")
+  var running = Turret(turret.assemble(looping).verify())
+  for _ in 0..4 {
+    expect running.tick(field.with_enemies([5]), 1_000) == :fired(Enemy { id: 5 })
+  }
+}
+
 test "a game can show a fault as README.md does" {
   expect first_tick("push 1\npush 0\ndivide\nhalt", Field {}) == "at line 3: this divides by zero"
 }

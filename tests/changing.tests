@@ -155,11 +155,36 @@ fn move_slider(assembly: turret.Assembly, edit defender: Turret) -> Text {
   "moved"
 }
 
-test "a game can change a slot by its name, as README.md does" {
+test "a game can change a slot by its name" {
   assembly = assembled(ranged)
   var defender = Turret(assembly.verify())
   expect move_slider(assembly, edit defender).starts_with("the turret remembers nothing")
   expect defender.tick(just_7, fuel) == :waited
   expect move_slider(assembly, edit defender) == "moved"
   expect defender.tick(just_7, fuel) == fired(7)
+}
+
+fn tick_with_slider(
+  assembly: turret.Assembly,
+  edit defender: Turret,
+  sensors: Field,
+  slider: Int,
+) -> Outcome {
+  outcome = defender.tick(sensors, fuel: 1_000)
+  if assembly.slot("range") is some(slot) {
+    defender.set_slot(slot, slider) catch :remembers_nothing {}
+  }
+
+  outcome
+}
+
+test "a slider that's set after each tick, as in README.md, is back a tick after a fault" {
+  assembly = assembled(ranged)
+  var defender = Turret(assembly.verify())
+  vanished = Outcome.faulted(Fault { offset: 19, cause: :enemy_vanished })
+  for _ in 0..2 {
+    expect tick_with_slider(assembly, edit defender, just_7, 13) == :waited
+    expect tick_with_slider(assembly, edit defender, just_7, 13) == fired(7)
+    expect tick_with_slider(assembly, edit defender, Field {}, 13) == vanished
+  }
 }
